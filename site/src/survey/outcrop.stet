@@ -1,0 +1,110 @@
+// What it takes for a wall to show which of two features is the older.
+import ../land/terrain { Terrain }
+import ../rock/events { Event }
+import ../rock/features { Feature }
+import ../space { Point }
+import ./sketch { Cell, Sketch, Wall, side }
+
+// Layers that rise and fall by this many meters are plainly folded.
+const plain_bend = 40.0
+
+// A wall with more cells than this of some third feature is too cluttered to read.
+const most_stray_cells = 15
+
+// Labels point at cells this far out, where they leave the contact itself in view.
+const label_ring = 11
+
+// A feature, and a point on the wall where a label can point it out.
+pub data Label { feature: Feature, point: Point }
+
+pub data Outcrop { wall: Wall, older: Label, younger: Label }
+
+// Returns none unless the wall plainly shows that `older` came before `younger`.
+pub fn read_wall(
+  history: [Event],
+  terrain: Terrain,
+  wall: Wall,
+  older: Feature,
+  younger: Feature,
+) -> Outcrop? {
+  is_about_fold = older == :fold or younger == :fold
+  (width, height) = if is_about_fold { (240.0, 110.0) } else { (90.0, 90.0) }
+  sketch = Sketch(history, terrain, wall, width, height)
+  strays = sketch.cells_where(other => other != older and other != younger and other.kind != :beds)
+  if strays.size > most_stray_cells { return none }
+
+  (older_cell, younger_cell) = try if is_about_fold {
+    read_fold(sketch, older, younger)
+  } else {
+    read_cut(sketch, older, younger)
+  }
+
+  Outcrop {
+    wall,
+    older: Label { feature: older, point: older_cell.point },
+    younger: Label { feature: younger, point: younger_cell.point },
+  }
+}
+
+pub fn Outcrop.is_shown(self, history: [Event], terrain: Terrain) -> Bool {
+  read_wall(history, terrain, @wall, @older.feature, @younger.feature) is not none
+}
+
+// The younger feature runs unbroken from one side of the sketch to the other. The older one comes
+// in from an edge and meets it near the center, but no piece of it gets across.
+fn read_cut(sketch: Sketch, older: Feature, younger: Feature) -> (Cell, Cell)? {
+  through = sketch.pieces(younger).filter(piece => runs_through(piece))
+  cutter = try through.first()
+  broken = sketch.pieces(older)
+  if broken.any(piece => runs_through(piece)) { return none }
+  stopped = try broken.first_where(
+    piece => piece.any(cell => cell.is_on_edge()) and meets(sketch, piece, younger)
+  )
+  older_cell = try label_cell(sketch, stopped, cutter[0])
+  (older_cell, try label_cell(sketch, cutter, older_cell))
+}
+
+fn runs_through(piece: [Cell]) -> Bool {
+  is_across = piece.any(cell => cell.column == 0) and piece.any(cell => cell.column == side - 1)
+  is_across or (piece.any(cell => cell.row == 0) and piece.any(cell => cell.row == side - 1))
+}
+
+fn meets(sketch: Sketch, piece: [Cell], feature: Feature) -> Bool {
+  piece.any(
+    cell => cell.ring() <= label_ring
+      and sketch.around(cell, 1).any(near => near.feature == feature)
+  )
+}
+
+// A fold makes no rock of its own. A layer that's bent is older than it, and a layer that lies
+// level across bent beds is younger.
+fn read_fold(sketch: Sketch, older: Feature, younger: Feature) -> (Cell, Cell)? {
+  beds = sketch.cells_where(other => other == :red_beds)
+  layer = sketch.cells_where(other => other == older or other == younger)
+  if (try bend(beds)) < plain_bend { return none }
+
+  crest = try beds.max_by(cell => cell.lift - F64(cell.ring()))
+  layer_cell = try label_cell(sketch, layer, crest)
+  layer_bend = try bend(layer)
+  if younger == :fold and layer_bend >= plain_bend { return (layer_cell, crest) }
+  if older == :fold and layer_bend < 1.0 { return (crest, layer_cell) }
+  none
+}
+
+// How far a layer rises and falls, or none if it can't be followed all the way across.
+fn bend(layer: [Cell]) -> F64? {
+  if Set.of(layer.map(cell => cell.column)).size < side { return none }
+  lifts = layer.map(cell => cell.lift)
+  (try lifts.max()) - (try lifts.min())
+}
+
+// A cell that's near the label ring, well inside its feature, and far from `other`.
+fn label_cell(sketch: Sketch, piece: [Cell], other: Cell) -> Cell? {
+  piece.max_by(
+    cell => (
+      -(cell.ring() - label_ring).abs(),
+      sketch.around(cell, 2).count(near => near.feature == cell.feature),
+      (cell.column - other.column).abs() + (cell.row - other.row).abs(),
+    )
+  )
+}
