@@ -1,0 +1,64 @@
+// A drill core: the rock under one spot, a meter at a time.
+import ../space { Point }
+import ./events { Event }
+import ./features { Feature }
+import ./history { Rock, rock_at }
+
+// Every hole goes down to this height, which is a little below the river.
+pub const hole_bottom = -20.0
+
+// What a geologist would call a piece of rock. The pipe's stem is `:part_of(:pipe)`.
+pub type Material = basement | part_of(Feature) | ore
+
+pub fn material_of(history: [Event], found: Rock?) -> Material {
+  rock = found else return :basement
+  event = history[rock.event]
+  if event.shape is :pipe(neck) and rock.origin.z >= neck.z { return :ore }
+  :part_of(event.feature)
+}
+
+pub fn Material.title(self) -> Text {
+  match self {
+    :basement => "Ancient basement"
+    :ore => "Diamond ore"
+    :part_of(:pipe) => "Diamond Pipe (barren stem)"
+    :part_of(feature) => feature.title
+  }
+}
+
+pub data Core { top: Point, slices: List<Rock?> }
+
+pub fn drill(history: [Event], top: Point) -> Core {
+  // Each slice is the rock that a cliff would show at that depth.
+  claim identical(result.top, top)
+  claim every depth in 0..result.slices.size {
+    identical(result.slices[depth], rock_at(history, Point { ..top, z: top.z - F64(depth) - 0.5 }))
+  }
+
+  length = (top.z - hole_bottom).to_int_clamped(0, 1000)
+  Core {
+    top,
+    slices: List.filled_by(
+      length,
+      depth => rock_at(history, top.at_height(top.z - F64(depth) - 0.5)),
+    ),
+  }
+}
+
+pub fn Core.meters_of_ore(self, history: [Event]) -> Int {
+  @slices.count(slice => material_of(history, slice) == :ore)
+}
+
+// A stretch of a core that's all one material, in meters below the ground.
+pub data Run { material: Material, key from: Int, to: Int }
+
+pub fn Core.log(self, history: [Event]) -> List<Run> {
+  var runs = List<Run>()
+  for depth, slice in @slices {
+    material = material_of(history, slice)
+    if runs.last()?.material != material { runs.push(Run { material, from: depth, to: depth }) }
+    runs[runs.size - 1].to += 1
+  }
+
+  runs
+}
