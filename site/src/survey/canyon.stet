@@ -1,0 +1,85 @@
+// One whole puzzle. Only `Canyon.checked` can make one, so however a canyon was invented, the rest
+// of the page can rely on the claims below.
+import ../land/terrain { Terrain }
+import ../rock/core { Core, drill }
+import ../rock/events { Event }
+import ../rock/features { Feature }
+import ../space { Point }
+import ./crown { can_be_struck }
+import ./outcrop { Outcrop }
+
+pub type Canyon {
+  pub readonly history: List<Event>,
+  pub readonly terrain: Terrain,
+  pub readonly outcrops: List<Outcrop>,
+}
+  // Each outcrop is one question for the player. Its wall shows the answer, which is the true one.
+  claim every outcrop in @outcrops { outcrop.is_shown(@history, @terrain) }
+  claim every outcrop in @outcrops { is_true_to(outcrop, @history) }
+  // Each event shares a wall with the next.
+  claim every index in 1..@history.size {
+    has_wall_for(@outcrops, @history[index - 1].feature, @history[index].feature)
+  }
+  claim can_be_struck(@history, @terrain)
+
+// Returns none if this wouldn't be a fair puzzle.
+pub fn Canyon.checked(
+  take history: List<Event>,
+  take terrain: Terrain,
+  take outcrops: List<Outcrop>,
+) -> Canyon? {
+  if not outcrops.all(outcrop => outcrop.is_shown(history, terrain)) { return none }
+  if not outcrops.all(outcrop => is_true_to(outcrop, history)) { return none }
+  for index in 1..history.size {
+    if not has_wall_for(outcrops, history[index - 1].feature, history[index].feature) {
+      return none
+    }
+  }
+
+  if not can_be_struck(history, terrain) { return none }
+  Canyon { history, terrain, outcrops }
+}
+
+// Whether an order, which is oldest first, has both features, and has them this way round.
+pub fn comes_before(order: [Feature], older: Feature, younger: Feature) -> Bool {
+  first = order.find(older) else return false
+  second = order.find(younger) else return false
+  first < second
+}
+
+fn is_true_to(outcrop: Outcrop, history: [Event]) -> Bool {
+  comes_before(history.map(event => event.feature), outcrop.older.feature, outcrop.younger.feature)
+}
+
+fn has_wall_for(outcrops: [Outcrop], older: Feature, younger: Feature) -> Bool {
+  outcrops.any(outcrop => outcrop.older.feature == older and outcrop.younger.feature == younger)
+}
+
+pub fn Canyon.core_at(self, place: Point) -> Core { drill(@history, @terrain.ground_at(place)) }
+
+// Nobody has to guess. If an order of all the events agrees with every wall, it's the true one.
+pub proof fn walls_settle_the_order(canyon: Canyon, order: [Feature], index: Size) {
+  require order.size == canyon.history.size and index < order.size
+  require agrees_with_walls(canyon, order)
+  claim order[index] == canyon.history[index].feature
+
+  walls_keep_events_apart(canyon, order, 0, index)
+  walls_keep_events_apart(canyon, order, index, order.size - 1)
+}
+
+spec fn agrees_with_walls(canyon: Canyon, order: [Feature]) -> Bool {
+  (every event in canyon.history { order.has(event.feature) })
+    and every outcrop in canyon.outcrops {
+      comes_before(order, outcrop.older.feature, outcrop.younger.feature)
+    }
+}
+
+// Two events are at least as far apart in such an order as they are in the history.
+proof fn walls_keep_events_apart(canyon: Canyon, order: [Feature], from: Size, to: Size) {
+  require from <= to < canyon.history.size and agrees_with_walls(canyon, order)
+  claim order.find(canyon.history[from].feature) is some(first)
+    and order.find(canyon.history[to].feature) is some(last)
+    and last - first >= to - from
+
+  if from < to { walls_keep_events_apart(canyon, order, from, to - 1) }
+}
