@@ -8,7 +8,10 @@ import ./sketch { Cell, Sketch, Wall, side }
 // Layers that rise and fall by this many meters are plainly folded.
 const plain_bend = 40.0
 
-// A wall with more cells than this of some third feature is too cluttered to read.
+// Two features have to meet within this many cells of a sketch's center.
+const contact_ring = 8
+
+// A wall is too cluttered to read if more cells than this of some third feature are in the way.
 const most_stray_cells = 15
 
 // Labels point at cells this far out, where they leave the contact itself in view.
@@ -31,7 +34,8 @@ pub fn read_wall(
   (width, height) = if is_about_fold { (240.0, 110.0) } else { (90.0, 90.0) }
   sketch = Sketch(history, terrain, wall, width, height)
   strays = sketch.cells_where(other => other != older and other != younger and other.kind != :beds)
-  if strays.size > most_stray_cells { return none }
+  in_the_way = strays.count(cell => is_about_fold or cell.ring() <= contact_ring)
+  if in_the_way > most_stray_cells { return none }
 
   (older_cell, younger_cell) = try if is_about_fold {
     read_fold(sketch, older, younger)

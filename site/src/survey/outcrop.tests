@@ -51,7 +51,7 @@ test "a crossing that's buried behind the wall shows nothing" {
 }
 
 test "a third feature makes a wall too cluttered to ask about" {
-  slab = Slab { center: at(35.0, 0.0, 0.0), normal: at(1.0, 0.0, 0.0), thickness: 10.0 }
+  slab = Slab { center: at(20.0, 0.0, 0.0), normal: at(1.0, 0.0, 0.0), thickness: 10.0 }
   third = Event { feature: :violet_dike, shape: :sheet(slab) }
   expect readings([red_beds, third, dike, sill], wall_at(0.0, 150.0)) == []
 }

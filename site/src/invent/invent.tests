@@ -1,0 +1,38 @@
+import ../rock/core { material_of }
+
+test "an invented canyon's walls can be read only one way, and none shows any ore" {
+  set_time_limit(120s)
+  canyon = invent(each(1, 2, 5, 12))
+  (history, terrain) = (canyon.history, canyon.terrain)
+  expect canyon.outcrops.size == history.size - 1
+  for outcrop in canyon.outcrops {
+    expect read_wall(history, terrain, outcrop.wall, outcrop.younger.feature, outcrop.older.feature)
+      is none
+    for label in [outcrop.older, outcrop.younger] {
+      rock = rock_at(history, label.point) else panic("a label points at the basement")
+      expect history[rock.event].feature
+        == (if label.feature == :fold { :red_beds } else { label.feature })
+      expect terrain.is_in_sight(outcrop.wall.eye, label.point)
+    }
+  }
+
+  trail = trail_of(history) else panic("every canyon has a pipe")
+  for east in -600..600 by 2 {
+    for north in -600..600 by 2 {
+      ground = terrain.ground_at(trail.end.plus(Point { x: F64(east), y: F64(north) }))
+      expect material_of(history, rock_at(history, ground)) != :ore
+    }
+  }
+}
+
+test "a fault slips along its own seam, so that undoing it leaves no gap" {
+  for event in invent(2).history {
+    if event.shape is :fault(seam, slip) { expect slip.dot(seam.normal).abs() < 1e-9 }
+  }
+}
+
+// Saved games hold only a canyon's number, so a change here would put their notes on other walls.
+test "a number always gives the same canyon" {
+  expect invent(1).history.map(event => event.feature)
+    == [:red_beds, :fold, :sill, :pipe, :quartz_fault, :turquoise_fault, :pale_beds]
+}
