@@ -25,7 +25,10 @@ const tries_for_an_event = 25
 const plots_for_a_terrain = 40
 const viewing_distance = 255.0
 
-pub fn invent(number: CanyonNumber) -> Canyon {
+// A canyon's parts, as plain data that can leave Wasm. They've passed `Canyon.checked`.
+pub data Invention { history: List<Event>, terrain: Terrain, outcrops: List<Outcrop> }
+
+pub fn invent(number: CanyonNumber) -> Invention {
   var rng = random.new(number)
   loop {
     terrain = Terrain(edit rng)
@@ -36,7 +39,8 @@ pub fn invent(number: CanyonNumber) -> Canyon {
 
       // Walls are numbered from west to east, which gives away nothing about their ages.
       outcrops = draft.outcrops.sorted_by(outcrop => outcrop.wall.center.x)
-      if Canyon.checked(draft.history, copy terrain, outcrops) is some(canyon) { return canyon }
+      if Canyon.checked(draft.history, copy terrain, outcrops) is none { continue }
+      return Invention { history: draft.history, terrain, outcrops }
     }
   }
 }

@@ -34,5 +34,5 @@ test "a fault slips along its own seam, so that undoing it leaves no gap" {
 // Saved games hold only a canyon's number, so a change here would put their notes on other walls.
 test "a number always gives the same canyon" {
   expect invent(1).history.map(event => event.feature)
-    == [:red_beds, :fold, :sill, :pipe, :quartz_fault, :turquoise_fault, :pale_beds]
+    == [:red_beds, :fold, :sill, :pipe, :turquoise_fault, :raven_fault, :pale_beds]
 }

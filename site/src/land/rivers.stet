@@ -13,7 +13,7 @@ const bend_spacing = 75.0
 // earlier one.
 pub data Bend { place: Point, downstream: Size }
 
-pub type Rivers { pub readonly bends: List<Bend> }
+pub data Rivers { bends: List<Bend> }
 
 pub fn Rivers.new(edit rng: Rng) -> Rivers {
   mouth = Point { x: 0.0, y: land_size * between(edit rng, 0.44, 0.56) }

@@ -23,7 +23,8 @@ pub fn Terrain.new(edit rng: Rng) -> Terrain {
 
 fn roughen(distance: F64, x: F64, y: F64) -> F64 {
   bays = 34.0 * noise(x / 240.0, y / 240.0)
-  buttresses = 13.0 * noise((x + y) / 105.0, (x - y) / 105.0) + 4.0 * noise(x / 31.0, y / 31.0)
+  gullies = 22.0 * noise((x + y) / 125.0, (x - y) / 125.0).abs() - 8.0
+  buttresses = gullies + 5.5 * noise(x / 27.0, y / 27.0)
   mesas = 150.0 * noise(y / 270.0, x / 270.0)
   distance + (bays + buttresses) * ease(0.0, 140.0, distance) + mesas * ease(260.0, 620.0, distance)
 }

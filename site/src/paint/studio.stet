@@ -1,0 +1,21 @@
+// The page's heavy work, which runs as Wasm. A Studio stays there, so that its scene isn't copied
+// for each picture.
+import ../flight/camera { Camera }
+import ../invent/invent { CanyonNumber, Invention, invent }
+import ../land/terrain { Terrain }
+import ../rock/events { Event }
+import ./color { Picture }
+import ./scene { Scene }
+import ./vista { Strip, paint_vista }
+
+pub unique type Studio { scene: Scene }
+
+export fn invent_canyon(number: CanyonNumber) -> Invention { invent(number) }
+
+export fn Studio.new(take history: List<Event>, take terrain: Terrain) -> Studio {
+  Studio { scene: Scene(history, terrain) }
+}
+
+export fn Studio.vista(self, camera: Camera, strip: Strip) -> Picture {
+  paint_vista(@scene, camera, strip)
+}
