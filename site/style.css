@@ -17,5 +17,7 @@ h1, h2, h3, p { margin: 0 }
 .page > header { display: flex; align-items: center; gap: 0 2rem; padding: 0.4rem 1.1rem }
 .page > header h1 { font-size: 1.35rem; white-space: nowrap }
 
+main { display: grid }
+
 /* The picture that each screen is built around. */
 .stage { position: relative; overflow: hidden; min-width: 0 }

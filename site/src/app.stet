@@ -1,13 +1,12 @@
 import site
-import ./expedition
-import ./flight/camera { overlook }
-import ./views/windshield { Windshield }
+import ./views/cockpit { Cockpit }
+import ./views/controls { press_key, release_key }
 
 const config = site.Config { base: "./", wasm: ["site/src/paint/studio"] }
 
 view Page() {
-  <div class="page dark">
+  <div class="page dark" on.keydown={press_key(event)} on.keyup={release_key(event)}>
     <header><h1>"Reading the Canyon Walls"</h1></header>
-    <main class="stage"><Windshield camera={overlook(expedition.canyon.terrain.rivers)}/></main>
+    <main><Cockpit/></main>
   </div>
 }

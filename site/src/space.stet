@@ -32,6 +32,14 @@ pub fn Point.bearing(self) -> F64 { @x.atan2(@y) }
 // A level step of one meter along a bearing.
 pub fn along(bearing: F64) -> Point { Point { x: bearing.sin(), y: bearing.cos() } }
 
+const compass_points: List<Text> = [
+  "north", "northeast", "east", "southeast", "south", "southwest", "west", "northwest",
+]
+
+pub fn compass_point(bearing: F64) -> Text {
+  compass_points[(bearing.to_degrees() / 45.0).round().to_int_clamped().floor_mod(8)]
+}
+
 pub fn mix(from: F64, to: F64, share: F64) -> F64 { from + (to - from) * share }
 
 // Rises smoothly from 0 to 1 as `value` goes from `from` to `to`.
@@ -43,3 +51,6 @@ pub fn ease(from: F64, to: F64, value: F64) -> F64 {
 expect Point { x: 3.0, y: 4.0, z: 9.0 }.map_distance_to(Point { x: 0.0, y: 0.0 }) == 5.0
 expect along(1.0).bearing().is_near(1.0, 1e-9)
 expect [ease(2.0, 4.0, 0.0), ease(2.0, 4.0, 3.0), ease(2.0, 4.0, 9.0)] == [0.0, 0.5, 1.0]
+
+expect [compass_point(1.6), compass_point(-0.8), compass_point(6.2)]
+  == ["east", "northwest", "north"]

@@ -49,7 +49,7 @@ pub view Windshield(camera: Camera, ...canvas) {
 }
 
 fn next_budget(pixels: F64, frame_ms: F64) -> F64 {
-  change = if frame_ms > 36.0 { 0.85 } else if frame_ms > 22.0 { 0.97 } else { 1.02 }
+  change = if frame_ms > 36.0 { 0.85 } else if frame_ms > 22.0 { 1.0 } else { 1.02 }
   (pixels * change).clamp(60_000.0, 900_000.0)
 }
 

@@ -1,0 +1,24 @@
+.windshield { cursor: crosshair; touch-action: none }
+.windshield:active { cursor: grabbing }
+
+.rock-name, .gauges {
+  position: absolute;
+  padding: 0.15rem 0.6rem;
+  border-radius: 1rem;
+  font-size: 0.8rem;
+  white-space: nowrap;
+  background: var(--glass);
+  pointer-events: none;
+}
+
+.rock-name { translate: -50% -170% }
+.gauges { top: 0.75rem; left: 0.75rem; font-variant-numeric: tabular-nums }
+
+.dashboard {
+  position: absolute;
+  inset: auto 0.75rem 0.75rem;
+  display: flex;
+  align-items: end;
+  gap: 0.75rem;
+  pointer-events: none;
+}

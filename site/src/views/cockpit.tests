@@ -1,0 +1,53 @@
+import test_tabs { BrowserTab, css, wait }
+import ./player { open_game, sky_view }
+
+with test_tabs
+
+fn gauges(tab: BrowserTab) -> Text { tab.texts(css(".gauges")).join("") }
+
+test "a key flies the craft for as long as it's held" {
+  tab = open_game()
+  expect gauges(tab) == "400 m up, facing east"
+  tab.key_down("e")
+  wait(4s)
+  tab.key_up("e")
+  expect gauges(tab) == "620 m up, facing east"
+  tab.key_down("right")
+  wait(1s)
+  tab.key_up("right")
+  wait(2s)
+  expect gauges(tab) == "620 m up, facing south"
+}
+
+test "a button lets go when the touch is interrupted" {
+  tab = open_game()
+  tab.finger_down("Sink (Q)", 10.0, 10.0)
+  wait(750ms)
+  tab.cancel_touch()
+  wait(1500ms)
+  resting = gauges(tab)
+  expect resting.starts_with("3")
+  wait(1s)
+  expect gauges(tab) == resting
+}
+
+test "dragging to the right turns left, until the button is let go" {
+  tab = open_game()
+  tab.point_at(sky_view, 20.0, 250.0)
+  tab.pointer_down()
+  tab.point_at(sky_view, 500.0, 250.0)
+  tab.pointer_up()
+  tab.point_at(sky_view, 20.0, 250.0)
+  expect gauges(tab) == "400 m up, facing northeast"
+}
+
+test "pointing at rock names what's painted there, and pointing at the sky names nothing" {
+  tab = open_game()
+  middle = tab.bounding_box(sky_view).width / 2.0
+  tab.point_at(sky_view, middle + 12.0, 545.0)
+  expect tab.texts(css(".rock-name")) == ["Diamond Pipe (barren stem)"]
+  green = tab.color_at(sky_view, middle + 12.0, 545.0)
+  expect green.g > green.r and green.g > green.b
+  tab.point_at(sky_view, middle, 20.0)
+  expect tab.texts(css(".rock-name")) == []
+}

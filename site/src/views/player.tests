@@ -1,0 +1,12 @@
+// Steps that the page tests share.
+import test_tabs { BrowserTab, open_tab, role, wait }
+
+pub const sky_view = role(:img, "The view from the air")
+
+// Few frames make a flight quick to test.
+pub fn open_game() -> BrowserTab {
+  tab = open_tab("/")
+  tab.set_frame_rate(4)
+  wait(500ms)
+  tab
+}
