@@ -1,4 +1,5 @@
 // The things that a geologist can find in these canyons. Each is left by one event.
+import json { Json }
 
 pub type Kind = beds | fold | sill | dike | fault | pipe
 
@@ -15,3 +16,5 @@ pub table Feature | title: Str        | kind: Kind | color: Int {
   sulfur_fault    | "Sulfur Fault"    | :fault     | 0xf7dc34
   pipe            | "Diamond Pipe"    | :pipe      | 0x4f8160
 }
+
+Feature is Json

@@ -22,6 +22,15 @@ pub data Label { feature: Feature, point: Point }
 
 pub data Outcrop { wall: Wall, older: Label, younger: Label }
 
+// The two labels in alphabetical order, so that a question doesn't give its answer away.
+pub fn Outcrop.choices(self) -> (Label, Label) {
+  if @older.feature.title < @younger.feature.title {
+    (@older, @younger)
+  } else {
+    (@younger, @older)
+  }
+}
+
 // Returns none unless the wall plainly shows that `older` came before `younger`.
 pub fn read_wall(
   history: [Event],

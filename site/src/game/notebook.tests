@@ -1,0 +1,41 @@
+import ./samples { canyon_numbered, right_answers, true_order }
+
+test "a second answer replaces the first, and the order gives neither away" {
+  canyon = canyon_numbered(1)
+  var notebook = Notebook()
+  notebook.note(canyon, 2, :sill)
+  notebook.note(canyon, 2, :pipe)
+  expect notebook.notes == [Note { wall: 2, older: :pipe, younger: :sill }]
+  expect notebook.order == [:pipe, :sill]
+}
+
+test "a note about a feature that the wall doesn't show is ignored" {
+  canyon = canyon_numbered(1)
+  var notebook = Notebook()
+  notebook.note(canyon, 2, :raven_fault)
+  notebook.note(canyon, 6, :pipe)
+  expect notebook == Notebook()
+}
+
+test "the order is marked against the notes, even where they're wrong" {
+  canyon = canyon_numbered(1)
+  var notebook = Notebook()
+  for wall, older in right_answers { notebook.note(canyon, wall, older) }
+  expect notebook.clashes().map(note => note.wall) == [1]
+  notebook.move(2, 0)
+  expect notebook.order == true_order and notebook.clashes() == []
+  expect notebook.theory(canyon) == canyon.history
+  notebook.note(canyon, 3, :turquoise_fault)
+  expect notebook.clashes().map(note => note.wall) == [3]
+}
+
+test "a notebook from another canyon, or with a damaged order, doesn't fit" {
+  canyon = canyon_numbered(1)
+  var notebook = Notebook()
+  for wall, older in right_answers { notebook.note(canyon, wall, older) }
+  expect notebook.fits(canyon)
+  expect not notebook.fits(canyon_numbered(3))
+  expect not Notebook { ..notebook, order: [:pipe] }.fits(canyon)
+  expect not Notebook { ..notebook, order: true_order + true_order }.fits(canyon)
+  expect not Notebook { ..notebook, notes: notebook.notes + notebook.notes }.fits(canyon)
+}
