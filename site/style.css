@@ -7,6 +7,7 @@
   --night: #221714;
   --glass: rgb(34 23 20 / 0.88);
   --cream: #f7eedb;
+  --rule: #dfcfae;
   --gold: #ffcf5c;
 }
 
@@ -17,7 +18,42 @@ h1, h2, h3, p { margin: 0 }
 .page > header { display: flex; align-items: center; gap: 0 2rem; padding: 0.4rem 1.1rem }
 .page > header h1 { font-size: 1.35rem; white-space: nowrap }
 
-main { display: grid }
+main { display: grid; grid-template: minmax(0, 1fr) / minmax(0, 1fr) 23rem }
 
 /* The picture that each screen is built around. */
-.stage { position: relative; overflow: hidden; min-width: 0 }
+.stage { position: relative; overflow: clip; min-width: 0 }
+
+/* The page of paper beside it. */
+.notebook {
+  display: flex;
+  flex-direction: column;
+  gap: 0.8rem;
+  padding: 1.1rem 1.25rem;
+  overflow-y: auto;
+  color: #33231c;
+  background: var(--cream);
+}
+
+.notebook > * { flex: none }
+.notebook h2 { font-size: 1.4rem }
+.notebook .hint { margin-top: auto; font-size: 0.82rem; color: #6b5646 }
+
+.pin {
+  display: inline-grid;
+  place-content: center;
+  flex: none;
+  width: 1.75rem;
+  height: 1.75rem;
+  min-height: 0;
+  padding: 0;
+  border: 2px solid var(--night);
+  border-radius: 50%;
+  font-size: 0.85rem;
+  font-weight: 700;
+  color: var(--night);
+  background: var(--gold);
+  transition: none;
+}
+
+.pin.noted { color: var(--cream); background: #3f6b4c }
+.placed { position: absolute; translate: -50% -50% }

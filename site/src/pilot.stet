@@ -1,38 +1,64 @@
-// The craft, and the controls that are being held.
+// The craft, and whatever is flying it: the controls that are being held, or the autopilot.
 import ./expedition
 import ./flight/camera { overlook }
 import ./flight/craft { Control, Craft }
+import ./flight/trip { Trip, camera_at }
 import ./space { along }
 
 // A hidden tab gets no frames, so the time between two is limited to this many seconds.
 const longest_frame = 0.25
 
 var craft = Craft { camera: overlook(expedition.canyon.terrain.rivers) }
+var journey: Trip? = none
 pub var held: List<Control> = []
 
 pub live camera = @craft.camera
 
+pub fn fly_to(index: Size) {
+  wall = expedition.canyon.outcrops[index].wall
+  if Window.matches_media("(prefers-reduced-motion: reduce)") {
+    @craft = Craft { camera: camera_at(wall) }
+  } else if @craft.camera != camera_at(wall) {
+    @craft = Craft { camera: @craft.camera }
+    @journey = Trip(expedition.canyon.terrain, @craft.camera, wall)
+  }
+}
+
+// Any flying by hand takes over from the autopilot.
 pub fn hold(control: Control) {
+  @journey = none
   if not @held.has(control) { @held.push(control) }
 }
 
 pub fn release(control: Control) { @held.retain(other => other != control) }
 pub fn release_all() { @held = [] }
 
-pub fn look(turn: F64, tilt: F64) { @craft.look(turn, tilt) }
+pub fn look(turn: F64, tilt: F64) {
+  @journey = none
+  @craft.look(turn, tilt)
+}
 
 pub fn advance(meters: F64) {
   ahead = @craft.camera.eye.plus(along(@craft.camera.heading).times(meters.clamp(-35.0, 35.0)))
   @craft.move_to(expedition.canyon.terrain, ahead)
 }
 
+fn fly_for(seconds: F64) {
+  if edit @journey is some(under_way) {
+    under_way.steer(edit @craft, expedition.canyon.terrain, seconds)
+    if under_way.is_over() { @journey = none }
+  } else {
+    @craft.fly(expedition.canyon.terrain, @held, seconds)
+  }
+}
+
 task fly {
-  run while not @held.is_empty() or @craft.is_moving()
+  run while @journey is not none or not @held.is_empty() or @craft.is_moving()
 
   var last_frame = await Window.next_frame()
   loop {
     now = await Window.next_frame()
-    @craft.fly(expedition.canyon.terrain, @held, min((now - last_frame) / 1000.0, longest_frame))
+    fly_for(min((now - last_frame) / 1000.0, longest_frame))
     last_frame = now
   }
 }

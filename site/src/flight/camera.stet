@@ -20,7 +20,8 @@ pub type Lens {
   pub readonly eye: Point,
   pub readonly focal_length: F64,
   pub readonly horizon: F64,
-  middle: F64,
+  pub readonly width: F64,
+  height: F64,
   forward: Point,
   right: Point,
 }
@@ -31,7 +32,8 @@ pub fn Camera.lens(self, width: F64, height: F64) -> Lens {
     eye: @eye,
     focal_length,
     horizon: height / 2.0 + @tilt * focal_length,
-    middle: width / 2.0,
+    width,
+    height,
     forward: along(@heading),
     right: along(@heading + pi / 2.0),
   }
@@ -39,7 +41,7 @@ pub fn Camera.lens(self, width: F64, height: F64) -> Lens {
 
 // The step from the eye, through a pixel, that goes one meter deeper into the picture.
 pub fn Lens.ray(self, pixel: Pixel) -> Point {
-  level = @forward.plus(@right.times((pixel.x - @middle) / @focal_length))
+  level = @forward.plus(@right.times((pixel.x - @width / 2.0) / @focal_length))
   level.at_height((@horizon - pixel.y) / @focal_length)
 }
 
@@ -49,7 +51,11 @@ pub fn Lens.project(self, point: Point) -> Pixel? {
   depth = offset.dot(@forward)
   if depth < 1.0 { return none }
   scale = @focal_length / depth
-  Pixel { x: @middle + offset.dot(@right) * scale, y: @horizon - offset.z * scale }
+  Pixel { x: @width / 2.0 + offset.dot(@right) * scale, y: @horizon - offset.z * scale }
+}
+
+pub fn Lens.frames(self, pixel: Pixel) -> Bool {
+  0.0 <= pixel.x <= @width and 0.0 <= pixel.y <= @height
 }
 
 test "facing north, east is to the right and south is out of sight" {

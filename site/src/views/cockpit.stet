@@ -8,9 +8,10 @@ import ../rock/history { rock_at }
 import ../land/terrain { cliff_foot }
 import ../space { compass_point }
 import ./controls { FlightPad }
+import ./pins { PinsInSight }
 import ./windshield { Windshield }
 
-pub live lens = pilot.camera.lens(F64(max(windshield.size.0, 1)), F64(max(windshield.size.1, 1)))
+live lens = pilot.camera.lens(F64(max(windshield.size.0, 1)), F64(max(windshield.size.1, 1)))
 
 // The name of the bare rock at a pixel, if that's what is there.
 fn rock_name_at(pixel: Pixel) -> Text? {
@@ -44,6 +45,7 @@ pub view Cockpit() {
       on.pointerleave={if not event.touch { @pointed_at = none }}
       on.wheel.prevent={follow(gestures.wheel(event, always_zooms: true))}
     />
+    <PinsInSight lens={@lens}/>
     if @pointed_at is some(pixel) and rock_name_at(pixel) is some(name) {
       <span class="rock-name" style.left="{pixel.x}px" style.top="{pixel.y}px">{name}</span>
     }

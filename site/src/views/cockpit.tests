@@ -1,5 +1,5 @@
 import test_tabs { BrowserTab, css, wait }
-import ./player { open_game, sky_view }
+import ./player { open_game, sky_view, wall_row }
 
 with test_tabs
 
@@ -50,4 +50,21 @@ test "pointing at rock names what's painted there, and pointing at the sky names
   expect green.g > green.r and green.g > green.b
   tab.point_at(sky_view, middle, 20.0)
   expect tab.texts(css(".rock-name")) == []
+}
+
+test "pins show only on walls that are in sight, and a click on one flies there" {
+  tab = open_game()
+  expect tab.texts(css(".stage > .pin")) == ["3", "4"]
+  tab.click(css(".stage > .pin", text: "4"))
+  wait(6s)
+  expect gauges(tab).starts_with("180 m up")
+}
+
+test "a key takes over from the autopilot" {
+  tab = open_game()
+  tab.click(wall_row(3))
+  wait(750ms)
+  tab.press("left")
+  wait(5s)
+  expect gauges(tab).starts_with("3")
 }

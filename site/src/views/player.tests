@@ -1,5 +1,5 @@
 // Steps that the page tests share.
-import test_tabs { BrowserTab, open_tab, role, wait }
+import test_tabs { BrowserTab, css, open_tab, role, wait }
 
 pub const sky_view = role(:img, "The view from the air")
 
@@ -10,3 +10,5 @@ pub fn open_game() -> BrowserTab {
   wait(500ms)
   tab
 }
+
+pub fn wall_row(number: Int) -> Text { css(".walls li:nth-child({number}) button") }

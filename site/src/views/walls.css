@@ -1,0 +1,15 @@
+.walls { margin: 0 -0.5rem; padding: 0; list-style: none }
+.walls li + li { border-top: 1px solid var(--rule) }
+
+.walls button {
+  display: flex;
+  align-items: center;
+  justify-content: start;
+  gap: 0.7rem;
+  width: 100%;
+  min-height: 2.8rem;
+  padding: 0.3rem 0.5rem;
+  text-align: left;
+}
+
+.walls button:hover, .walls button[aria-current="true"] { background: #ecdcba }
