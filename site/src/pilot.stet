@@ -3,6 +3,7 @@ import ./expedition
 import ./flight/camera { overlook }
 import ./flight/craft { Control, Craft }
 import ./flight/trip { Trip, camera_at }
+import ./game/questions { wall_in_view }
 import ./space { along }
 
 // A hidden tab gets no frames, so the time between two is limited to this many seconds.
@@ -13,6 +14,13 @@ var journey: Trip? = none
 pub var held: List<Control> = []
 
 pub live camera = @craft.camera
+
+// The walls that the autopilot passes on its way aren't asked about.
+pub live wall_at_hand = if @journey is none {
+  wall_in_view(expedition.canyon, @camera)
+} else {
+  none
+}
 
 pub fn fly_to(index: Size) {
   wall = expedition.canyon.outcrops[index].wall

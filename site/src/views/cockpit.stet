@@ -9,6 +9,7 @@ import ../land/terrain { cliff_foot }
 import ../space { compass_point }
 import ./controls { FlightPad }
 import ./pins { PinsInSight }
+import ./question { Labels, Question }
 import ./windshield { Windshield }
 
 live lens = pilot.camera.lens(F64(max(windshield.size.0, 1)), F64(max(windshield.size.1, 1)))
@@ -45,13 +46,22 @@ pub view Cockpit() {
       on.pointerleave={if not event.touch { @pointed_at = none }}
       on.wheel.prevent={follow(gestures.wheel(event, always_zooms: true))}
     />
-    <PinsInSight lens={@lens}/>
+    if pilot.wall_at_hand is some(wall) {
+      <Labels outcrop={expedition.canyon.outcrops[wall]} lens={@lens}/>
+    } else {
+      <PinsInSight lens={@lens}/>
+    }
     if @pointed_at is some(pixel) and rock_name_at(pixel) is some(name) {
       <span class="rock-name" style.left="{pixel.x}px" style.top="{pixel.y}px">{name}</span>
     }
     <p class="gauges">
       "{pilot.camera.eye.z.to_fixed(0)} m up, facing {compass_point(pilot.camera.heading)}"
     </p>
-    <div class="dashboard"><FlightPad/></div>
+    <div class="dashboard">
+      <FlightPad/>
+      if pilot.wall_at_hand is some(wall) {
+        <Question wall={wall} outcrop={expedition.canyon.outcrops[wall]}/>
+      }
+    </div>
   </section>
 }

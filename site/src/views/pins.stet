@@ -4,7 +4,13 @@ import ../flight/camera { Lens }
 import ../pilot
 
 pub view Pin(wall: Size, ...button) {
-  <button class="pin" aria-label="Fly to wall {wall + 1}" on.click={pilot.fly_to(wall)} ...>
+  <button
+    class="pin"
+    class.noted={expedition.notebook.note_on(wall) is not none}
+    aria-label="Fly to wall {wall + 1}"
+    on.click={pilot.fly_to(wall)}
+    ...
+  >
     "{wall + 1}"
   </button>
 }

@@ -12,3 +12,15 @@ pub fn open_game() -> BrowserTab {
 }
 
 pub fn wall_row(number: Int) -> Text { css(".walls li:nth-child({number}) button") }
+
+// With reduced motion, the autopilot arrives at once.
+pub fn open_without_flights() -> BrowserTab {
+  tab = open_game()
+  tab.set_reduced_motion(true)
+  tab
+}
+
+pub fn answer(tab: BrowserTab, wall: Int, older: Str) {
+  tab.click(wall_row(wall))
+  tab.click(css(".choice", text: older))
+}

@@ -1,17 +1,38 @@
 // The notebook's page of walls.
 import ../expedition
 import ../pilot
+import ./names { NoteText }
 
 pub view WallNotes() {
   <aside class="notebook light" aria-label="Notebook">
-    <h2>"Field notes"</h2>
+    <hgroup>
+      <h2>"Field notes"</h2>
+      <p>"{expedition.notebook.notes.size} of {expedition.canyon.outcrops.size} walls read"</p>
+    </hgroup>
+    <p>
+      "Long ago, a pipe of volcanic rock brought diamonds up through this land. Then faults sliced "
+      "off its rich crown and carried it away, and it was buried."
+    </p>
+    <p>
+      "To find it, work out what happened when. The walls will tell you, by one rule: "
+      <strong>"whatever cuts is younger than what it cuts."</strong>
+    </p>
     <ol class="walls">
       for wall in 0..expedition.canyon.outcrops.size {
+        found = expedition.notebook.note_on(wall)
         <li>
-          <button class="plain" on.click={pilot.fly_to(wall)}>
-            <span class="pin">"{wall + 1}"</span>
+          <button
+            class="plain"
+            aria-current={pilot.wall_at_hand == wall}
+            on.click={pilot.fly_to(wall)}
+          >
+            <span class="pin" class.noted={found is not none}>"{wall + 1}"</span>
             " "
-            <span class="muted">"Not read yet"</span>
+            if found is some(note) {
+              <NoteText note={note}/>
+            } else {
+              <span class="muted">"Fly there and read it"</span>
+            }
           </button>
         </li>
       }

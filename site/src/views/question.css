@@ -1,0 +1,32 @@
+.question {
+  display: grid;
+  flex: 0 1 38rem;
+  gap: 0.5rem;
+  margin-inline: auto;
+  padding: 0.9rem 1.1rem 1rem;
+  border-radius: 0.8rem;
+  background: var(--glass);
+  pointer-events: auto;
+}
+
+h2 { font-size: 1.25rem }
+.row { --gap: 0.5rem; margin-top: 0.2rem }
+.choice { border: 0; color: var(--night); background: var(--cream) }
+.choice:hover { background: white }
+.choice[aria-pressed="true"] { background: var(--gold); box-shadow: 0 0 0 2px white }
+
+.leader { position: absolute; inset: 0; width: 100%; height: 100%; pointer-events: none }
+.leader line { stroke: white; stroke-width: 1.5; stroke-dasharray: 3 2 }
+.leader circle { fill: white; stroke: var(--night); stroke-width: 1.5 }
+
+.tag {
+  padding: 0.15rem 0.55rem;
+  border-radius: 0.3rem;
+  font-size: 0.85rem;
+  font-weight: 600;
+  white-space: nowrap;
+  color: var(--night);
+  background: var(--cream);
+  box-shadow: 0 1px 5px rgb(0 0 0 / 0.45);
+  pointer-events: none;
+}

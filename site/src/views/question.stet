@@ -1,0 +1,58 @@
+// The question that's asked in front of a wall, and the labels on its two features.
+import ../expedition
+import ../flight/camera { Lens, Pixel }
+import ../game/questions { reading_tip }
+import ../pilot
+import ../survey/outcrop { Outcrop }
+import ./names { Name }
+
+pub view Question(wall: Size, outcrop: Outcrop) {
+  live answer = expedition.notebook.note_on(wall)?.older
+
+  (first, second) = outcrop.choices()
+
+  <section class="question" aria-label="Question" aria-live="polite">
+    <h2>"Wall {wall + 1}: which came first?"</h2>
+    <p>{reading_tip(first.feature, second.feature)}</p>
+    <div class="row">
+      for feature in [first.feature, second.feature] {
+        <button
+          class="choice"
+          aria-pressed={@answer == feature}
+          on.click={expedition.note(wall, feature)}
+        >
+          <Name feature={feature}/>
+        </button>
+      }
+      if @answer is not none and expedition.next_unread_after(wall) is some(next) {
+        <button class="primary end" on.click={pilot.fly_to(next)}>"Next wall"</button>
+      }
+    </div>
+  </section>
+}
+
+pub view Labels(outcrop: Outcrop, lens: Lens) {
+  center = lens.project(outcrop.wall.center) else return
+  (first, second) = outcrop.choices()
+
+  for label in [first, second] key label.feature {
+    spot = lens.project(label.point) else continue
+    tag = tag_place(spot, center, lens)
+    <svg class="leader" aria-hidden="true">
+      <line x1={spot.x} y1={spot.y} x2={tag.x} y2={tag.y}/>
+      <circle cx={spot.x} cy={spot.y} r="4"/>
+    </svg>
+    <span class="tag placed" style.left="{tag.x}px" style.top="{tag.y}px">
+      {label.feature.title}
+    </span>
+  }
+}
+
+// A tag stands off on the side away from the contact, so as not to cover it.
+fn tag_place(spot: Pixel, center: Pixel, lens: Lens) -> Pixel {
+  angle = (spot.y - center.y - 6.0).atan2(spot.x - center.x)
+  Pixel {
+    x: max(min(spot.x + 80.0 * angle.cos(), lens.width - 64.0), 64.0),
+    y: spot.y + 46.0 * angle.sin() + 14.0.copysign(angle),
+  }
+}
