@@ -4,6 +4,7 @@ import ../flight/camera { Camera }
 import ../invent/invent { CanyonNumber, Invention, invent }
 import ../land/terrain { Terrain }
 import ../rock/events { Event }
+import ./chart { Chart, paint_chart }
 import ./color { Picture }
 import ./scene { Scene }
 import ./vista { Strip, paint_vista }
@@ -18,4 +19,8 @@ export fn Studio.new(take history: List<Event>, take terrain: Terrain) -> Studio
 
 export fn Studio.vista(self, camera: Camera, strip: Strip) -> Picture {
   paint_vista(@scene, camera, strip)
+}
+
+export fn Studio.map(self, chart: Chart, pixels: Int) -> Picture {
+  paint_chart(@scene, chart, pixels)
 }

@@ -8,6 +8,7 @@ import ../rock/history { rock_at }
 import ../land/terrain { cliff_foot }
 import ../space { compass_point }
 import ./controls { FlightPad }
+import ./minimap { Minimap }
 import ./pins { PinsInSight }
 import ./question { Labels, Question }
 import ./windshield { Windshield }
@@ -57,6 +58,7 @@ pub view Cockpit() {
     <p class="gauges">
       "{pilot.camera.eye.z.to_fixed(0)} m up, facing {compass_point(pilot.camera.heading)}"
     </p>
+    <Minimap/>
     <div class="dashboard">
       <FlightPad/>
       if pilot.wall_at_hand is some(wall) {

@@ -1,5 +1,5 @@
 import test_tabs { BrowserTab, css, wait }
-import ./player { open_game, sky_view, wall_row }
+import ./player { open_game, open_without_flights, sky_view, wall_row }
 
 with test_tabs
 
@@ -67,4 +67,16 @@ test "a key takes over from the autopilot" {
   tab.press("left")
   wait(5s)
   expect gauges(tab).starts_with("3")
+}
+
+// Wall 6 is 1920 m east and 833 m north of the corner of a land that's 3000 m square.
+test "the map shows where a wall is, and the craft once it's there" {
+  tab = open_without_flights()
+  tab.click(css(".minimap .pin", text: "6"))
+  map = tab.bounding_box(css(".minimap"))
+  pin = tab.bounding_box(css(".minimap .pin", text: "6"))
+  expect ((pin.x + pin.width / 2.0 - map.x) / map.width).is_near(0.64, 0.01)
+  expect ((pin.y + pin.height / 2.0 - map.y) / map.height).is_near(0.72, 0.01)
+  craft = tab.bounding_box(css(".minimap path"))
+  expect (craft.x - pin.x).hypot(craft.y - pin.y) < 0.11 * map.width
 }
