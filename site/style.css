@@ -7,6 +7,7 @@
   --night: #221714;
   --glass: rgb(34 23 20 / 0.88);
   --cream: #f7eedb;
+  --table: radial-gradient(at 50% 40%, #4a3329, #2a1c17);
   --rule: #dfcfae;
   --gold: #ffcf5c;
 }
@@ -19,7 +20,10 @@ h1, h2, h3 { font-family: var(--font-heading); letter-spacing: 0 }
 .page > header { display: flex; align-items: center; gap: 0 2rem; padding: 0.4rem 1.1rem }
 .page > header h1 { font-size: 1.35rem; white-space: nowrap }
 
-main { display: grid; grid-template: minmax(0, 1fr) / minmax(0, 1fr) 23rem }
+.page [role="tablist"] { border: 0; box-shadow: none }
+.page [role="tabpanel"] { display: grid; grid-template: minmax(0, 1fr) / minmax(0, 1fr); margin: 0; padding: 0 }
+
+main { outline: 0; display: grid; grid-template: minmax(0, 1fr) / minmax(0, 1fr) 23rem }
 
 /* The picture that each screen is built around. */
 .stage { position: relative; overflow: clip; min-width: 0 }

@@ -1,13 +1,55 @@
 import site
+import widgets/tabs
+import ./screens { Screen }
 import ./views/cockpit { Cockpit }
 import ./views/controls { press_key, release_key }
+import ./views/ordering { Ordering }
+import ./views/photos { Photos }
 import ./views/walls { WallNotes }
 
 const config = site.Config { base: "./", wasm: ["site/src/paint/studio"] }
 
 view Page() {
-  <div class="page dark" on.keydown={press_key(event)} on.keyup={release_key(event)}>
-    <header><h1>"Reading the Canyon Walls"</h1></header>
-    <main><Cockpit/><WallNotes/></main>
+  <div
+    class="page dark"
+    on.keydown={if screens.current == :walls { press_key(event) }}
+    on.keyup={release_key(event)}
+  >
+    <header>
+      <h1>"Reading the Canyon Walls"</h1>
+      <Steps/>
+    </header>
+    <tabs.Panel id="steps">
+      <main id="screen" tabindex="-1">
+        match screens.current {
+          :walls => { <Cockpit/><WallNotes/> }
+          :order => { <Photos/><Ordering/> }
+        }
+      </main>
+    </tabs.Panel>
   </div>
+}
+
+// The arrow keys that move between the tabs mustn't also fly the craft.
+view Steps() {
+  <nav on.keydown={event.stop_propagation()} on.pointerup={leave_the_tabs()}>
+    <tabs.Tabs
+      id="steps"
+      aria-label="Steps"
+      items={Screen.all}
+      selected={screens.current}
+      on.select={screens.select(value)}
+    >
+      view label(screen) { {screen.title} }
+    </tabs.Tabs>
+  </nav>
+}
+
+// Someone who clicks a tab expects the arrow keys to go to its screen. The tab takes the focus as
+// the click ends, so this waits until after that.
+action leave_the_tabs() {
+  restart if running
+
+  await sleep(100ms)
+  Window.focus("screen")
 }

@@ -15,6 +15,8 @@ fn canyon_numbered(wanted: CanyonNumber) -> Canyon {
 
 pub fn note(wall: Size, older: Feature) { @notebook.note(@canyon, wall, older) }
 
+pub fn move(from: Size, to: Size) { @notebook.move(from, to) }
+
 pub fn next_unread_after(wall: Size) -> Size? {
   count = @canyon.outcrops.size
   for step in 1..=count {

@@ -5,7 +5,7 @@ import ../space { Point, along }
 
 // `tilt` is the slope of the line of sight. Tilting slides the picture and doesn't turn it, so that
 // upright things stay upright, and each column of pixels lies along one bearing.
-pub data Camera { eye: Point, heading: F64, tilt: F64 = 0.0 }
+pub data Camera { eye: Point, heading: F64, tilt: F64 = 0.0, zoom: F64 = 1.0 }
 
 // Where a flight begins: just above the rim, looking up the main river.
 pub fn overlook(rivers: Rivers) -> Camera {
@@ -27,7 +27,7 @@ pub type Lens {
 }
 
 pub fn Camera.lens(self, width: F64, height: F64) -> Lens {
-  focal_length = min(width * 0.8, height * 0.82)
+  focal_length = @zoom * min(width * 0.8, height * 0.82)
   Lens {
     eye: @eye,
     focal_length,

@@ -34,8 +34,8 @@ pub fn Notebook.note(edit self, canyon: Canyon, wall: Size, older: Feature) {
   younger = if older == first.feature { second.feature } else { first.feature }
   @notes.retain(note => note.wall != wall)
   @notes.push(Note { wall, older, younger })
-  if not @order.has(first.feature) { @order.push(first.feature) }
-  if not @order.has(second.feature) { @order.push(second.feature) }
+  if not @order.has(first.feature) { @order.insert(0, first.feature) }
+  if not @order.has(second.feature) { @order.insert(0, second.feature) }
 }
 
 pub fn Notebook.note_on(self, wall: Size) -> Note? { @notes.first_where(note => note.wall == wall) }

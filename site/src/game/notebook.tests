@@ -6,7 +6,7 @@ test "a second answer replaces the first, and the order gives neither away" {
   notebook.note(canyon, 2, :sill)
   notebook.note(canyon, 2, :pipe)
   expect notebook.notes == [Note { wall: 2, older: :pipe, younger: :sill }]
-  expect notebook.order == [:pipe, :sill]
+  expect notebook.order == [:sill, :pipe]
 }
 
 test "a note about a feature that the wall doesn't show is ignored" {
@@ -21,8 +21,11 @@ test "the order is marked against the notes, even where they're wrong" {
   canyon = canyon_numbered(1)
   var notebook = Notebook()
   for wall, older in right_answers { notebook.note(canyon, wall, older) }
-  expect notebook.clashes().map(note => note.wall) == [1]
-  notebook.move(2, 0)
+  expect notebook.clashes().map(note => note.wall) == [0, 2, 3, 4, 5]
+  for to, feature in true_order {
+    notebook.move(notebook.order.find(feature) else panic("it's noted"), to)
+  }
+
   expect notebook.order == true_order and notebook.clashes() == []
   expect notebook.theory(canyon) == canyon.history
   notebook.note(canyon, 3, :turquoise_fault)

@@ -110,7 +110,7 @@ fn floor_color(ground: Ground, streaks: F64) -> Color {
 // Sunlight is warm. Shade is lit by the sky and the far wall, brightly enough to read the rock.
 fn light(color: Color, ground: Ground) -> Color {
   sunshine = ease(0.0, 0.8, ground.facing) * ease(-14.0, 14.0, ground.point.z - ground.shadow_top)
-  glow = 0.66 + 0.15 * ground.facing + 0.0003 * min(ground.point.z, 250.0) - 0.1 * ground.level
+  glow = 0.71 + 0.11 * ground.facing + 0.0003 * min(ground.point.z, 250.0) - 0.1 * ground.level
   Color {
     red: color.red * (glow * 1.03 + 0.2 * sunshine),
     green: color.green * (glow * 0.96 + 0.2 * sunshine),

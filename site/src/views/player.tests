@@ -1,5 +1,6 @@
 // Steps that the page tests share.
 import test_tabs { BrowserTab, css, open_tab, role, wait }
+import ../game/samples { right_answers }
 
 pub const sky_view = role(:img, "The view from the air")
 
@@ -23,4 +24,25 @@ pub fn open_without_flights() -> BrowserTab {
 pub fn answer(tab: BrowserTab, wall: Int, older: Str) {
   tab.click(wall_row(wall))
   tab.click(css(".choice", text: older))
+}
+
+// Gives the right answer at each wall of canyon 1.
+pub fn read_every_wall(tab: BrowserTab) {
+  for wall, older in right_answers { answer(tab, wall + 1, older.title) }
+}
+
+// Lifts an event by the keyboard, and moves it "up" or "down".
+pub fn move_event(tab: BrowserTab, title: Str, direction: Str, places: Int) {
+  tab.press_in(css(".timeline button[aria-label*='{title}']"), "space")
+  for _ in 0..places { tab.press(direction) }
+  tab.press("space")
+}
+
+// Puts the events in their true order, from the one that `read_every_wall` leaves them in.
+pub fn sort_events(tab: BrowserTab) {
+  move_event(tab, "Pale Beds", "up", 6)
+  move_event(tab, "Raven Fault", "up", 5)
+  move_event(tab, "Turquoise Fault", "up", 4)
+  move_event(tab, "Diamond Pipe", "up", 3)
+  move_event(tab, "Great Fold", "down", 1)
 }

@@ -3,6 +3,7 @@ import ../expedition
 import ../flight/camera { Lens, Pixel }
 import ../game/questions { reading_tip }
 import ../pilot
+import ../screens
 import ../survey/outcrop { Outcrop }
 import ./names { Name }
 
@@ -24,11 +25,17 @@ pub view Question(wall: Size, outcrop: Outcrop) {
           <Name feature={feature}/>
         </button>
       }
-      if @answer is not none and expedition.next_unread_after(wall) is some(next) {
-        <button class="primary end" on.click={pilot.fly_to(next)}>"Next wall"</button>
-      }
+      if @answer is not none { <Onward wall={wall}/> }
     </div>
   </section>
+}
+
+view Onward(wall: Size) {
+  if expedition.next_unread_after(wall) is some(next) {
+    <button class="primary end" on.click={pilot.fly_to(next)}>"Next wall"</button>
+  } else {
+    <button class="primary end" on.click={screens.enter(:order)}>"Put them in order"</button>
+  }
 }
 
 pub view Labels(outcrop: Outcrop, lens: Lens) {

@@ -1,0 +1,48 @@
+// The notebook's page for putting events in order. As in a cliff, the youngest is on top.
+import extra/sortable { Sortable }
+import ../expedition
+import ../game/notebook { Notebook }
+import ./names { Name }
+
+pub view Ordering() {
+  live youngest_first = expedition.notebook.order.reversed()
+  live last = @youngest_first.size - 1
+
+  <aside class="notebook light" aria-label="Notebook">
+    <h2>"Your order of events"</h2>
+    if @youngest_first.is_empty() {
+      <p>
+        "There's nothing to put in order yet. Events appear here as you read them from the walls."
+      </p>
+    } else {
+      <p>"Drag the events until every photograph agrees."</p>
+      <div class="timeline">
+        <small>"Youngest"</small>
+        <Sortable
+          items={@youngest_first}
+          id={feature => feature}
+          name={feature => feature.title}
+          label="Events, youngest first"
+          on.move={expedition.move(@last - value.from.index, @last - value.to.index)}
+        >
+          view row(feature) { <Name feature={feature}/> }
+        </Sortable>
+        <small>"Oldest"</small>
+      </div>
+      <p class="progress" role="status">
+        {progress(expedition.notebook, expedition.canyon.outcrops.size)}
+      </p>
+    }
+  </aside>
+}
+
+fn progress(notebook: Notebook, wall_count: Int) -> Text {
+  clashes = notebook.clashes().size
+  unread = wall_count - notebook.notes.size
+  if clashes > 0 { return "This order goes against {clashes} of your notes." }
+  if unread > 0 {
+    return "This fits your notes so far, with {unread.with_noun("wall", "walls")} still to read."
+  }
+
+  "This fits all of your notes."
+}
