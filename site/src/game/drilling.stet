@@ -1,0 +1,77 @@
+// The holes that have been drilled, and what was learned from each.
+import json { Json }
+import ../space { Point }
+import ../survey/canyon { Canyon }
+import ../survey/crown { meters_of_ore_under, trail_of }
+import ./notebook { Notebook }
+
+pub const hole_limit = 3
+
+// A hole within this many meters of an earlier one would only be wasted.
+const least_spacing = 10.0
+
+// Why a hole was dry. It's worked out once, as the hole is drilled, so that changing a note
+// afterward doesn't reveal whether the change was right.
+pub type Advice = follow_your_trail | look_again(wall: Size) | read_more_walls | mend_your_order
+Advice is Json
+
+pub data Hole { east: F64, north: F64, meters_of_ore: Int, advice: Advice? }
+Hole is Json
+
+pub fn Hole.place(self) -> Point { Point { x: @east, y: @north } }
+
+pub type Drilling { pub readonly holes: List<Hole> = [] }
+  claim @holes.size <= 3
+  // Nothing is drilled after a strike.
+  claim every index in 1..@holes.size { @holes[index - 1].meters_of_ore <= 0 }
+
+Drilling is Json
+
+pub fn Drilling.new() -> Drilling { Drilling {} }
+pub fn Drilling.has_struck(self) -> Bool { @holes.any(hole => hole.meters_of_ore > 0) }
+pub fn Drilling.is_over(self) -> Bool { @has_struck() or @holes.size == hole_limit }
+
+pub fn Drilling.has_hole_at(self, place: Point) -> Bool {
+  @holes.any(hole => hole.place().map_distance_to(place) < least_spacing)
+}
+
+// Returns false if the hunt is over, or there's a hole there already.
+pub fn Drilling.drill(edit self, canyon: Canyon, notebook: Notebook, place: Point) -> Bool {
+  claim result == not ((old self).is_over() or (old self).has_hole_at(place))
+  claim if not result { identical(self, old self) }
+
+  // A strike depends on the core alone, and not on what she believes.
+  claim if result {
+    @has_struck() == (canyon.core_at(place).meters_of_ore(canyon.history) > 0)
+  }
+
+  if @is_over() or @has_hole_at(place) { return false }
+  meters_of_ore = canyon.core_at(place).meters_of_ore(canyon.history)
+  advice: Advice? = if meters_of_ore > 0 { none } else { advise(canyon, notebook) }
+  @holes.push(Hole { east: place.x, north: place.y, meters_of_ore, advice })
+  true
+}
+
+fn advise(canyon: Canyon, notebook: Notebook) -> Advice {
+  if trail_of(notebook.theory(canyon)) is some(trail)
+      and meters_of_ore_under(canyon.history, canyon.terrain, trail.end) > 0 {
+    return :follow_your_trail
+  }
+
+  misread =
+    notebook.notes.first_where(note => note.older != canyon.outcrops[note.wall].older.feature)
+  if misread is some(note) { return :look_again(note.wall) }
+  if notebook.notes.size < canyon.outcrops.size { :read_more_walls } else { :mend_your_order }
+}
+
+// Whether these holes could have been drilled in this canyon, which saved ones might not have been.
+pub fn Drilling.fits(self, canyon: Canyon) -> Bool {
+  for hole in @holes {
+    if hole.advice is some(:look_again(wall)) and wall >= canyon.outcrops.size { return false }
+    if hole.meters_of_ore != canyon.core_at(hole.place()).meters_of_ore(canyon.history) {
+      return false
+    }
+  }
+
+  true
+}

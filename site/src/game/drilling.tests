@@ -1,0 +1,54 @@
+import ./samples { canyon_numbered }
+
+const far_away = Point { x: 100.0, y: 100.0 }
+
+// Reads every wall rightly, and then sorts the events by nothing but those notes.
+fn careful_notebook(canyon: Canyon) -> Notebook {
+  var notebook = Notebook()
+  for wall, outcrop in canyon.outcrops { notebook.note(canyon, wall, outcrop.older.feature) }
+  while notebook.clashes().first() is some(note) {
+    from = notebook.order.find(note.older) else panic("it's noted")
+    notebook.move(from, notebook.order.find(note.younger) else panic("it's noted"))
+  }
+
+  notebook
+}
+
+fn advice_for(canyon: Canyon, notebook: Notebook) -> Advice? {
+  var drilling = Drilling()
+  expect drilling.drill(canyon, notebook, far_away)
+  drilling.holes[0].advice
+}
+
+test "a careful geologist strikes with her first hole, and can drill no more" {
+  canyon = canyon_numbered(each(1, 3, 5, 6, 9, 12))
+  notebook = careful_notebook(canyon)
+  trail = trail_of(notebook.theory(canyon)) else panic("she has seen the pipe")
+  var drilling = Drilling()
+  expect drilling.drill(canyon, notebook, trail.end) and drilling.has_struck()
+  expect not drilling.drill(canyon, notebook, far_away)
+  expect drilling.fits(canyon) and not drilling.fits(canyon_numbered(7))
+}
+
+test "there are three holes, and no spot is drilled twice" {
+  canyon = canyon_numbered(1)
+  var drilling = Drilling()
+  outcomes = [100.0, 105.0, 200.0, 300.0, 400.0].map(x => drilling.drill(canyon, Notebook(), Point {
+    x,
+    y: 100.0,
+  }))
+
+  expect outcomes == [true, false, true, true, false]
+  expect drilling.is_over() and not drilling.has_struck()
+}
+
+test "the advice after a dry hole names what went wrong" {
+  canyon = canyon_numbered(1)
+  var notebook = careful_notebook(canyon)
+  expect advice_for(canyon, Notebook()) == :read_more_walls
+  expect advice_for(canyon, notebook) == :follow_your_trail
+  notebook.move(3, 4)
+  expect advice_for(canyon, notebook) == :mend_your_order
+  notebook.note(canyon, 3, :turquoise_fault)
+  expect advice_for(canyon, notebook) == :look_again(3)
+}
