@@ -28,6 +28,15 @@ main { outline: 0; display: grid; grid-template: minmax(0, 1fr) / minmax(0, 1fr)
 /* The picture that each screen is built around. */
 .stage { position: relative; overflow: clip; min-width: 0 }
 
+.drill-site {
+  display: flex;
+  align-items: center;
+  justify-content: space-evenly;
+  container-type: size;
+  background: var(--table);
+  --map-size: min(100cqh - 3rem, 80cqw - 6rem);
+}
+
 /* The page of paper beside it. */
 .notebook {
   display: flex;

@@ -3,18 +3,22 @@ import widgets/tabs
 import ./screens { Screen }
 import ./views/cockpit { Cockpit }
 import ./views/controls { press_key, release_key }
+import ./views/drill_notes { DrillNotes }
+import ./views/field { FieldMap, nudge_rig }
 import ./views/ordering { Ordering }
 import ./views/photos { Photos }
+import ./views/rack { CoreRack }
 import ./views/walls { WallNotes }
 
 const config = site.Config { base: "./", wasm: ["site/src/paint/studio"] }
 
+fn hear_key(event: KeyEvent) {
+  if screens.current == :walls { press_key(event) }
+  if screens.current == :drill { nudge_rig(event) }
+}
+
 view Page() {
-  <div
-    class="page dark"
-    on.keydown={if screens.current == :walls { press_key(event) }}
-    on.keyup={release_key(event)}
-  >
+  <div class="page dark" on.keydown={hear_key(event)} on.keyup={release_key(event)}>
     <header>
       <h1>"Reading the Canyon Walls"</h1>
       <Steps/>
@@ -24,6 +28,12 @@ view Page() {
         match screens.current {
           :walls => { <Cockpit/><WallNotes/> }
           :order => { <Photos/><Ordering/> }
+          :drill => {
+            <section class="stage drill-site" aria-label="Drill site">
+              <FieldMap/><CoreRack/>
+            </section>
+            <DrillNotes/>
+          }
         }
       </main>
     </tabs.Panel>

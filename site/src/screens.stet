@@ -4,6 +4,7 @@ import ./pilot
 pub table Screen | title: Str {
   walls          | "Read the walls"
   order          | "Order the events"
+  drill          | "Drill"
 }
 
 pub var current = Screen.walls

@@ -2,6 +2,7 @@
 import extra/sortable { Sortable }
 import ../expedition
 import ../game/notebook { Notebook }
+import ../screens
 import ./names { Name }
 
 pub view Ordering() {
@@ -32,6 +33,12 @@ pub view Ordering() {
       <p class="progress" role="status">
         {progress(expedition.notebook, expedition.canyon.outcrops.size)}
       </p>
+      <button
+        class.primary={expedition.notebook.clashes().is_empty()}
+        on.click={screens.enter(:drill)}
+      >
+        "Choose where to drill"
+      </button>
     }
   </aside>
 }

@@ -46,3 +46,20 @@ pub fn sort_events(tab: BrowserTab) {
   move_event(tab, "Diamond Pipe", "up", 3)
   move_event(tab, "Great Fold", "down", 1)
 }
+
+pub const field_map = css(".field-map canvas")
+
+// Clicks the map at so many meters east and north of the root.
+pub fn place_rig(tab: BrowserTab, east: F64, north: F64) {
+  size = tab.bounding_box(field_map).width
+  tab.point_at(field_map, size * (0.5 + east / 1680.0), size * (0.5 - north / 1680.0))
+  tab.pointer_down()
+  tab.pointer_up()
+}
+
+pub fn drill_at(tab: BrowserTab, east: F64, north: F64) {
+  tab.click("Drill")
+  place_rig(tab, east, north)
+  tab.click("Drill here")
+  wait(3s)
+}

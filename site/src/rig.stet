@@ -1,0 +1,35 @@
+// Where the drilling rig stands.
+import ./expedition
+import ./paint/chart { Chart }
+import ./space { Point }
+import ./survey/crown { trail_of }
+
+// The spot over the pipe's root, where it erupted.
+pub live root = trail_of(expedition.canyon.history)?.start else panic("every canyon has a pipe")
+
+// It's wide enough for the slips of three faults, end to end.
+pub live field = Chart { center: @root, span: 1680.0 }
+
+// Where the crown went, if her order of events is right.
+pub live trail = trail_of(expedition.notebook.theory(expedition.canyon))
+
+pub var place: Point? = none
+
+pub live can_drill = @place is some(spot)
+  and not expedition.drilling.is_over()
+  and not expedition.drilling.has_hole_at(spot)
+
+pub fn move_to(wanted: Point) {
+  if not drill.running and not expedition.drilling.is_over() {
+    @place = @field.point_at(@field.spot_of(wanted))
+  }
+}
+
+// The hole is recorded at once. The wait only holds back the news while the core is drawn up.
+pub action drill() {
+  skip if running
+
+  if @place is some(spot) and expedition.drill(spot) { await sleep(2500ms) }
+}
+
+pub live finished_holes = expedition.drilling.holes.size - (if drill.running { 1 } else { 0 })

@@ -1,0 +1,123 @@
+// The notebook's page for drilling: the crown's trail, the news from the last hole, and the logs.
+import ../expedition
+import ../game/drilling { Advice, Hole, hole_limit }
+import ../rig
+import ../screens
+import ../space { Point, compass_point }
+import ../survey/crown { Trail }
+import ./names { Name }
+import ./photos { visit }
+
+fn course(from: Point, to: Point) -> Text {
+  "{to.map_distance_to(from).to_fixed(0)} m {compass_point(to.minus(from).bearing())}"
+}
+
+pub view DrillNotes() {
+  live holes: List<Hole> = expedition.drilling.holes[..rig.finished_holes]
+
+  <aside class="notebook light" aria-label="Notebook">
+    <h2>"Where did the crown go?"</h2>
+    if rig.trail is some(trail) {
+      <TrailNotes trail={trail}/>
+    } else {
+      <p>"A magnetic survey found the pipe's root. To trace its crown, find the pipe on a wall."</p>
+    }
+    if not expedition.drilling.is_over() or rig.drill.running {
+      <RigControls holes_left={hole_limit - @holes.size}/>
+    }
+    <div role="status">
+      if rig.drill.running {
+        <p class="news">"Drilling…"</p>
+      } else if @holes.last() is some(hole) {
+        <News hole={hole}/>
+      }
+    </div>
+    for index, hole in @holes key index {
+      <CoreLog number={index + 1} hole={hole} is_open={index == @holes.size - 1}/>
+    }
+  </aside>
+}
+
+view TrailNotes(trail: Trail) {
+  <p>
+    "A magnetic survey found the pipe's root. Only a fault that's younger than the pipe can have "
+    "moved its crown from there. By your order"
+    if trail.legs.is_empty() { ", none is." } else { ":" }
+  </p>
+  <ol class="legs">
+    for leg in trail.legs {
+      <li>
+        <Name feature={leg.feature}/>
+        if leg.length() > 0.0 {
+          " moved it {course(leg.from, leg.to)}."
+        } else {
+          " passed above it."
+        }
+      </li>
+    }
+  </ol>
+}
+
+view RigControls(holes_left: Int) {
+  <p class="rig-place">
+    if rig.place is some(place) {
+      "The rig is {course(rig.root, place)} of the root."
+      if not rig.can_drill and not rig.drill.running { " Move it to drill again." }
+    } else {
+      "Click the map to place the rig, or use the arrow keys."
+    }
+  </p>
+  <div class="row">
+    <button class="primary" disabled={not rig.can_drill} on.click={rig.drill()}>
+      "Drill here"
+    </button>
+    <span>"{holes_left.with_noun("hole", "holes")} left"</span>
+  </div>
+}
+
+view News(hole: Hole) {
+  <div class="news" class.strike={hole.advice is none}>
+    if hole.advice is some(advice) {
+      <h3>"No diamonds"</h3>
+      if expedition.drilling.is_over() {
+        <p>"That was your last hole."</p>
+      } else {
+        <Tip advice={advice}/>
+      }
+    } else {
+      <h3>"Diamonds!"</h3>
+      <p>"The core has {hole.meters_of_ore} m of blue ore from the pipe's crown."</p>
+    }
+  </div>
+}
+
+view Tip(advice: Advice) {
+  match advice {
+    :follow_your_trail => <p>"Your trail was sound, but this hole was too far from its end."</p>
+    :look_again(wall) => {
+      <p>"The driller leafs through your notes, and frowns at wall {wall + 1}."</p>
+      <button on.click={visit(wall)}>"Look at it again"</button>
+    }
+    :read_more_walls => {
+      <p>"There were walls that you hadn't read."</p>
+      <button on.click={screens.enter(:walls)}>"Back to the walls"</button>
+    }
+    :mend_your_order => {
+      <p>"Your notes were right, but your order went against them."</p>
+      <button on.click={screens.enter(:order)}>"Back to your order"</button>
+    }
+  }
+}
+
+view CoreLog(number: Int, hole: Hole, is_open: Bool) {
+  <details open={is_open}>
+    <summary>"Log of core {number}"</summary>
+    <ol class="log">
+      for run in expedition.canyon.core_at(hole.place()).log(expedition.canyon.history) {
+        <li class.ore={run.material == :ore}>
+          <span>"{run.from}–{run.to} m"</span> " "{run.material.title()}
+        </li>
+      }
+    </ol>
+  </details>
+}

@@ -1,0 +1,79 @@
+import test_tabs { BrowserTab, css, role, wait }
+import ./player { answer, drill_at, field_map, move_event, open_without_flights, place_rig }
+
+with test_tabs
+
+// In canyon 1, the Turquoise Fault slips 130 m east and 209 m south, and the Raven Fault 216 m east
+// and 138 m south. So the crown is 346 m east and 347 m south of the root.
+
+// How far east and north of the root the map shows her guess to be, in meters.
+fn guess_on_map(tab: BrowserTab) -> (F64, F64) {
+  (map, guess) = (tab.bounding_box(field_map), tab.bounding_box(css(".guess")))
+  east = (guess.x + guess.width / 2.0 - map.x) / map.width - 0.5
+  north = 0.5 - (guess.y + guess.height / 2.0 - map.y) / map.height
+  ((east * 1680.0).round(), (north * 1680.0).round())
+}
+
+test "the trail follows her order, whether it's right or wrong" {
+  set_time_limit(120s)
+  tab = open_without_flights()
+  answer(tab, 5, "Turquoise Fault")
+  answer(tab, 4, "Diamond Pipe")
+  tab.click("Order the events")
+  move_event(tab, "Raven Fault", "down", 2)
+  tab.click("Drill")
+  expect tab.texts(css(".legs li")) == ["Turquoise Fault moved it 246 m southeast."]
+  expect guess_on_map(tab) == (130.0, -209.0)
+  tab.click("Order the events")
+  move_event(tab, "Raven Fault", "up", 2)
+  tab.click("Choose where to drill")
+  expect tab.texts(css(".legs li"))
+    == ["Turquoise Fault moved it 246 m southeast.", "Raven Fault moved it 256 m southeast."]
+  expect guess_on_map(tab) == (346.0, -347.0)
+}
+
+test "a hole over the crown brings up a blue stripe, at the depth that its log gives" {
+  tab = open_without_flights()
+  tab.click("Drill")
+  expect tab.is_disabled("Drill here")
+  place_rig(tab, 346.0, -347.0)
+  tab.click("Drill here")
+  expect tab.is_visible("Drilling…") and not tab.is_visible("Diamonds!")
+  wait(3s)
+  expect tab.is_visible("Diamonds!") and not tab.is_visible("Drill here")
+
+  // The plateau is 347 m high, the pale beds start at 250 m, and the neck has dropped to 178 m.
+  expect tab.texts(css(".log li"))[..2] == ["0–97 m Pale Beds", "97–169 m Diamond ore"]
+  expect tab.is_visible("The core has 72 m of blue ore from the pipe's crown.")
+  core = role(:img, "Core 1")
+  meter = tab.bounding_box(core).height / 367.0
+  colors = [94.0, 100.0, 166.0, 172.0].map(depth => tab.color_at(core, 20.0, depth * meter))
+  expect colors.map(color => color.b > color.g) == [false, true, true, false]
+}
+
+test "a double click drills one hole, and the rig stays put meanwhile" {
+  tab = open_without_flights()
+  tab.click("Drill")
+  wait(250ms)
+  for _ in 0..3 { tab.press("left") }
+  tab.double_click("Drill here")
+  place_rig(tab, 346.0, -347.0)
+  wait(3s)
+  expect tab.is_visible("The rig is 60 m west of the root. Move it to drill again.")
+  expect tab.is_visible("2 holes left") and tab.is_disabled("Drill here")
+}
+
+test "a dry hole points to a wall that was misread, and three end the hunt" {
+  set_time_limit(120s)
+  tab = open_without_flights()
+  answer(tab, 4, "Turquoise Fault")
+  drill_at(tab, 0.0, 0.0)
+  expect tab.is_visible("The driller leafs through your notes, and frowns at wall 4.")
+  tab.click("Look at it again")
+  expect tab.is_visible("Wall 4: which came first?")
+  drill_at(tab, 100.0, 0.0)
+  expect tab.is_visible("1 hole left")
+  drill_at(tab, 200.0, 0.0)
+  expect tab.is_visible("That was your last hole.") and not tab.is_visible("Drill here")
+  expect tab.count(css(".rack canvas")) == 3
+}

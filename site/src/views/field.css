@@ -1,0 +1,36 @@
+.field-map {
+  position: relative;
+  flex: none;
+  width: var(--map-size);
+  height: var(--map-size);
+  box-shadow: 0 0 0 5px var(--cream), 0 6px 24px rgb(0 0 0 / 0.6);
+}
+
+canvas, .field-map > svg { position: absolute; inset: 0; width: 100%; height: 100% }
+canvas { cursor: crosshair }
+svg, .marker { pointer-events: none }
+
+text { font-size: 2.6px; font-weight: 700; fill: var(--night); stroke: var(--cream); stroke-width: 0.5; paint-order: stroke }
+.scale { fill: none; stroke: var(--night); stroke-width: 0.35 }
+.arrow { stroke: var(--night); stroke-width: 0.2; filter: drop-shadow(0 0 0.3px white) }
+
+.marker {
+  display: grid;
+  place-items: center;
+  width: 1.5rem;
+  height: 1.5rem;
+  border-radius: 50%;
+  font-weight: 700;
+  color: white;
+  box-shadow: 0 0 0 1.5px white;
+}
+
+small { position: absolute; top: 115%; padding: 0 0.4rem; border-radius: 1rem; color: var(--cream); background: var(--glass) }
+.root { background: #3f6b4c }
+.guess { background: #2c6cc0 }
+.hole { background: var(--night) }
+.rig { width: 2.5rem; height: 2.5rem; border: 3px dashed var(--night); box-shadow: 0 0 0 3px var(--gold) }
+.turning { animation: turn 1.2s linear infinite }
+
+@keyframes turn { to { rotate: 1turn } }
+@media (prefers-reduced-motion: reduce) { .turning { animation: none } }

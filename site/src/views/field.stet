@@ -1,0 +1,82 @@
+// The map on which she chooses where to drill.
+import browser
+import icons { Icon }
+import ../expedition
+import ../paint/chart { Spot }
+import ../paint/color { hex }
+import ../rig
+import ../space { Point }
+import ../survey/crown { Leg }
+import ./canvases { open_studio, show_picture }
+
+table step_for(key: Str) -> Point? {
+  "ArrowUp"    => Point { x: 0.0, y: 20.0 }
+  "ArrowDown"  => Point { x: 0.0, y: -20.0 }
+  "ArrowLeft"  => Point { x: -20.0, y: 0.0 }
+  "ArrowRight" => Point { x: 20.0, y: 0.0 }
+  else         => none
+}
+
+pub fn nudge_rig(event: KeyEvent) {
+  if event.ctrl or event.meta or event.alt { return }
+  step = step_for(event.key) else return
+  event.prevent_default()
+  rig.move_to((rig.place else rig.root).plus(step))
+}
+
+fn place_rig(event: PointerEvent) {
+  rig.move_to(rig.field.point_at(Spot {
+    left: event.x / event.width * 100.0,
+    top: event.y / event.height * 100.0,
+  }))
+}
+
+pub view FieldMap() {
+  <div class="field-map">
+    <canvas
+      role="img"
+      aria-label="Map of the land around the pipe's root"
+      on.mount={show_picture(element, open_studio().map(rig.field, 1000))}
+      on.click={place_rig(event)}
+    ></canvas>
+    <svg viewBox="0 0 100 100" aria-hidden="true">
+      for leg in rig.trail?.legs else [] {
+        if leg.length() > 0.0 { <Arrow leg={leg}/> }
+      }
+      <path class="scale" d="M 4 95 v 1 h {20_000.0 / rig.field.span} v -1"/>
+      <text x="4" y="93.8">"200 m"</text>
+      <text x="92" y="6">"N ↑"</text>
+    </svg>
+    <Marker place={rig.root} class="root" caption="Root"><Icon name={icons.circle_dot}/></Marker>
+    if rig.trail is some(trail) and trail.end.map_distance_to(rig.root) > 0.0 {
+      <Marker place={trail.end} class="guess" caption="Crown?"><Icon name={icons.gem}/></Marker>
+    }
+    for index, hole in expedition.drilling.holes key index {
+      <Marker place={hole.place()} class="hole">"{index + 1}"</Marker>
+    }
+    if rig.place is some(place) {
+      <Marker place={place} class="rig" class.turning={rig.drill.running}>""</Marker>
+    }
+  </div>
+}
+
+view Marker(place: Point, caption: Str? = none, children: view(), ...span) {
+  spot = rig.field.spot_of(place)
+  <span class="marker placed" style.left="{spot.left}%" style.top="{spot.top}%" ...>
+    children()
+    if caption is some(words) { <small>{words}</small> }
+  </span>
+}
+
+view Arrow(leg: Leg) {
+  from = rig.field.spot_of(leg.from)
+  shaft = leg.length() / rig.field.span * 100.0 - 4.6
+  color = hex(leg.feature.color)
+
+  <path
+    class="arrow"
+    d="M -0.55 0 v {-shaft} h -1.1 l 1.65 -3 l 1.65 3 h -1.1 V 0 Z"
+    fill="rgb({color.red} {color.green} {color.blue})"
+    transform="translate({from.left} {from.top}) rotate({leg.to.minus(leg.from).bearing().to_degrees()})"
+  />
+}
