@@ -1,5 +1,6 @@
 import site
 import widgets/tabs
+import ./rig
 import ./screens { Screen }
 import ./views/cockpit { Cockpit }
 import ./views/controls { press_key, release_key }
@@ -8,6 +9,7 @@ import ./views/field { FieldMap, nudge_rig }
 import ./views/ordering { Ordering }
 import ./views/photos { Photos }
 import ./views/rack { CoreRack }
+import ./views/story { Story }
 import ./views/walls { WallNotes }
 
 const config = site.Config { base: "./", wasm: ["site/src/paint/studio"] }
@@ -34,6 +36,7 @@ view Page() {
             </section>
             <DrillNotes/>
           }
+          :story => <Story/>
         }
       </main>
     </tabs.Panel>
@@ -48,6 +51,7 @@ view Steps() {
       aria-label="Steps"
       items={Screen.all}
       selected={screens.current}
+      disabled={if rig.is_finished { [] } else { [Int(Screen.story)] }}
       on.select={screens.select(value)}
     >
       view label(screen) { {screen.title} }

@@ -33,3 +33,4 @@ pub action drill() {
 }
 
 pub live finished_holes = expedition.drilling.holes.size - (if drill.running { 1 } else { 0 })
+pub live is_finished = expedition.drilling.is_over() and not drill.running

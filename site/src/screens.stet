@@ -5,6 +5,7 @@ pub table Screen | title: Str {
   walls          | "Read the walls"
   order          | "Order the events"
   drill          | "Drill"
+  story          | "The true story"
 }
 
 pub var current = Screen.walls

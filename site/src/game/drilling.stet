@@ -58,8 +58,7 @@ fn advise(canyon: Canyon, notebook: Notebook) -> Advice {
     return :follow_your_trail
   }
 
-  misread =
-    notebook.notes.first_where(note => note.older != canyon.outcrops[note.wall].older.feature)
+  misread = notebook.notes.first_where(note => not note.is_right(canyon))
   if misread is some(note) { return :look_again(note.wall) }
   if notebook.notes.size < canyon.outcrops.size { :read_more_walls } else { :mend_your_order }
 }

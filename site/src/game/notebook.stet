@@ -23,6 +23,10 @@ fn Note.fits(self, canyon: Canyon) -> Bool {
   shown == (@older, @younger) or shown == (@younger, @older)
 }
 
+pub fn Note.is_right(self, canyon: Canyon) -> Bool {
+  @older == canyon.outcrops[@wall].older.feature
+}
+
 // Notes that `older` came first on a wall, in place of any earlier note about it. This does nothing
 // if the wall doesn't show that feature.
 pub fn Notebook.note(edit self, canyon: Canyon, wall: Size, older: Feature) {

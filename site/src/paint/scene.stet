@@ -11,7 +11,9 @@ import ./stone { stone_color }
 // A step of one meter toward the sun, which is high in the southwest.
 const sun = Point { x: -0.56, y: -0.36, z: 0.746 }
 
-const shore = 20.0
+// The setback at which the water ends.
+pub const shore = 20.0
+pub const water = 0x2b8494
 
 // The two slopes are the setback's. A point is in shadow if it's lower than `shadow_top`.
 pub type Scene {
@@ -98,7 +100,7 @@ fn floor_color(ground: Ground, streaks: F64) -> Color {
   bushes = scrub(ground.point)
   inland = ground.setback - shore + 1.2 * streaks
   if inland < 0.0 {
-    return hex(0x2b8494).toward(hex(0x8fcfc0), ease(-13.0, 2.0, inland)).times(1.0 + 0.04 * bushes)
+    return hex(water).toward(hex(0x8fcfc0), ease(-13.0, 2.0, inland)).times(1.0 + 0.04 * bushes)
   }
 
   sand = hex(0xe0b583).toward(hex(0xa9603d), ease(45.0, 110.0, inland)).times(1.0 + 0.04 * bushes)

@@ -4,8 +4,11 @@ import ../flight/camera { Camera }
 import ../invent/invent { CanyonNumber, Invention, invent }
 import ../land/terrain { Terrain }
 import ../rock/events { Event }
+import ../rock/replay { era_at }
+import ../survey/crown { trail_of }
 import ./chart { Chart, paint_chart }
 import ./color { Picture }
+import ./cutaway { paint_cutaway }
 import ./scene { Scene }
 import ./vista { Strip, paint_vista }
 
@@ -23,4 +26,9 @@ export fn Studio.vista(self, camera: Camera, strip: Strip) -> Picture {
 
 export fn Studio.map(self, chart: Chart, pixels: Int) -> Picture {
   paint_chart(@scene, chart, pixels)
+}
+
+export fn Studio.cutaway(self, time: F64, width: Int) -> Picture {
+  trail = trail_of(@scene.history) else panic("every canyon has a pipe")
+  paint_cutaway(@scene, trail, era_at(@scene.history, time), width)
 }

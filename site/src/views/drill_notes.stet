@@ -32,6 +32,9 @@ pub view DrillNotes() {
         <News hole={hole}/>
       }
     </div>
+    if rig.is_finished {
+      <button class="primary" on.click={screens.enter(:story)}>"See what really happened"</button>
+    }
     for index, hole in @holes key index {
       <CoreLog number={index + 1} hole={hole} is_open={index == @holes.size - 1}/>
     }

@@ -1,0 +1,17 @@
+.replay {
+  display: grid;
+  grid-template: auto minmax(0, 1fr) auto / minmax(0, 1fr);
+  padding: 1.2rem 1rem 1rem;
+  background: var(--table);
+}
+
+.caption { min-height: 2.6rem; font: italic clamp(1rem, 1.8vw, 1.5rem) / 1.25 var(--font-heading); text-align: center }
+canvas { width: 100%; height: 100%; object-fit: contain }
+
+.player { display: flex; align-items: center; justify-self: center; gap: 0.8rem; width: min(36rem, 100%) }
+.player input { flex: 1 }
+
+.chapters { margin: 0; padding: 0; list-style: none }
+.chapters button { display: block; width: 100%; padding: 0.55rem 0.7rem; border-radius: 0.4rem; text-align: left }
+.chapters button:hover { background: #ecdcba }
+.chapters button[aria-current="true"] { background: var(--gold) }
