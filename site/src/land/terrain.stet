@@ -2,13 +2,16 @@
 // and the air begins, and nothing about what the rock is.
 import random { Rng }
 import ../chance { between, noise }
-import ../space { Point, ease }
+import ../space { Point, ease, mix }
 import ./grid { Grid }
 import ./rivers { Rivers }
 
 pub const cliff_foot = 30.0
 pub const rim_height = 335.0
 pub const highest_ground = 450.0
+
+const foot_setback = 135.0
+const rim_setback = 205.0
 
 // `setback` is the distance from the nearest stream, roughened to give the walls bays and
 // buttresses. It's kept in place of heights because it blends smoothly even across a cliff's edge.
@@ -32,14 +35,14 @@ fn roughen(distance: F64, x: F64, y: F64) -> F64 {
 // From the water outward: a flood plain, a slope of scree, the cliff, its shoulder, and then a
 // slope and a second cliff that make the mesas.
 pub fn height_at_setback(setback: F64) -> F64 {
-  if setback < 205.0 {
+  if setback < rim_setback {
     return 7.0 * ramp(15.0, 95.0, setback)
-      + (cliff_foot - 7.0) * ramp(95.0, 135.0, setback)
-      + (rim_height - cliff_foot) * ramp(135.0, 205.0, setback)
+      + (cliff_foot - 7.0) * ramp(95.0, foot_setback, setback)
+      + (rim_height - cliff_foot) * ramp(foot_setback, rim_setback, setback)
   }
 
   rim_height
-    + 12.0 * ramp(205.0, 240.0, setback)
+    + 12.0 * ramp(rim_setback, 240.0, setback)
     + 33.0 * ramp(480.0, 560.0, setback)
     + 70.0 * ramp(560.0, 585.0, setback)
 }
@@ -69,18 +72,25 @@ pub fn Terrain.sight(self, eye: Point, target: Point) -> Point? {
   var distance = 0.0, step = 0.0, last_gap = 1.0
   while distance < 3000.0 {
     point = eye.plus(direction.times(distance))
-    gap = point.z - @height_at(point.x, point.y)
+    setback = @setback.at(point.x, point.y)
+    gap = point.z - height_at_setback(setback)
     if gap <= 0.0 {
       return point.plus(direction.times(step * gap / (last_gap - gap)))
     }
 
-    // No wall is steeper than about eight to one, so this step can't pass through one.
-    step = max(gap / 8.0, 1.5)
+    step = safe_step(point.z, gap, setback)
     distance += step
     last_gap = gap
   }
 
   none
+}
+
+// How far a line of sight can go without passing through a wall. Walls are at most about eight to
+// one, which is where the setback grows by about two meters for each one traveled.
+fn safe_step(height: F64, gap: F64, setback: F64) -> F64 {
+  room_to_cliff = mix(foot_setback, rim_setback, ramp(cliff_foot, rim_height, height)) - setback
+  max(min(room_to_cliff / 2.2, height - cliff_foot), max(gap / 8.0, 1.5))
 }
 
 // Whether no ground hides a point, which may itself be on the ground.
