@@ -25,6 +25,8 @@ h1, h2, h3 { font-family: var(--font-heading); letter-spacing: 0 }
 
 main { outline: 0; display: grid; grid-template: minmax(0, 1fr) / minmax(0, 1fr) 23rem }
 
+.waiting { grid-area: 1 / 1 / -1 / -1; place-self: center; font: italic 1.5rem var(--font-heading) }
+
 /* The picture that each screen is built around. */
 .stage { position: relative; overflow: clip; min-width: 0 }
 

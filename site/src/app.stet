@@ -10,6 +10,7 @@ import ./views/ordering { Ordering }
 import ./views/photos { Photos }
 import ./views/rack { CoreRack }
 import ./views/story { Story }
+import ./views/travel { CanyonPicker }
 import ./views/walls { WallNotes }
 
 const config = site.Config { base: "./", wasm: ["site/src/paint/studio"] }
@@ -24,23 +25,32 @@ view Page() {
     <header>
       <h1>"Reading the Canyon Walls"</h1>
       <Steps/>
+      <CanyonPicker/>
     </header>
     <tabs.Panel id="steps">
       <main id="screen" tabindex="-1">
-        match screens.current {
-          :walls => { <Cockpit/><WallNotes/> }
-          :order => { <Photos/><Ordering/> }
-          :drill => {
-            <section class="stage drill-site" aria-label="Drill site">
-              <FieldMap/><CoreRack/>
-            </section>
-            <DrillNotes/>
-          }
-          :story => <Story/>
+        if travel.has_arrived {
+          <CurrentScreen/>
+        } else {
+          <p class="waiting" role="status">"Laying down strata…"</p>
         }
       </main>
     </tabs.Panel>
   </div>
+}
+
+view CurrentScreen() {
+  match screens.current {
+    :walls => { <Cockpit/><WallNotes/> }
+    :order => { <Photos/><Ordering/> }
+    :drill => {
+      <section class="stage drill-site" aria-label="Drill site">
+        <FieldMap/><CoreRack/>
+      </section>
+      <DrillNotes/>
+    }
+    :story => <Story/>
+  }
 }
 
 // The arrow keys that move between the tabs mustn't also fly the craft.

@@ -1,4 +1,7 @@
-// The canyon that's being explored, and what has been found out about it.
+// The canyon that's being explored, and what has been found out about it. Each change is saved.
+import json { Json }
+import storage
+import worker
 import ./game/drilling { Drilling }
 import ./game/notebook { Notebook }
 import ./invent/invent { CanyonNumber, Invention }
@@ -7,20 +10,75 @@ import ./rock/features { Feature }
 import ./space { Point }
 import ./survey/canyon { Canyon }
 
-pub var canyon = canyon_numbered(1)
+data Visit { number: CanyonNumber, notebook: Notebook, drilling: Drilling }
+Visit is Json
+
+data Journal { latest: CanyonNumber = 1, visits: List<Visit> = [] }
+Journal is Json
+
+live journal = storage.slot("canyon-walls", Journal {}, on.outside_change: recall())
+
+pub var number: CanyonNumber = 1
+pub var canyon = accept(invent_canyon(1))
 pub var notebook = Notebook()
 pub var drilling = Drilling()
 
-fn canyon_numbered(wanted: CanyonNumber) -> Canyon {
-  Invention { history, terrain, outcrops } = invent_canyon(wanted)
+pub live last_visited = @journal.value.latest
+
+fn accept(take invention: Invention) -> Canyon {
+  Invention { history, terrain, outcrops } = take invention
   Canyon.checked(history, terrain, outcrops) else panic("an invention has passed this check once")
 }
 
-pub fn note(wall: Size, older: Feature) { @notebook.note(@canyon, wall, older) }
+// Inventing a canyon can take a few seconds, so it's done in a worker if there is one.
+pub fn open(wanted: CanyonNumber) {
+  if wanted != @number {
+    @canyon = accept(await worker.run(() => invent_canyon(wanted)) else invent_canyon(wanted))
+    @number = wanted
+    @journal.change(it => it.latest = wanted)
+  }
 
-pub fn move(from: Size, to: Size) { @notebook.move(from, to) }
+  recall()
+}
 
-pub fn drill(place: Point) -> Bool { @drilling.drill(@canyon, @notebook, place) }
+// Takes up the saved work on this canyon, unless it doesn't fit.
+fn recall() {
+  (@notebook, @drilling) = (Notebook(), Drilling())
+  visit = @journal.value.visits.first_where(saved => saved.number == @number) else return
+  if visit.notebook.fits(@canyon) and visit.drilling.fits(@canyon) {
+    (@notebook, @drilling) = (visit.notebook, visit.drilling)
+  }
+}
+
+fn save() {
+  visit = Visit { number: @number, notebook: @notebook, drilling: @drilling }
+  @journal.change(it => {
+    it.visits.retain(other => other.number != visit.number)
+    it.visits.push(visit)
+    it.latest = visit.number
+  })
+}
+
+pub fn forget() {
+  (@notebook, @drilling) = (Notebook(), Drilling())
+  save()
+}
+
+pub fn note(wall: Size, older: Feature) {
+  @notebook.note(@canyon, wall, older)
+  save()
+}
+
+pub fn move(from: Size, to: Size) {
+  @notebook.move(from, to)
+  save()
+}
+
+pub fn drill(place: Point) -> Bool {
+  is_drilled = @drilling.drill(@canyon, @notebook, place)
+  save()
+  is_drilled
+}
 
 pub fn next_unread_after(wall: Size) -> Size? {
   count = @canyon.outcrops.size

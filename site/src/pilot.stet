@@ -22,6 +22,11 @@ pub live wall_at_hand = if @journey is none {
   none
 }
 
+pub fn take_off() {
+  @craft = Craft { camera: overlook(expedition.canyon.terrain.rivers) }
+  @journey = none
+}
+
 pub fn fly_to(index: Size) {
   wall = expedition.canyon.outcrops[index].wall
   if Window.matches_media("(prefers-reduced-motion: reduce)") {

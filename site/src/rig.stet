@@ -25,6 +25,11 @@ pub fn move_to(wanted: Point) {
   }
 }
 
+pub fn pack_up() {
+  @place = none
+  drill.stop()
+}
+
 // The hole is recorded at once. The wait only holds back the news while the core is drawn up.
 pub action drill() {
   skip if running
@@ -32,5 +37,8 @@ pub action drill() {
   if @place is some(spot) and expedition.drill(spot) { await sleep(2500ms) }
 }
 
-pub live finished_holes = expedition.drilling.holes.size - (if drill.running { 1 } else { 0 })
+// Another tab may erase the holes while one is being drilled.
+pub live finished_holes =
+  max(expedition.drilling.holes.size - (if drill.running { 1 } else { 0 }), 0)
+
 pub live is_finished = expedition.drilling.is_over() and not drill.running

@@ -25,7 +25,7 @@ pub type Drilling { pub readonly holes: List<Hole> = [] }
   // Nothing is drilled after a strike.
   claim every index in 1..@holes.size { @holes[index - 1].meters_of_ore <= 0 }
 
-Drilling is Json
+pub Drilling is Json
 
 pub fn Drilling.new() -> Drilling { Drilling {} }
 pub fn Drilling.has_struck(self) -> Bool { @holes.any(hole => hole.meters_of_ore > 0) }

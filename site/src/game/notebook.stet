@@ -12,7 +12,7 @@ Note is Json
 
 // `order` is oldest first, and has the events that the notes name.
 pub type Notebook { pub readonly notes: List<Note> = [], pub readonly order: List<Feature> = [] }
-Notebook is Json
+pub Notebook is Json
 
 pub fn Notebook.new() -> Notebook { Notebook {} }
 

@@ -5,6 +5,7 @@ import ../expedition
 import ../rock/features { Feature }
 import ./canvases { open_studio, show_picture }
 import ./names { Name }
+import ./travel { NextCanyon }
 
 const seconds_for_an_event = 2.8
 
@@ -58,6 +59,7 @@ pub view Story() {
     <h2>"What really happened"</h2>
     <p class="outcome">{outcome()}</p>
     <Chapters current={@chapter} on.choose={pause_at(F64(value + 1))}/>
+    <NextCanyon/>
   </aside>
 }
 
