@@ -73,3 +73,19 @@ main { outline: 0; display: grid; grid-template: minmax(0, 1fr) / minmax(0, 1fr)
 
 .pin.noted { color: var(--cream); background: #3f6b4c }
 .placed { position: absolute; translate: -50% -50% }
+
+@media (max-width: 60rem) {
+  .page > header { flex-wrap: wrap; gap: 0 1rem; padding: 0.3rem 0.75rem }
+  .page > header h1 { font-size: 1.1rem }
+  main { grid-template-columns: minmax(0, 1fr) 17rem }
+}
+
+/* On an upright phone or tablet, the notebook goes under the picture and the page scrolls. */
+@media (max-width: 60rem) and (orientation: portrait) {
+  .page { height: auto; min-height: 100dvh }
+  .page > header nav { order: 1; width: 100% }
+  .page [role="tablist"] { justify-content: space-between; gap: 0.5rem }
+  main { grid-template: auto 1fr / minmax(0, 1fr) }
+  .stage { height: min(66svh, 135vw) }
+  .drill-site { height: 74vw }
+}

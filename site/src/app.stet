@@ -22,7 +22,7 @@ fn hear_key(event: KeyEvent) {
 
 view Page() {
   <div class="page dark" on.keydown={hear_key(event)} on.keyup={release_key(event)}>
-    <header>
+    <header id="top">
       <h1>"Reading the Canyon Walls"</h1>
       <Steps/>
       <CanyonPicker/>

@@ -1,4 +1,5 @@
-import test_tabs { open_tab, role, wait }
+import test_tabs { css, open_tab, role, wait }
+import ./views/player { answer, drill_at, open_without_flights }
 
 test "the page opens on sky above a canyon" with test_tabs {
   tab = open_tab("/")
@@ -7,4 +8,24 @@ test "the page opens on sky above a canyon" with test_tabs {
   sky = tab.color_at(view, 300.0, 2.0)
   rock = tab.color_at(view, 20.0, 600.0)
   expect sky.b > sky.r and rock.r > rock.b
+}
+
+test "every screen fits a phone, and picking a wall brings the view back up" with test_tabs {
+  set_time_limit(120s)
+  tab = open_without_flights()
+  tab.resize(360, 700)
+  answer(tab, 6, "Raven Fault")
+  question = tab.bounding_box(css(".question"))
+  expect tab.bounding_box(css(".stage")).y >= 0.0 and question.y + question.height < 700.0
+  expect not tab.bounding_boxes(css(".tag")).any(tag => tag.overlaps(question))
+  drill_at(tab, 346.0, -347.0)
+  for screen in ["Read the walls", "Order the events", "Drill", "The true story"] {
+    tab.click(screen)
+    expect not tab.overflows_horizontally(css("html"))
+  }
+}
+
+test "nothing that's done at random breaks the page" with test_tabs {
+  set_time_limit(180s)
+  open_without_flights().run_random_steps(50)
 }

@@ -15,8 +15,15 @@ pub fn select(screen: Screen) {
   pilot.release_all()
 }
 
-// This takes the focus off the tabs too, so that the arrow keys go to the screen.
+// This takes the focus off the tabs too, so that the arrow keys go to the screen. On a phone,
+// it also brings the picture back into view.
 pub fn enter(screen: Screen) {
   select(screen)
   Window.focus("screen")
+  Window.scroll_to("top")
+}
+
+pub fn visit(wall: Size) {
+  enter(:walls)
+  pilot.fly_to(wall)
 }

@@ -22,3 +22,9 @@
   gap: 0.75rem;
   pointer-events: none;
 }
+
+/* On a small screen, the question takes the flight buttons' place. */
+@media (max-width: 60rem) {
+  .dashboard { inset: auto 0.4rem 0.4rem }
+  .dashboard.asking :global(.pad) { display: none }
+}

@@ -59,7 +59,7 @@ pub view Cockpit() {
       "{pilot.camera.eye.z.to_fixed(0)} m up, facing {compass_point(pilot.camera.heading)}"
     </p>
     <Minimap/>
-    <div class="dashboard">
+    <div class="dashboard" class.asking={pilot.wall_at_hand is not none}>
       <FlightPad/>
       if pilot.wall_at_hand is some(wall) {
         <Question wall={wall} outcrop={expedition.canyon.outcrops[wall]}/>

@@ -6,7 +6,6 @@ import ../screens
 import ../space { Point, compass_point }
 import ../survey/crown { Trail }
 import ./names { Name }
-import ./photos { visit }
 
 fn course(from: Point, to: Point) -> Text {
   "{to.map_distance_to(from).to_fixed(0)} m {compass_point(to.minus(from).bearing())}"
@@ -99,7 +98,7 @@ view Tip(advice: Advice) {
     :follow_your_trail => <p>"Your trail was sound, but this hole was too far from its end."</p>
     :look_again(wall) => {
       <p>"The driller leafs through your notes, and frowns at wall {wall + 1}."</p>
-      <button on.click={visit(wall)}>"Look at it again"</button>
+      <button on.click={screens.visit(wall)}>"Look at it again"</button>
     }
     :read_more_walls => {
       <p>"There were walls that you hadn't read."</p>

@@ -37,7 +37,7 @@ pub view FieldMap() {
       role="img"
       aria-label="Map of the land around the pipe's root"
       on.mount={show_picture(element, open_studio().map(rig.field, 1000))}
-      on.click={place_rig(event)}
+      on.pointerup={if event.button == 0 { place_rig(event) }}
     ></canvas>
     <svg viewBox="0 0 100 100" aria-hidden="true">
       for leg in rig.trail?.legs else [] {

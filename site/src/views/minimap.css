@@ -12,3 +12,6 @@
 canvas, svg { position: absolute; inset: 0; width: 100%; height: 100% }
 svg { fill: white; stroke: var(--night); stroke-width: 0.9; pointer-events: none }
 .minimap .placed { width: 1.15rem; height: 1.15rem; border-width: 1px; font-size: 0.7rem }
+
+/* A small screen needs the room for labels. */
+@media (max-width: 60rem), (max-height: 36rem) { .minimap { display: none } }

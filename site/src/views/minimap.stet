@@ -17,7 +17,7 @@ pub view Minimap() {
   live pins = spread_out(expedition.canyon.outcrops.map(outcrop => outcrop.wall.center), 270.0)
   live craft = whole_land.spot_of(pilot.camera.eye)
 
-  <div class="minimap wide-only">
+  <div class="minimap">
     <canvas
       role="img"
       aria-label="Map of the canyons"

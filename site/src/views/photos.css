@@ -46,3 +46,8 @@ canvas { display: block; width: 100% }
 }
 
 .clash .verdict { background: #c2341f }
+
+/* On a phone they're in one row that scrolls, which leaves the list in view. */
+@media (max-width: 60rem) and (orientation: portrait) {
+  .photos { grid: auto / auto-flow max(10rem, 29%); overflow-x: auto }
+}

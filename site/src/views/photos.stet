@@ -6,17 +6,11 @@ import ../flight/camera { Camera }
 import ../flight/trip { camera_at }
 import ../paint/color { Picture }
 import ../paint/vista { Strip }
-import ../pilot
 import ../screens
 import ./canvases { open_studio, show_picture }
 import ./names { NoteText }
 
 const print = Strip { width: 540, height: 360, left: 0, columns: 540 }
-
-pub fn visit(wall: Size) {
-  screens.enter(:walls)
-  pilot.fly_to(wall)
-}
 
 pub view Photos() {
   var pictures: List<Frozen<Picture>> = []
@@ -41,7 +35,11 @@ view Photo(wall: Size, picture: Frozen<Picture>?) {
   if expedition.notebook.note_on(wall) is some(note) {
     agrees = expedition.notebook.agrees_with(note)
     <li class.clash={not agrees}>
-      <button class="plain print" aria-label="Go back to wall {wall + 1}" on.click={visit(wall)}>
+      <button
+        class="plain print"
+        aria-label="Go back to wall {wall + 1}"
+        on.click={screens.visit(wall)}
+      >
         if picture is some(developed) {
           <canvas on.mount={show_picture(element, developed)}></canvas>
         }
@@ -57,6 +55,8 @@ view Photo(wall: Size, picture: Frozen<Picture>?) {
       </span>
     </li>
   } else {
-    <li class="unread"><button on.click={visit(wall)}>"Go and read wall {wall + 1}"</button></li>
+    <li class="unread">
+      <button on.click={screens.visit(wall)}>"Go and read wall {wall + 1}"</button>
+    </li>
   }
 }

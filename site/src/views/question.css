@@ -20,6 +20,7 @@ h2 { font-size: 1.25rem }
 .leader circle { fill: white; stroke: var(--night); stroke-width: 1.5 }
 
 .tag {
+  z-index: 1;
   padding: 0.15rem 0.55rem;
   border-radius: 0.3rem;
   font-size: 0.85rem;
@@ -30,3 +31,12 @@ h2 { font-size: 1.25rem }
   box-shadow: 0 1px 5px rgb(0 0 0 / 0.45);
   pointer-events: none;
 }
+
+@media (max-width: 60rem), (max-height: 36rem) {
+  .question { gap: 0.2rem; padding: 0.5rem 0.6rem; font-size: 0.8rem }
+  h2 { font-size: 1rem }
+  .row { --gap: 0.35rem }
+  button { padding-inline: 0.45rem; font-size: 0.78rem }
+}
+
+@media (max-height: 26rem) { .question p { font-size: 0.7rem } }

@@ -15,3 +15,5 @@ canvas { width: 100%; height: 100%; object-fit: contain }
 .chapters button { display: block; width: 100%; padding: 0.55rem 0.7rem; border-radius: 0.4rem; text-align: left }
 .chapters button:hover { background: #ecdcba }
 .chapters button[aria-current="true"] { background: var(--gold) }
+
+@media (max-width: 60rem) and (orientation: portrait) { .replay { max-height: 110vw } }

@@ -1,6 +1,7 @@
 // The notebook's page of walls.
 import ../expedition
 import ../pilot
+import ../screens
 import ./names { NoteText }
 
 pub view WallNotes() {
@@ -24,7 +25,7 @@ pub view WallNotes() {
           <button
             class="plain"
             aria-current={pilot.wall_at_hand == wall}
-            on.click={pilot.fly_to(wall)}
+            on.click={screens.visit(wall)}
           >
             <span class="pin" class.noted={found is not none}>"{wall + 1}"</span>
             " "
