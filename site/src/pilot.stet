@@ -14,6 +14,7 @@ var journey: Trip? = none
 pub var held: List<Control> = []
 
 pub live camera = @craft.camera
+pub live is_on_autopilot = @journey is not none
 
 // The walls that the autopilot passes on its way aren't asked about.
 pub live wall_at_hand = if @journey is none {

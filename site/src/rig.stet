@@ -13,6 +13,13 @@ pub live field = Chart { center: @root, span: 1680.0 }
 // Where the crown went, if her order of events is right.
 pub live trail = trail_of(expedition.notebook.theory(expedition.canyon))
 
+// The end of that trail, unless it never leaves the root.
+pub live guess: Point? = if @trail is some(found) and found.end.map_distance_to(@root) > 0.0 {
+  found.end
+} else {
+  none
+}
+
 pub var place: Point? = none
 
 pub live can_drill = @place is some(spot)

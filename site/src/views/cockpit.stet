@@ -10,7 +10,7 @@ import ../space { compass_point }
 import ./controls { FlightPad }
 import ./minimap { Minimap }
 import ./pins { PinsInSight }
-import ./question { Labels, Question }
+import ./question { Invitation, Labels, Question }
 import ./windshield { Windshield }
 
 live lens = pilot.camera.lens(F64(max(windshield.size.0, 1)), F64(max(windshield.size.1, 1)))
@@ -63,6 +63,8 @@ pub view Cockpit() {
       <FlightPad/>
       if pilot.wall_at_hand is some(wall) {
         <Question wall={wall} outcrop={expedition.canyon.outcrops[wall]}/>
+      } else if not pilot.is_on_autopilot {
+        <Invitation/>
       }
     </div>
   </section>

@@ -17,6 +17,8 @@ table control_for(code: Str) -> Control? {
 }
 
 pub fn press_key(event: KeyEvent) {
+  // A Mac doesn't report keys that are let go while Command is down.
+  if event.meta { pilot.release_all() }
   if event.in_text_field or event.ctrl or event.meta or event.alt { return }
   control = control_for(event.code) else return
   event.prevent_default()

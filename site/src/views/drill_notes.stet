@@ -63,7 +63,11 @@ view TrailNotes(trail: Trail) {
 view RigControls(holes_left: Int) {
   <p class="rig-place">
     if rig.place is some(place) {
-      "The rig is {course(rig.root, place)} of the root."
+      if place.map_distance_to(rig.root) < 1.0 {
+        "The rig is over the root."
+      } else {
+        "The rig is {course(rig.root, place)} of the root."
+      }
       if not rig.can_drill and not rig.drill.running { " Move it to drill again." }
     } else {
       "Click the map to place the rig, or use the arrow keys."
@@ -73,6 +77,9 @@ view RigControls(holes_left: Int) {
     <button class="primary" disabled={not rig.can_drill} on.click={rig.drill()}>
       "Drill here"
     </button>
+    if rig.guess is some(end) {
+      <button on.click={rig.move_to(end)}>"Follow my trail"</button>
+    }
     <span>"{holes_left.with_noun("hole", "holes")} left"</span>
   </div>
 }

@@ -30,6 +30,8 @@ test "the trail follows her order, whether it's right or wrong" {
   expect tab.texts(css(".legs li"))
     == ["Turquoise Fault moved it 246 m southeast.", "Raven Fault moved it 256 m southeast."]
   expect guess_on_map(tab) == (346.0, -347.0)
+  tab.click("Follow my trail")
+  expect tab.is_visible("The rig is 490 m southeast of the root.")
 }
 
 test "a hole over the crown brings up a blue stripe, at the depth that its log gives" {

@@ -48,8 +48,8 @@ pub view FieldMap() {
       <text x="92" y="6">"N ↑"</text>
     </svg>
     <Marker place={rig.root} class="root" caption="Root"><Icon name={icons.circle_dot}/></Marker>
-    if rig.trail is some(trail) and trail.end.map_distance_to(rig.root) > 0.0 {
-      <Marker place={trail.end} class="guess" caption="Crown?"><Icon name={icons.gem}/></Marker>
+    if rig.guess is some(end) {
+      <Marker place={end} class="guess" caption="Crown?"><Icon name={icons.gem}/></Marker>
     }
     for index, hole in expedition.drilling.holes key index {
       <Marker place={hole.place()} class="hole">"{index + 1}"</Marker>

@@ -16,7 +16,9 @@ pub view Ordering() {
         "There's nothing to put in order yet. Events appear here as you read them from the walls."
       </p>
     } else {
-      <p>"Drag the events until every photograph agrees."</p>
+      <p>
+        "Drag the events until every photograph agrees. As in a cliff, what came first goes lower."
+      </p>
       <div class="timeline">
         <small>"Youngest"</small>
         <Sortable
@@ -44,9 +46,13 @@ pub view Ordering() {
 }
 
 fn progress(notebook: Notebook, wall_count: Int) -> Text {
-  clashes = notebook.clashes().size
+  clashes = notebook.clashes()
   unread = wall_count - notebook.notes.size
-  if clashes > 0 { return "This order goes against {clashes} of your notes." }
+  if clashes.first() is some(note) {
+    return "This order goes against {clashes.size} of your notes. "
+      + "One puts the {note.older.title} below the {note.younger.title}."
+  }
+
   if unread > 0 {
     return "This fits your notes so far, with {unread.with_noun("wall", "walls")} still to read."
   }

@@ -21,7 +21,9 @@ test "a photograph disagrees until its two events are the right way round" {
   tab = open_without_flights()
   read_every_wall(tab)
   tab.click("Put them in order")
-  expect tab.is_visible("This order goes against 5 of your notes.")
+  expect tab.texts(css(".progress")) == [
+    "This order goes against 5 of your notes. One puts the Great Fold below the Slate-blue Sill.",
+  ]
   expect tab.texts(css(".clash .pin")) == ["1", "3", "4", "5", "6"]
   sort_events(tab)
   expect events(tab) == [

@@ -15,6 +15,14 @@ h2 { font-size: 1.25rem }
 .choice:hover { background: white }
 .choice[aria-pressed="true"] { background: var(--gold); box-shadow: 0 0 0 2px white }
 
+.invitation {
+  margin-left: auto;
+  padding: 0.7rem 1.2rem;
+  font-size: 1.05rem;
+  box-shadow: 0 0 0 2px var(--cream), 0 4px 16px rgb(0 0 0 / 0.5);
+  pointer-events: auto;
+}
+
 .leader { position: absolute; inset: 0; width: 100%; height: 100%; pointer-events: none }
 .leader line { stroke: white; stroke-width: 1.5; stroke-dasharray: 3 2 }
 .leader circle { fill: white; stroke: var(--night); stroke-width: 1.5 }

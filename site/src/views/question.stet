@@ -30,6 +30,15 @@ pub view Question(wall: Size, outcrop: Outcrop) {
   </section>
 }
 
+// What to do next, for someone who isn't at a wall.
+pub view Invitation() {
+  wall = expedition.next_unread_after(expedition.canyon.outcrops.size - 1) else return
+
+  <button class="primary invitation" on.click={pilot.fly_to(wall)}>
+    "Take me to wall {wall + 1}"
+  </button>
+}
+
 view Onward(wall: Size) {
   if expedition.next_unread_after(wall) is some(next) {
     <button class="primary end" on.click={pilot.fly_to(next)}>"Next wall"</button>

@@ -28,7 +28,8 @@ test "the question goes when she turns away" {
 
 test "the next wall is the next one that's unread, going round" {
   tab = open_without_flights()
-  answer(tab, 1, "Great Fold")
+  tab.click("Take me to wall 1")
+  tab.click(css(".choice", text: "Great Fold"))
   answer(tab, 6, "Raven Fault")
   tab.click("Next wall")
   expect tab.is_visible("Wall 2: which came first?")
