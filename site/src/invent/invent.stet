@@ -124,8 +124,14 @@ fn Draft.try_to_place(
 
   younger = next?.feature else return true
   outcrop = read_wall(@history, terrain, wall, feature, younger) else return false
-  if not @outcrops.all(other => other.is_shown(@history, terrain)) { return false }
-  @outcrops.push(outcrop)
+
+  // The new feature may have spoiled another wall, or be where one of its labels pointed.
+  var outcrops = List<Outcrop>()
+  for other in @outcrops {
+    outcrops.push(other.reread(@history, terrain) else return false)
+  }
+
+  @outcrops = outcrops + [outcrop]
   true
 }
 

@@ -1,11 +1,22 @@
+import ../flight/trip { camera_at }
+import ../game/questions { wall_in_view }
+import ../game/samples { canyon_numbered }
 import ../rock/core { material_of }
 
 test "an invented canyon's walls can be read only one way, and none shows any ore" {
   set_time_limit(120s)
-  canyon = invent(each(1, 2, 5, 12))
+
+  // In the last three, a fault runs through the spot that a fold's label would otherwise mark.
+  expect_sound(each(1, 2, 5, 12, 104, 464, 826))
+}
+
+// slow/every-canyon.sh calls this for every number.
+fn expect_sound(number: CanyonNumber) {
+  canyon = canyon_numbered(number)
   (history, terrain) = (canyon.history, canyon.terrain)
   expect canyon.outcrops.size == history.size - 1
-  for outcrop in canyon.outcrops {
+  for wall, outcrop in canyon.outcrops {
+    expect wall_in_view(canyon, camera_at(outcrop.wall)) == wall
     expect read_wall(history, terrain, outcrop.wall, outcrop.younger.feature, outcrop.older.feature)
       is none
     for label in [outcrop.older, outcrop.younger] {

@@ -59,8 +59,12 @@ pub fn read_wall(
   }
 }
 
+pub fn Outcrop.reread(self, history: [Event], terrain: Terrain) -> Outcrop? {
+  read_wall(history, terrain, @wall, @older.feature, @younger.feature)
+}
+
 pub fn Outcrop.is_shown(self, history: [Event], terrain: Terrain) -> Bool {
-  read_wall(history, terrain, @wall, @older.feature, @younger.feature) is not none
+  @reread(history, terrain) is not none
 }
 
 // The younger feature runs unbroken from one side of the sketch to the other. The older one comes
