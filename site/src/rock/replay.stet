@@ -19,7 +19,7 @@ pub fn era_at(history: [Event], time: F64) -> Era {
   done = time.to_int_clamped(0, history.size)
   share = ease(0.1, 0.9, time - F64(done))
   if done == history.size {
-    return Era { history, plain: mix(highest_ground, 0.0, share), is_carving: true }
+    return Era { history, plain: mix(highest_ground, 0.0, share), is_carving: share > 0.0 }
   }
 
   is_capped = history[..done].any(event => event.feature == :pale_beds)

@@ -16,3 +16,4 @@ test "halfway through a fault, the rock has slipped half as far" {
 }
 
 expect era_at(story, 7.0) == Era { history: story, plain: 0.0, is_carving: true }
+expect not era_at(story, 6.0).is_carving
