@@ -1,0 +1,35 @@
+import test_tabs { css }
+import ./player { answer, drill_at, field_map, open_without_flights }
+
+with test_tabs
+
+test "where the map shows the river, a core is only 20 m long" {
+  set_time_limit(120s)
+  tab = open_without_flights()
+  drill_at(tab, -118.0, -156.0)
+  expect tab.texts(css(".log li")).last()?.contains("–20 m") == true
+  size = tab.bounding_box(field_map).width
+  river = tab.color_at(field_map, size * (0.5 - 118.0 / 1680.0), size * (0.5 + 156.0 / 1680.0))
+  expect river.b > river.r + 40
+}
+
+test "the arrow and the scales are true to the map and the rack" {
+  set_time_limit(120s)
+  tab = open_without_flights()
+  answer(tab, 4, "Diamond Pipe")
+  tab.click("Order the events")
+  player.move_event(tab, "Diamond Pipe", "down", 1)
+  tab.click("Drill")
+
+  // The Turquoise Fault slips southeast, which is down and to the right.
+  (root, arrow) = (tab.bounding_box(css(".root")), tab.bounding_box(css(".arrow")))
+  expect arrow.x > root.x and arrow.y > root.y
+  expect arrow.overlaps(root) and arrow.overlaps(tab.bounding_box(css(".guess")))
+
+  bar = tab.bounding_box(css(".scale")).width / tab.bounding_box(field_map).width
+  expect (bar * 1680.0).is_near(200.0, 1.0)
+  expect tab.texts(css(".depths small")).last() == "400 m"
+  ticks = tab.bounding_boxes(css(".depths small"))
+  share = (ticks[4].y - ticks[0].y) / tab.bounding_boxes(css(".slot"))[0].height
+  expect (share * 470.0).is_near(400.0, 1.0)
+}
