@@ -27,6 +27,9 @@ main { outline: 0; display: grid; grid-template: minmax(0, 1fr) / minmax(0, 1fr)
 
 .waiting { grid-area: 1 / 1 / -1 / -1; place-self: center; font: italic 1.5rem var(--font-heading) }
 
+/* A flight button's tip covers the button above, which still has to be pressed. */
+[role="tooltip"] { pointer-events: none }
+
 /* The picture that each screen is built around. */
 .stage { position: relative; overflow: clip; min-width: 0 }
 

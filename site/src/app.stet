@@ -1,5 +1,6 @@
 import site
 import widgets/tabs
+import widgets/tooltips
 import ./rig
 import ./screens { Screen }
 import ./views/cockpit { Cockpit }
@@ -36,6 +37,7 @@ view Page() {
         }
       </main>
     </tabs.Panel>
+    <tooltips.Tooltips/>
   </div>
 }
 

@@ -49,7 +49,7 @@ view PadButton(control: Control, label: Str, children: view()) {
   <button
     tabindex="-1"
     aria-label={label}
-    title={label}
+    data-tip={label}
     class.held={pilot.held.has(control)}
     on.pointerdown={if event.button == 0 { pilot.hold(control) }}
     on.pointerup={pilot.release(control)}
