@@ -2,18 +2,20 @@ import ../flight/trip { camera_at }
 import ../game/questions { wall_in_view }
 import ../game/samples { canyon_numbered }
 import ../rock/core { material_of }
+import ./fingerprints { fingerprint, recorded_fingerprint }
 
-test "an invented canyon's walls can be read only one way, and none shows any ore" {
+test "a canyon is as it always was, its walls can be read only one way, and no ore shows" {
   set_time_limit(120s)
 
   // In the last three, a fault runs through the spot that a fold's label would otherwise mark.
-  expect_sound(each(1, 2, 5, 12, 104, 464, 826))
+  expect_sound(each(1, 2, 5, 12, 48, 104, 464, 826))
 }
 
 // slow/every-canyon.sh calls this for every number.
 fn expect_sound(number: CanyonNumber) {
   canyon = canyon_numbered(number)
   (history, terrain) = (canyon.history, canyon.terrain)
+  expect fingerprint(canyon) == recorded_fingerprint(number)
   expect canyon.outcrops.size == history.size - 1
   for wall, outcrop in canyon.outcrops {
     expect wall_in_view(canyon, camera_at(outcrop.wall)) == wall
