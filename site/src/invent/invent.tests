@@ -4,18 +4,25 @@ import ../game/samples { canyon_numbered }
 import ../rock/core { material_of }
 import ./fingerprints { fingerprint, recorded_fingerprint }
 
-test "a canyon is as it always was, its walls can be read only one way, and no ore shows" {
+test "an invented canyon is a fair puzzle, and is as it always was" {
   set_time_limit(120s)
 
-  // In the last three, a fault runs through the spot that a fold's label would otherwise mark.
+  // In 48, the inventor has to turn down a red herring that would mislead nobody. In 104, 464 and
+  // 826, a fault runs through the spot that a fold's label would otherwise mark.
   expect_sound(each(1, 2, 5, 12, 48, 104, 464, 826))
 }
 
 // slow/every-canyon.sh calls this for every number.
 fn expect_sound(number: CanyonNumber) {
   canyon = canyon_numbered(number)
-  (history, terrain) = (canyon.history, canyon.terrain)
+  expect_readable_walls(canyon)
+  expect_no_ore_in_view(canyon)
+  expect_every_fault_to_matter(canyon, red_herrings: if number == 1 { 0 } else { 1 })
   expect fingerprint(canyon) == recorded_fingerprint(number)
+}
+
+fn expect_readable_walls(canyon: Canyon) {
+  (history, terrain) = (canyon.history, canyon.terrain)
   expect canyon.outcrops.size == history.size - 1
   for wall, outcrop in canyon.outcrops {
     expect wall_in_view(canyon, camera_at(outcrop.wall)) == wall
@@ -28,13 +35,31 @@ fn expect_sound(number: CanyonNumber) {
       expect terrain.is_in_sight(outcrop.wall.eye, label.point)
     }
   }
+}
 
+fn expect_no_ore_in_view(canyon: Canyon) {
+  (history, terrain) = (canyon.history, canyon.terrain)
   trail = trail_of(history) else panic("every canyon has a pipe")
   for east in -600..600 by 2 {
     for north in -600..600 by 2 {
       ground = terrain.ground_at(trail.end.plus(Point { x: F64(east), y: F64(north) }))
       expect material_of(history, rock_at(history, ground)) != :ore
     }
+  }
+}
+
+// She drills a dry hole if she puts any one fault just on the wrong side of the pipe.
+fn expect_every_fault_to_matter(canyon: Canyon, red_herrings: Int) {
+  history = canyon.history
+  pipe = history.find_where(event => event.feature == :pipe) else panic("every canyon has a pipe")
+  expect history[..pipe].count(event => event.feature.kind == :fault) == red_herrings
+  for index, event in history {
+    if event.feature.kind != :fault { continue }
+    var theory = copy history
+    misplaced = theory.remove(index)
+    theory.insert(pipe, misplaced)
+    guess = trail_of(theory)?.end else panic("the pipe is still there")
+    expect canyon.core_at(guess).meters_of_ore(history) == 0
   }
 }
 
