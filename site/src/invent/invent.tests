@@ -8,8 +8,9 @@ test "an invented canyon is a fair puzzle, and is as it always was" {
   set_time_limit(120s)
 
   // In 48, the inventor has to turn down a red herring that would mislead nobody. In 104, 464 and
-  // 826, a fault runs through the spot that a fold's label would otherwise mark.
-  expect_sound(each(1, 2, 5, 12, 48, 104, 464, 826))
+  // 826, a fault runs through the spot that a fold's label would otherwise mark. In 246 and 303,
+  // that spot is on the soil of a mesa and on a river bank.
+  expect_sound(each(1, 2, 5, 12, 48, 104, 246, 303, 464, 826))
 }
 
 // slow/every-canyon.sh calls this for every number.
@@ -33,6 +34,7 @@ fn expect_readable_walls(canyon: Canyon) {
       expect history[rock.event].feature
         == (if label.feature == :fold { :red_beds } else { label.feature })
       expect terrain.is_in_sight(outcrop.wall.eye, label.point)
+      expect 30.0 <= label.point.z <= 335.0 and label.point.distance_to(outcrop.wall.center) < 200.0
     }
   }
 }

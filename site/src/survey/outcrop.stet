@@ -100,7 +100,8 @@ fn read_fold(sketch: Sketch, older: Feature, younger: Feature) -> (Cell, Cell)? 
   layer = sketch.cells_where(other => other == older or other == younger)
   if (try bend(beds)) < plain_bend { return none }
 
-  crest = try beds.max_by(cell => cell.lift - F64(cell.ring()))
+  crest =
+    try beds.max_by(cell => (sketch.wall.is_bare_at(cell.point), cell.lift - F64(cell.ring())))
   layer_cell = try label_cell(sketch, layer, crest)
   layer_bend = try bend(layer)
   if younger == :fold and layer_bend >= plain_bend { return (layer_cell, crest) }
@@ -115,10 +116,11 @@ fn bend(layer: [Cell]) -> F64? {
   (try lifts.max()) - (try lifts.min())
 }
 
-// A cell that's near the label ring, well inside its feature, and far from `other`.
+// A cell of bare rock that's near the label ring, well inside its feature, and far from `other`.
 fn label_cell(sketch: Sketch, piece: [Cell], other: Cell) -> Cell? {
   piece.max_by(
     cell => (
+      sketch.wall.is_bare_at(cell.point),
       -(cell.ring() - label_ring).abs(),
       sketch.around(cell, 2).count(near => near.feature == cell.feature),
       (cell.column - other.column).abs() + (cell.row - other.row).abs(),

@@ -1,7 +1,7 @@
 // What someone hovering in front of a wall can see of it. A sketch holds no ages, so whatever is
 // concluded from one could be concluded by the player too.
 import math { pi }
-import ../land/terrain { Terrain }
+import ../land/terrain { Terrain, cliff_foot, rim_height }
 import ../rock/beds { bed_at }
 import ../rock/events { Event }
 import ../rock/features { Feature }
@@ -15,11 +15,19 @@ const middle = side / 2
 // A piece of cliff, and the place from which to look at it.
 pub data Wall { eye: Point, center: Point }
 
+// Rock that's further than this from a wall's center belongs to some other cliff, seen past its end.
+const wall_reach = 200.0
+
+// Whether a point on the ground is bare rock of this wall, and not under scree, water or soil.
+pub fn Wall.is_bare_at(self, point: Point) -> Bool {
+  cliff_foot <= point.z <= rim_height and point.distance_to(@center) < wall_reach
+}
+
 // `lift` is how far the rock has been raised since it formed, which shows as a bend in its layers.
 pub data Cell { column: Int, row: Int, point: Point, feature: Feature, bed: Int, lift: F64 }
 
 // The cells go row by row. One is none where it shows sky or basement.
-pub type Sketch { cells: List<Cell?> }
+pub type Sketch { pub readonly wall: Wall, cells: List<Cell?> }
 
 pub fn Sketch.new(
   history: [Event],
@@ -39,7 +47,7 @@ pub fn Sketch.new(
     }
   }
 
-  Sketch { cells }
+  Sketch { wall, cells }
 }
 
 fn cell_at(history: [Event], point: Point, column: Int, row: Int) -> Cell? {
