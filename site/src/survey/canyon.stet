@@ -4,9 +4,11 @@ import ../land/terrain { Terrain }
 import ../rock/core { Core, drill }
 import ../rock/events { Event }
 import ../rock/features { Feature }
+import ../rock/history { rock_at }
 import ../space { Point }
-import ./crown { can_be_struck }
-import ./outcrop { Outcrop }
+import ./crown { can_be_struck, is_buried, is_well_hidden, meters_of_ore_under, trail_of }
+import ./outcrop { Label, Outcrop }
+import ./sketch { Wall }
 
 pub type Canyon {
   pub readonly history: List<Event>,
@@ -16,11 +18,20 @@ pub type Canyon {
   // Each outcrop is one question for the player. Its wall shows the answer, which is the true one.
   claim every outcrop in @outcrops { outcrop.is_shown(@history, @terrain) }
   claim every outcrop in @outcrops { is_true_to(outcrop, @history) }
+  claim every outcrop in @outcrops {
+    is_on_its_feature(outcrop.older, outcrop.wall, @history)
+      and is_on_its_feature(outcrop.younger, outcrop.wall, @history)
+  }
   // Each event shares a wall with the next.
   claim every index in 1..@history.size {
     has_wall_for(@outcrops, @history[index - 1].feature, @history[index].feature)
   }
-  claim can_be_struck(@history, @terrain)
+  // The crown has been moved twice. Its trail leads to diamonds, and there are none over the root.
+  claim trail_of(@history) is some(trail)
+    and trail.legs.filter(leg => leg.length() > 0.0).size >= 2
+    and meters_of_ore_under(@history, @terrain, trail.end) >= 30
+    and meters_of_ore_under(@history, @terrain, trail.start) == 0
+  claim is_buried(@history, @terrain)
 
 // Returns none if this wouldn't be a fair puzzle.
 pub fn Canyon.checked(
@@ -30,13 +41,14 @@ pub fn Canyon.checked(
 ) -> Canyon? {
   if not outcrops.all(outcrop => outcrop.is_shown(history, terrain)) { return none }
   if not outcrops.all(outcrop => is_true_to(outcrop, history)) { return none }
+  if not outcrops.all(outcrop => is_labeled_rightly(outcrop, history)) { return none }
   for index in 1..history.size {
     if not has_wall_for(outcrops, history[index - 1].feature, history[index].feature) {
       return none
     }
   }
 
-  if not can_be_struck(history, terrain) { return none }
+  if not can_be_struck(history, terrain) or not is_well_hidden(history, terrain) { return none }
   Canyon { history, terrain, outcrops }
 }
 
@@ -49,6 +61,18 @@ pub fn comes_before(order: [Feature], older: Feature, younger: Feature) -> Bool 
 
 fn is_true_to(outcrop: Outcrop, history: [Event]) -> Bool {
   comes_before(history.map(event => event.feature), outcrop.older.feature, outcrop.younger.feature)
+}
+
+fn is_labeled_rightly(outcrop: Outcrop, history: [Event]) -> Bool {
+  is_on_its_feature(outcrop.older, outcrop.wall, history)
+    and is_on_its_feature(outcrop.younger, outcrop.wall, history)
+}
+
+// A fold has no rock of its own, so its label points at the beds that it bent.
+fn is_on_its_feature(label: Label, wall: Wall, history: [Event]) -> Bool {
+  rock = rock_at(history, label.point) else return false
+  wanted = if label.feature == :fold { Feature.red_beds } else { label.feature }
+  history[rock.event].feature == wanted and wall.is_bare_at(label.point)
 }
 
 fn has_wall_for(outcrops: [Outcrop], older: Feature, younger: Feature) -> Bool {

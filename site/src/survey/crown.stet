@@ -57,6 +57,7 @@ pub fn is_well_hidden(history: [Event], terrain: Terrain) -> Bool {
   trail = trail_of(history) else return false
   moves = trail.legs.filter(leg => leg.length() > 0.0)
   moves.size >= 2
+    and meters_of_ore_under(history, terrain, trail.start) == 0
     and moves.all(leg => leg.from.map_distance_to(trail.end) > 150.0)
     and moves.all(leg => meters_of_ore_under(history, terrain, leg.from) == 0)
     and is_buried(history, terrain)
@@ -64,7 +65,7 @@ pub fn is_well_hidden(history: [Event], terrain: Terrain) -> Bool {
 
 // Follows points 12 m apart from all through the crown. Each that's still ore needs more rock than
 // that over it and beside it, so that no ore between two of them can show.
-fn is_buried(history: [Event], terrain: Terrain) -> Bool {
+pub fn is_buried(history: [Event], terrain: Terrain) -> Bool {
   (neck, later) = eruption(history) else return false
   for east in -60..61 by 12 {
     for north in -60..61 by 12 {

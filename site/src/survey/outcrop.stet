@@ -63,8 +63,9 @@ pub fn Outcrop.reread(self, history: [Event], terrain: Terrain) -> Outcrop? {
   read_wall(history, terrain, @wall, @older.feature, @younger.feature)
 }
 
+// Whether reading its wall gives just this outcrop, labels and all.
 pub fn Outcrop.is_shown(self, history: [Event], terrain: Terrain) -> Bool {
-  @reread(history, terrain) is not none
+  @reread(history, terrain) == self
 }
 
 // The younger feature runs unbroken from one side of the sketch to the other. The older one comes

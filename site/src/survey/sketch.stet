@@ -15,7 +15,7 @@ const middle = side / 2
 // A piece of cliff, and the place from which to look at it.
 pub data Wall { eye: Point, center: Point }
 
-// Rock that's further than this from a wall's center belongs to some other cliff, seen past its end.
+// Rock that's further than this from a wall's center is on some other cliff, seen past its end.
 const wall_reach = 200.0
 
 // Whether a point on the ground is bare rock of this wall, and not under scree, water or soil.
