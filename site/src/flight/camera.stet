@@ -58,6 +58,11 @@ pub fn Lens.frames(self, pixel: Pixel) -> Bool {
   0.0 <= pixel.x <= @width and 0.0 <= pixel.y <= @height
 }
 
+// Whether a point falls within the picture, though it may be behind something.
+pub fn Lens.takes_in(self, point: Point) -> Bool {
+  @project(point) is some(pixel) and @frames(pixel)
+}
+
 test "facing north, east is to the right and south is out of sight" {
   lens = Camera { eye: Point { x: 0.0, y: 0.0 }, heading: 0.0 }.lens(500.0, 600.0)
   pixel = lens.project(Point { x: 10.0, y: 100.0, z: 20.0 }) else panic("it's ahead")

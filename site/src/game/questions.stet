@@ -1,21 +1,31 @@
 // When the player is asked about a wall, and what she's told about how to read it.
 import ../flight/camera { Camera }
-import ../land/terrain { Terrain }
 import ../rock/features { Feature }
+import ../space { Point }
 import ../survey/canyon { Canyon }
-import ../survey/outcrop { Outcrop }
+import ../survey/outcrop { Outcrop, extent_to_read, read_wall }
+import ../survey/sketch { Wall }
 
-// The wall to ask about, which is the nearest one that she has a good view of.
-pub fn wall_in_view(canyon: Canyon, camera: Camera) -> Size? {
+// A wall is asked about only within this many meters of its hovering place.
+const asking_range = 120.0
+
+// The wall to ask about, which is the nearest that she can read in a picture of this size.
+pub fn wall_in_view(canyon: Canyon, camera: Camera, width: F64, height: F64) -> Size? {
   claim if result is some(wall) {
     wall < canyon.outcrops.size and canyon.outcrops[wall].is_shown(canyon.history, canyon.terrain)
   }
 
+  claim if result is some(wall) { can_be_read_from(camera.eye, canyon, canyon.outcrops[wall]) }
+  claim if result is some(wall) {
+    can_see(canyon.outcrops[wall].older.point, canyon, camera, width, height)
+      and can_see(canyon.outcrops[wall].younger.point, canyon, camera, width, height)
+  }
+
   var nearest: Size? = none
-  var least_distance = 120.0
+  var least_distance = asking_range
   for wall, outcrop in canyon.outcrops {
     distance = camera.eye.distance_to(outcrop.wall.eye)
-    if distance < least_distance and has_good_view(canyon.terrain, camera, outcrop) {
+    if distance < least_distance and has_good_view(canyon, outcrop, camera, width, height) {
       (nearest, least_distance) = (wall, distance)
     }
   }
@@ -23,13 +33,46 @@ pub fn wall_in_view(canyon: Canyon, camera: Camera) -> Size? {
   nearest
 }
 
-fn has_good_view(terrain: Terrain, camera: Camera, outcrop: Outcrop) -> Bool {
-  off_center = outcrop.wall.center.minus(camera.eye).bearing() - camera.heading
-  slope = (outcrop.wall.center.z - camera.eye.z) / outcrop.wall.center.map_distance_to(camera.eye)
-  off_center.cos() > 0.92
-    and (slope - camera.tilt).abs() < 0.42
-    and terrain.is_in_sight(camera.eye, outcrop.older.point)
-    and terrain.is_in_sight(camera.eye, outcrop.younger.point)
+spec fn can_be_read_from(eye: Point, canyon: Canyon, outcrop: Outcrop) -> Bool {
+  wall = Wall { ..outcrop.wall, eye }
+  read_wall(canyon.history, canyon.terrain, wall, outcrop.older.feature, outcrop.younger.feature)
+    is not none
+}
+
+// The point is on the screen, and no ground is in the way.
+spec fn can_see(point: Point, canyon: Canyon, camera: Camera, width: F64, height: F64) -> Bool {
+  camera.lens(width, height).project(point) is some(pixel)
+    and 0.0 <= pixel.x <= width
+    and 0.0 <= pixel.y <= height
+    and canyon.terrain.is_in_sight(camera.eye, point)
+}
+
+// This runs for each frame of a flight, so the costly checks come last.
+fn has_good_view(
+  canyon: Canyon,
+  outcrop: Outcrop,
+  camera: Camera,
+  width: F64,
+  height: F64,
+) -> Bool {
+  (older, younger) = (outcrop.older, outcrop.younger)
+  from_here = Wall { eye: camera.eye, center: outcrop.wall.center }
+  (across, up) = extent_to_read(older.feature, younger.feature)
+  lens = camera.lens(width, height)
+  is_facing(camera, outcrop.wall)
+    and from_here.corners(across, up).all(corner => lens.takes_in(corner))
+    and lens.takes_in(older.point)
+    and lens.takes_in(younger.point)
+    and canyon.terrain.is_in_sight(camera.eye, older.point)
+    and canyon.terrain.is_in_sight(camera.eye, younger.point)
+    and read_wall(canyon.history, canyon.terrain, from_here, older.feature, younger.feature)
+      is not none
+}
+
+fn is_facing(camera: Camera, wall: Wall) -> Bool {
+  off_center = wall.center.minus(camera.eye).bearing() - camera.heading
+  slope = (wall.center.z - camera.eye.z) / wall.center.map_distance_to(camera.eye)
+  off_center.cos() > 0.92 and (slope - camera.tilt).abs() < 0.42
 }
 
 // Advice on telling two features' ages apart. It's the same whichever of them is the older.

@@ -26,7 +26,11 @@ fn expect_readable_walls(canyon: Canyon) {
   (history, terrain) = (canyon.history, canyon.terrain)
   expect canyon.outcrops.size == history.size - 1
   for wall, outcrop in canyon.outcrops {
-    expect wall_in_view(canyon, camera_at(outcrop.wall)) == wall
+    // The autopilot leads to a question on any screen. The last shape here takes in the least.
+    for (width, height) in [(912.0, 749.0), (390.0, 526.0), (3000.0, 300.0), (820.0, 800.0)] {
+      expect wall_in_view(canyon, camera_at(outcrop.wall), width, height) == wall
+    }
+
     expect read_wall(history, terrain, outcrop.wall, outcrop.younger.feature, outcrop.older.feature)
       is none
     for label in [outcrop.older, outcrop.younger] {

@@ -31,6 +31,11 @@ pub fn Outcrop.choices(self) -> (Label, Label) {
   }
 }
 
+// The width and height of the piece of wall that's judged. A fold takes more room to show.
+pub fn extent_to_read(first: Feature, second: Feature) -> (F64, F64) {
+  if first == :fold or second == :fold { (240.0, 110.0) } else { (90.0, 90.0) }
+}
+
 // Returns none unless the wall plainly shows that `older` came before `younger`.
 pub fn read_wall(
   history: [Event],
@@ -40,7 +45,7 @@ pub fn read_wall(
   younger: Feature,
 ) -> Outcrop? {
   is_about_fold = older == :fold or younger == :fold
-  (width, height) = if is_about_fold { (240.0, 110.0) } else { (90.0, 90.0) }
+  (width, height) = extent_to_read(older, younger)
   sketch = Sketch(history, terrain, wall, width, height)
   strays = sketch.cells_where(other => other != older and other != younger and other.kind != :beds)
   in_the_way = strays.count(cell => is_about_fold or cell.ring() <= contact_ring)

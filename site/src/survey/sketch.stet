@@ -23,6 +23,16 @@ pub fn Wall.is_bare_at(self, point: Point) -> Bool {
   cliff_foot <= point.z <= rim_height and point.distance_to(@center) < wall_reach
 }
 
+// A level step of one meter to the right, as the wall is seen.
+fn Wall.right(self) -> Point { along(@center.minus(@eye).bearing() + pi / 2.0) }
+
+// The corners of the window through which a sketch of this size is drawn.
+pub fn Wall.corners(self, width: F64, height: F64) -> List<Point> {
+  (aside, up) = (@right().times(width / 2.0), Point { x: 0.0, y: 0.0, z: height / 2.0 })
+  (left, right) = (@center.minus(aside), @center.plus(aside))
+  [left.plus(up), right.plus(up), left.minus(up), right.minus(up)]
+}
+
 // `lift` is how far the rock has been raised since it formed, which shows as a bend in its layers.
 pub data Cell { column: Int, row: Int, point: Point, feature: Feature, bed: Int, lift: F64 }
 
@@ -36,7 +46,7 @@ pub fn Sketch.new(
   width: F64,
   height: F64,
 ) -> Sketch {
-  right = along(wall.center.minus(wall.eye).bearing() + pi / 2.0)
+  right = wall.right()
   var cells = List<Cell?>()
   for row in 0..side {
     level = wall.center.at_height(wall.center.z + height * F64(row - middle) / F64(side - 1))

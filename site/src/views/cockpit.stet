@@ -13,19 +13,18 @@ import ./pins { PinsInSight }
 import ./question { Invitation, Labels, Question }
 import ./windshield { Windshield }
 
-live lens = pilot.camera.lens(F64(max(windshield.size.0, 1)), F64(max(windshield.size.1, 1)))
-
 // The name of the bare rock at a pixel, if that's what is there.
 fn rock_name_at(pixel: Pixel) -> Text? {
   history = expedition.canyon.history
-  point = try expedition.canyon.terrain.sight(@lens.eye, @lens.eye.plus(@lens.ray(pixel)))
+  point =
+    try expedition.canyon.terrain.sight(pilot.lens.eye, pilot.lens.eye.plus(pilot.lens.ray(pixel)))
   if point.z < cliff_foot { return none }
   material_of(history, rock_at(history, point)).title()
 }
 
 // A drag pulls the scenery along with it, and a pinch or the wheel brings it closer.
 fn follow(motion: gestures.Motion) {
-  pilot.look(-motion.dx / @lens.focal_length, motion.dy / @lens.focal_length)
+  pilot.look(-motion.dx / pilot.lens.focal_length, motion.dy / pilot.lens.focal_length)
   pilot.advance(200.0 * motion.scale.ln())
 }
 
@@ -48,9 +47,9 @@ pub view Cockpit() {
       on.wheel.prevent={follow(gestures.wheel(event, always_zooms: true))}
     />
     if pilot.wall_at_hand is some(wall) {
-      <Labels outcrop={expedition.canyon.outcrops[wall]} lens={@lens}/>
+      <Labels outcrop={expedition.canyon.outcrops[wall]} lens={pilot.lens}/>
     } else {
-      <PinsInSight lens={@lens}/>
+      <PinsInSight lens={pilot.lens}/>
     }
     if @pointed_at is some(pixel) and rock_name_at(pixel) is some(name) {
       <span class="rock-name" style.left="{pixel.x}px" style.top="{pixel.y}px">{name}</span>

@@ -26,6 +26,23 @@ test "the question goes when she turns away" {
   expect tab.count(css(".question")) == 0 and tab.count(css(".tag")) == 0
 }
 
+// At this size, a drag of 122 pixels turns her 0.39 radians.
+test "a question goes when its wall runs off a phone's screen, and is back on a wider one" {
+  tab = open_without_flights()
+  tab.resize(390, 800)
+  tab.click(wall_row(1))
+  wait(500ms)
+  expect tab.is_visible("Wall 1: which came first?")
+  tab.point_at(sky_view, 200.0, 100.0)
+  tab.pointer_down()
+  tab.point_at(sky_view, 78.0, 100.0)
+  tab.pointer_up()
+  expect tab.count(css(".question")) == 0 and tab.count(css(".stage > .pin", text: "1")) == 1
+  tab.resize(900, 350)
+  wait(500ms)
+  expect tab.is_visible("Wall 1: which came first?")
+}
+
 test "the next wall is the next one that's unread, going round" {
   tab = open_without_flights()
   tab.click("Take me to wall 1")

@@ -4,18 +4,19 @@ import browser
 import ../flight/camera { Camera }
 import ../paint/studio { Studio }
 import ../paint/vista { Strip }
+import ../pilot
 import ./canvases { open_studio, stretch_picture }
 
 const strip_width = 60
 
 // The canvas's width and height on the page.
-pub var size = (0, 0)
+var size = (0, 0)
 
 pub view Windshield(camera: Camera, ...canvas) {
   live subject = (camera, @size)
 
   fn keep_painted(canvas: HTMLCanvasElement) {
-    ResizeObserver(_ => @size = (canvas.client_width, canvas.client_height)).observe(canvas)
+    ResizeObserver(_ => resize(canvas.client_width, canvas.client_height)).observe(canvas)
     studio = open_studio()
     var rough_pixels = 200_000.0
     loop {
@@ -46,6 +47,11 @@ pub view Windshield(camera: Camera, ...canvas) {
     on.mount={await keep_painted(element)}
     ...
   ></canvas>
+}
+
+fn resize(width: Int, height: Int) {
+  @size = (width, height)
+  pilot.resize_view(width, height)
 }
 
 fn next_budget(pixels: F64, frame_ms: F64) -> F64 {
