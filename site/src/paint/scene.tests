@@ -1,0 +1,82 @@
+// `read_wall` tells features apart by name, and the player only by color.
+import colors
+import ../land/samples { straight_canyon }
+import ../rock/beds { bed_at }
+import ../rock/events { Shape, Slab }
+import ../rock/features { Feature }
+import ../rock/samples as rocks { at }
+
+// A shape that fills all of the wall that's sampled.
+fn shape_of(feature: Feature) -> Shape {
+  slab = Slab { center: at(0.0, 0.0, 0.0), normal: at(0.0, 0.0, 1.0), thickness: 2000.0 }
+  match feature.kind {
+    :beds => :beds(0.0)
+    :sill | :dike => :sheet(slab)
+    :fault => :fault(slab, at(0.0, 0.0, 0.0))
+    :pipe => :pipe(at(0.0, 0.0, 1000.0))
+    :fold => panic("a fold has no rock of its own")
+  }
+}
+
+// A feature's average color along a cliff, at the middle of each of its first 20 beds.
+fn shades_of(edit scene: Scene, feature: Feature, facing: F64) -> List<Color> {
+  scene.history = [Event { feature, shape: shape_of(feature) }]
+  var shades = List<Color>()
+  var bed = bed_at(cliff_foot + 10.0)
+  for _ in 0..20 {
+    var average = hex(0)
+    for step in 0..50 {
+      point = at(F64(step) - 25.0, 0.0, bed.bottom + bed.thickness / 2.0)
+      ground = Ground { point, setback: 170.0, facing, level: 0.2, shadow_top: -100.0 }
+      average = average.toward(scene.color_of(ground), 1.0 / F64(step + 1))
+    }
+
+    shades.push(average)
+    bed = bed_at(bed.bottom + bed.thickness)
+  }
+
+  shades
+}
+
+// A screen also reflects the room, which washes out dark colors most. WCAG allows this much for it.
+const glare = 0.05
+
+// In Oklab, distance is how different two colors look. This much can just be noticed.
+const noticeable = 0.02
+
+fn as_seen(color: Color) -> Point {
+  bytes = [color.red, color.green, color.blue].map(part => {
+    shining = mix(glare, 1.0, colors.srgb_to_linear(part / 255.0))
+    u8((colors.linear_to_srgb(shining) * 255.0).to_int_clamped(0, 255))
+  })
+
+  (x, y, z) = colors.rgb(bytes[0], bytes[1], bytes[2]).to_oklab()
+  Point { x, y, z }
+}
+
+// One bed of a stack may be much like another feature, as long as most of them plainly aren't.
+fn can_tell_apart(first: [Point], second: [Point], are_both_beds: Bool) -> Bool {
+  gaps = first.flat_map(shade => second.map(other => shade.distance_to(other))).sorted()
+  gaps[gaps.size / 2] > 2.5 * noticeable and (are_both_beds or gaps[0] > noticeable)
+}
+
+fn lookalikes(facing: F64) -> List<(Feature, Feature)> {
+  var scene = Scene([], straight_canyon())
+  features = Feature.all.filter(feature => feature != :fold)
+  shades = features.map(feature => shades_of(edit scene, feature, facing).map(as_seen))
+  var pairs = List<(Feature, Feature)>()
+  for later, second in features {
+    for earlier, first in features[..later] {
+      are_both_beds = first.kind == :beds and second.kind == :beds
+      if not can_tell_apart(shades[earlier], shades[later], are_both_beds) {
+        pairs.push((first, second))
+      }
+    }
+  }
+
+  pairs
+}
+
+test "any two features can be told apart on a cliff, in deep shade or full sun" {
+  expect lookalikes(each(-0.5, 0.2, 0.8)) == []
+}
