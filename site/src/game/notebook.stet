@@ -31,6 +31,21 @@ pub fn Note.is_right(self, canyon: Canyon) -> Bool {
 // if the wall doesn't show that feature.
 pub fn Notebook.note(edit self, canyon: Canyon, wall: Size, older: Feature) {
   claim every note in @notes { note.fits(canyon) or (old @notes).has(note) }
+  claim if note_for(canyon, wall, older) is some(written) {
+    @notes == (old @notes).filter(note => note.wall != wall) + [written]
+  } else {
+    identical(self, old self)
+  }
+
+  // Her order gains just the note's events, and those that she had placed stay as they were.
+  claim if note_for(canyon, wall, older) is some(written) {
+    every feature: Feature {
+      @order.has(feature)
+        == ((old @order).has(feature) or feature == written.older or feature == written.younger)
+    }
+  }
+
+  claim @order.size >= (old @order).size and @order[@order.size - (old @order).size..] == old @order
 
   outcrop = canyon.outcrops.get(wall) else return
   (first, second) = outcrop.choices()
@@ -42,12 +57,28 @@ pub fn Notebook.note(edit self, canyon: Canyon, wall: Size, older: Feature) {
   if not @order.has(second.feature) { @order.insert(0, second.feature) }
 }
 
+// The note that stands for an answer, or none if the wall doesn't offer that answer.
+spec fn note_for(canyon: Canyon, wall: Size, answer: Feature) -> Note? {
+  outcrop = try canyon.outcrops.get(wall)
+  if answer == outcrop.older.feature {
+    return Note { wall, older: answer, younger: outcrop.younger.feature }
+  }
+
+  if answer == outcrop.younger.feature {
+    return Note { wall, older: answer, younger: outcrop.older.feature }
+  }
+
+  none
+}
+
 pub fn Notebook.note_on(self, wall: Size) -> Note? { @notes.first_where(note => note.wall == wall) }
 
 // Moves an event from one position in the order to another.
 pub fn Notebook.move(edit self, from: Size, to: Size) {
   require from < @order.size and to < @order.size
   claim is_permutation(@order, old @order) and @order[to] == (old @order)[from]
+  claim @order[..to] + @order[to + 1..] == (old @order)[..from] + (old @order)[from + 1..]
+  claim identical(@notes, old @notes)
 
   feature = @order.remove(from)
   @order.insert(to, feature)
@@ -59,6 +90,10 @@ pub fn Notebook.agrees_with(self, note: Note) -> Bool {
 
 // The notes that her order goes against. It's never marked against anything else.
 pub fn Notebook.clashes(self) -> List<Note> {
+  claim every note: Note {
+    result.has(note) == (@notes.has(note) and not comes_before(@order, note.older, note.younger))
+  }
+
   @notes.filter(note => not @agrees_with(note)).sorted_by(note => note.wall)
 }
 

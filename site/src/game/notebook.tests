@@ -42,3 +42,30 @@ test "a notebook from another canyon, or with a damaged order, doesn't fit" {
   expect not Notebook { ..notebook, order: true_order + true_order }.fits(canyon)
   expect not Notebook { ..notebook, notes: notebook.notes + notebook.notes }.fits(canyon)
 }
+
+type Step = answer(wall: u8, is_right: Bool) | drag(from: u8, to: u8)
+
+// A notebook that didn't fit would be thrown away at the next visit.
+test "whatever she writes is taken up again once it's saved" (steps: List<Step>) {
+  canyon = canyon_numbered(1)
+  var notebook = Notebook()
+  for step in steps {
+    match step {
+      :answer(pick, is_right) => {
+        wall = Int(pick) % canyon.outcrops.size
+        outcrop = canyon.outcrops[wall]
+        notebook.note(
+          canyon,
+          wall,
+          if is_right { outcrop.older.feature } else { outcrop.younger.feature },
+        )
+        expect notebook.note_on(wall).map(note => note.is_right(canyon)) == is_right
+      }
+      :drag(from, to) => if not notebook.order.is_empty() {
+        notebook.move(Int(from) % notebook.order.size, Int(to) % notebook.order.size)
+      }
+    }
+
+    expect notebook.fits(canyon) and json.decode<Notebook>(json.encode(notebook)) == notebook
+  }
+}

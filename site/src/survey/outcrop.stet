@@ -31,6 +31,15 @@ pub fn Outcrop.choices(self) -> (Label, Label) {
   }
 }
 
+// Had the two events come the other way round, the choices would be just the same.
+pub proof fn choices_give_nothing_away(wall: Wall, first: Label, second: Label) {
+  require first.feature != second.feature
+  claim identical(
+    Outcrop { wall, older: first, younger: second }.choices(),
+    Outcrop { wall, older: second, younger: first }.choices(),
+  )
+}
+
 // The width and height of the piece of wall that's judged. A fold takes more room to show.
 pub fn extent_to_read(first: Feature, second: Feature) -> (F64, F64) {
   if first == :fold or second == :fold { (240.0, 110.0) } else { (90.0, 90.0) }
