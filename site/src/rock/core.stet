@@ -1,4 +1,5 @@
 // A drill core: the rock under one spot, a meter at a time.
+import ../land/terrain { highest_ground }
 import ../space { Point }
 import ./events { Event }
 import ./features { Feature }
@@ -29,8 +30,14 @@ pub fn Material.title(self) -> Text {
 pub data Core { top: Point, slices: List<Rock?> }
 
 pub fn drill(history: [Event], top: Point) -> Core {
-  // Each slice is the rock that a cliff would show at that depth.
   claim identical(result.top, top)
+
+  // From any height that the ground can have, it reaches 20 m below the river, to within a meter.
+  claim if 0.0 <= top.z <= highest_ground {
+    top.z + 18.99 <= F64(result.slices.size) <= top.z + 20.01
+  }
+
+  // Each slice is the rock that a cliff would show at that depth.
   claim every depth in 0..result.slices.size {
     identical(result.slices[depth], rock_at(history, Point { ..top, z: top.z - F64(depth) - 0.5 }))
   }
@@ -46,6 +53,8 @@ pub fn drill(history: [Event], top: Point) -> Core {
 }
 
 pub fn Core.meters_of_ore(self, history: [Event]) -> Int {
+  claim (result > 0) == any slice in @slices { material_of(history, slice) == :ore }
+
   @slices.count(slice => material_of(history, slice) == :ore)
 }
 

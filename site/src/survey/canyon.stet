@@ -79,7 +79,12 @@ fn has_wall_for(outcrops: [Outcrop], older: Feature, younger: Feature) -> Bool {
   outcrops.any(outcrop => outcrop.older.feature == older and outcrop.younger.feature == younger)
 }
 
-pub fn Canyon.core_at(self, place: Point) -> Core { drill(@history, @terrain.ground_at(place)) }
+pub fn Canyon.core_at(self, place: Point) -> Core {
+  spec ground = Point { x: place.x, y: place.y, z: @terrain.height_at(place.x, place.y) }
+  claim identical(result, drill(@history, ground))
+
+  drill(@history, @terrain.ground_at(place))
+}
 
 // Nobody has to guess. If an order of all the events agrees with every wall, it's the true one.
 pub proof fn walls_settle_the_order(canyon: Canyon, order: [Feature], index: Size) {
