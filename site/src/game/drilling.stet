@@ -40,6 +40,15 @@ pub fn Drilling.drill(edit self, canyon: Canyon, notebook: Notebook, place: Poin
   claim result == not ((old self).is_over() or (old self).has_hole_at(place))
   claim if not result { identical(self, old self) }
 
+  // It uses up one hole, which is where she chose. The page takes a lack of advice for a strike.
+  claim if result {
+    @holes.last() is some(hole)
+      and identical(@holes[..@holes.size - 1], (old @holes)[..])
+      and identical((hole.east, hole.north), (place.x, place.y))
+      and hole.meters_of_ore == canyon.core_at(place).meters_of_ore(canyon.history)
+      and (hole.advice is none) == @has_struck()
+  }
+
   // A strike depends on the core alone, and not on what she believes.
   claim if result {
     @has_struck() == (canyon.core_at(place).meters_of_ore(canyon.history) > 0)
@@ -53,6 +62,17 @@ pub fn Drilling.drill(edit self, canyon: Canyon, notebook: Notebook, place: Poin
 }
 
 fn advise(canyon: Canyon, notebook: Notebook) -> Advice {
+  // She's never told that a right note is wrong, or that her notes were right when one wasn't.
+  claim if result is :look_again(wall) {
+    any note in notebook.notes {
+      note.wall == wall and note.older != canyon.outcrops.get(wall)?.older.feature
+    }
+  }
+
+  claim if result is :read_more_walls | :mend_your_order {
+    every note in notebook.notes { note.older == canyon.outcrops.get(note.wall)?.older.feature }
+  }
+
   if trail_of(notebook.theory(canyon)) is some(trail)
       and meters_of_ore_under(canyon.history, canyon.terrain, trail.end) > 0 {
     return :follow_your_trail
@@ -67,6 +87,7 @@ fn advise(canyon: Canyon, notebook: Notebook) -> Advice {
 pub fn Drilling.fits(self, canyon: Canyon) -> Bool {
   for hole in @holes {
     if hole.advice is some(:look_again(wall)) and wall >= canyon.outcrops.size { return false }
+    if (hole.advice is none) != (hole.meters_of_ore > 0) { return false }
     if hole.meters_of_ore != canyon.core_at(hole.place()).meters_of_ore(canyon.history) {
       return false
     }

@@ -52,3 +52,12 @@ test "the advice after a dry hole names what went wrong" {
   notebook.note(canyon, 3, :turquoise_fault)
   expect advice_for(canyon, notebook) == :look_again(3)
 }
+
+test "a saved hole doesn't fit if its ore or its advice couldn't be right" {
+  canyon = canyon_numbered(1)
+  dry = Hole { east: 100.0, north: 100.0, meters_of_ore: 0, advice: :look_again(5) }
+  expect Drilling { holes: [dry] }.fits(canyon)
+  expect not Drilling { holes: [Hole { ..dry, advice: :look_again(6) }] }.fits(canyon)
+  expect not Drilling { holes: [Hole { ..dry, advice: none }] }.fits(canyon)
+  expect not Drilling { holes: [Hole { ..dry, meters_of_ore: 40, advice: none }] }.fits(canyon)
+}
