@@ -50,6 +50,14 @@ fn recall() {
   }
 }
 
+// A tab that the browser had frozen missed the others' saves, and would write over them.
+task catch_up {
+  loop {
+    await Window.wait_for(["visibilitychange"])
+    @journal.read_again()
+  }
+}
+
 fn save() {
   visit = Visit { number: @number, notebook: @notebook, drilling: @drilling }
   @journal.change(it => {

@@ -75,3 +75,47 @@ test "another tab can start over while a core is being drawn up" {
   tab.store(:local, "canyon-walls", none)
   expect tab.is_visible("3 holes left")
 }
+
+test "two tabs that are open at once share their notes and their three holes" {
+  set_time_limit(120s)
+  (first, second) = (open_without_flights(), open_without_flights())
+  answer(first, 4, "Diamond Pipe")
+  answer(second, 3, "Slate-blue Sill")
+  for tab in [first, second] {
+    expect becomes_true(2s, () => tab.is_visible("2 of 6 walls read"))
+  }
+
+  // The second starts its hole while the first's core is still being drawn up.
+  for index, tab in [first, second] {
+    tab.click("Drill")
+    player.place_rig(tab, F64(index) * 100.0, 0.0)
+    tab.click("Drill here")
+  }
+
+  wait(3s)
+  expect first.is_visible("1 hole left") and second.is_visible("1 hole left")
+  drill_at(first, 200.0, 0.0)
+  expect second.is_visible("That was your last hole.") and not second.is_visible("Drill here")
+}
+
+test "a tab that slept through another's notes takes them up when it's shown again" {
+  tab = open_without_flights()
+  answer(tab, 4, "Diamond Pipe")
+  saved = tab.stored(:local, "canyon-walls") else panic("a note is saved")
+  tab.store(:local, "canyon-walls", none)
+  tab.hide()
+  tab.store(:local, "canyon-walls", saved, is_heard: false)
+  tab.show()
+  answer(tab, 3, "Slate-blue Sill")
+  expect tab.is_visible("2 of 6 walls read")
+}
+
+test "notes that couldn't be saved are still there when the tab is shown again" {
+  tab = open_without_flights()
+  answer(tab, 4, "Diamond Pipe")
+  tab.set_storage_full(true)
+  answer(tab, 3, "Slate-blue Sill")
+  tab.hide()
+  tab.show()
+  expect tab.is_visible("2 of 6 walls read")
+}
