@@ -53,7 +53,7 @@ test "most places near a wall get a question, but only those from which it can b
 test "nothing is asked while a buttress hides either label, though the wall could be read" {
   set_time_limit(120s)
   (number, offset, hidden) = each(
-    (34, Point { x: -50.0, y: -40.0, z: -60.0 }, [true, false]),
+    (127, Point { x: -100.0, y: 40.0, z: -30.0 }, [true, false]),
     (32, Point { x: 70.0, y: -30.0, z: -60.0 }, [false, true]),
   )
   canyon = canyon_numbered(number)

@@ -9,8 +9,8 @@ test "an invented canyon is a fair puzzle, and is as it always was" {
 
   // In 48, the inventor has to turn down a red herring that would mislead nobody. In 104, 464 and
   // 826, a fault runs through the spot that a fold's label would otherwise mark. In 246 and 303,
-  // that spot is on the soil of a mesa and on a river bank.
-  expect_sound(each(1, 2, 5, 12, 48, 104, 246, 303, 464, 826))
+  // that spot is on the soil of a mesa and on a river bank. In 78, distant beds pass behind a dike.
+  expect_sound(each(1, 2, 5, 12, 48, 78, 104, 246, 303, 464, 826))
 }
 
 // slow/every-canyon.sh calls this for every number.

@@ -89,9 +89,11 @@ fn read_cut(sketch: Sketch, older: Feature, younger: Feature) -> (Cell, Cell)? {
   cutter = try through.first()
   broken = sketch.pieces(older)
   if broken.any(piece => runs_through(piece)) { return none }
-  stopped = try broken.first_where(
-    piece => piece.any(cell => cell.is_on_edge()) and meets(sketch, piece, younger)
-  )
+
+  // A layer on a distant cliff may only pass behind the cutter, so one on this wall is preferred.
+  stopped = try broken
+    .filter(piece => piece.any(cell => cell.is_on_edge()) and meets(sketch, piece, younger))
+    .min_by(piece => piece.count(cell => not sketch.wall.is_bare_at(cell.point)))
   older_cell = try label_cell(sketch, stopped, cutter[0])
   (older_cell, try label_cell(sketch, cutter, older_cell))
 }
