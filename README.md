@@ -18,24 +18,38 @@ It's written in Stet, whose pages are experimental, and has been tried only in C
 
 ## The rules that it keeps
 
+A proof covers the calls that return, and doesn't rule out a panic. "Checked" means that `Canyon.checked` tests it at run time, as each canyon is made, and it's proved that a `Canyon` can't exist otherwise. "For all 999" means by slow/every-canyon.sh, of which the ordinary tests run 11 canyons. Run it after any change to rock/, land/, survey/, invent/ or the camera.
+
 **Every cliff and drill core is colored from the same ordered list of events.** No rock is stored. `rock_at` works out the rock at a point from the list, and `stone_color` colors it. Light, haze, soil on the plateau, and sand and water on the canyon floor are painted over that.
-- Proved: `rock_at` gives what the events would leave, taken in order, and each meter of a core is `rock_at` at that depth.
-- Only tested: the shape of each kind of event, and the pixels of cliffs, cores, maps and the replay.
+- Proved: `rock_at` gives what the events would leave, taken in order. A core starts at the ground, and each meter of it is `rock_at` at that depth. From ground that's 0 to 450 m high, it ends 20 m below the river, to about a meter.
+- Only tested: that the ground stays in that range, the shape of each kind of event, a core's log, and the pixels of cliffs, cores, maps and the replay.
 
 **A feature never cuts anything younger than itself.**
 - Proved: swap the events before any one for any others at all, and the rock of that event and of every later one is still just where it was.
 
-**The player is asked to order two events only when some exposed wall shows their relationship.** `read_wall` looks along lines of sight from where the player will hover, and judges only by what they meet. It wants the younger feature to run unbroken across the view while the older one stops against it. For a fold, it wants a layer that's plainly bent, or one that lies flat across bent beds.
-- Checked for every canyon as it's made, and it's proved that a `Canyon` can't exist otherwise: `read_wall` accepts each question's wall, what it reads there is the true order, and each event shares a wall with the next.
-- Proved: the wall that's picked for a question is one of those, and a new note names just that wall's two features. An order of all the events that agrees with every wall is the true one, so nobody has to guess.
-- Only tested: that `read_wall` judges walls rightly, and that the page asks nothing else. The list to be ordered holds only events that you've noted, and is marked only against your own notes.
+**The player is asked to order two events only when some exposed wall shows their relationship.** `read_wall` looks along lines of sight, and judges only by what they meet. It wants the younger feature to run unbroken across the view while the older one stops against it. For a fold, it wants a layer that's plainly bent, or one that lies flat across bent beds.
+- Checked: from each wall's hovering place, `read_wall` gives just the question and labels that the canyon holds, and that's the true order. Each label is on its own feature, or for a fold on the Red Beds, between the scree and the rim and within 200 m of the wall's center. Each event shares a wall with the next.
+- Checked whenever the view changes, and it's proved that no wall is picked for a question otherwise: `read_wall` accepts it from where you are, and both labels' points are on your screen and in sight.
+- Proved: an order of all the events that agrees with every wall is the true one, so nobody has to guess.
+- Only tested: that `read_wall` judges walls rightly, that lines of sight and the camera's projection are right, that all of the piece that's judged is on the screen, and that the page asks nothing else. That the autopilot always leads to a question is tested on four shapes of screen, for all 999.
+- Only tested: any two features differ plainly in color, in sun or shade, to ordinary color vision. One bed of a stack may be closer than that.
+- Not checked: whether the question's card or the small map covers part of the wall. `read_wall` also counts rock that's under the scree at a wall's foot, or on a cliff beyond its end.
+
+**The notebook holds just what you wrote.**
+- Proved: an answer writes one note, of that wall's two features in the order that you chose, and keeps every other wall's note. Your order gains just those events, and keeps the rest as they were. A move shifts one event, and changes no note. The clashes that are counted are just those of your own notes that your order goes against.
+- Proved: a question's tip, and the order of its two choices, are the same whichever feature is the older.
+- Only tested: that no event is listed twice, and how the page shows all this.
 
 **The hunt is fair.**
-- Checked for every canyon in the same way: a hole at the end of the true trail finds at least 30 m of ore.
-- Proved: there are at most three holes and none after a strike, and a hole strikes just when its core has ore. The tip under a question is the same whichever feature is the older.
-- Only tested, for all 999 by the slow script: each number does give a canyon, no ore shows at the surface, and each label points at its own feature.
+- Checked: at least two faults have moved the crown. A hole at the end of its trail finds at least 30 m of ore, and one over the root finds none. Its ore is buried, going by points 12 m apart.
+- Proved: there are at most three holes and none after a strike. Each is drilled where it was asked for, leaves the earlier ones alone, and strikes just when its core has ore. Advice never blames a note that's right, or calls your notes right when one isn't.
+- Only tested: the crown's trail, which rock counts as ore, and the rest of the advice.
+- Only tested, for all 999: each number does give a canyon, and no ore shows at the surface around the crown. Put any one fault, the red herring too, just on the wrong side of the pipe, and the trail ends in a dry hole.
 
-Flight, saving and the advice after a dry hole are only tested.
+**A number always gives the same canyon,** since a save holds the number and not the rock.
+- Only tested, for all 999: the order of events, each wall's place and question, and 16 cores match a checksum in site/src/invent/fingerprints.txt.
+
+Flight and saving, from two tabs too, are only tested.
 
 ## Choices that the brief left open
 
@@ -43,7 +57,9 @@ Flight, saving and the advice after a dry hole are only tested.
 - The pipe's barren stem shows on a wall, since its age couldn't be read otherwise. Its crown is always buried.
 - You're told where the pipe's root is, and how far each fault slipped. The puzzle is which faults moved the crown.
 - Drilling is allowed at any time, and a canyon can be started over.
-- A save holds a canyon's number and not its rock. Saved work that doesn't fit its canyon is ignored, so a change to the inventor can cost players their notes.
+- Not every wrong order misses. In 395 canyons, the red herring can be put after one of the true faults and still give the right trail, as the crown has by then slid under it. Refusing those canyons would cost players their saves.
+- Some walls can be read from few places but the autopilot's. Elsewhere you see the wall's pin, which flies you there.
+- Saved work that doesn't fit its canyon is ignored.
 
 ## The code
 
