@@ -1,3 +1,4 @@
+import ../game/samples as canyons { canyon_numbered }
 import ../land/samples { straight_canyon }
 import ../rock/events { Slab }
 import ../rock/history { rock_at }
@@ -31,6 +32,14 @@ test "a bent layer is older than the fold, and a level one is younger" {
   expect readings([red_beds, sill, fold], wall_at(0.0, 150.0)) == [(:sill, :fold)]
   expect readings([red_beds, fold, sill], wall_at(0.0, 150.0)) == [(:fold, :sill)]
   expect readings([red_beds, fold, pale_beds], wall_at(0.0, 270.0)) == [(:fold, :pale_beds)]
+}
+
+// The cliff here runs along a trough of the fold. The sill bends only on another, seen past its
+// end.
+test "a sill that lies flat across a wall isn't read as older than the fold" {
+  canyon = canyon_numbered(252)
+  wall = Wall { eye: at(1274.7, 833.1, 147.2), center: at(1485.0, 688.9, 147.2) }
+  expect read_wall(canyon.history, canyon.terrain, wall, :sill, :fold) is none
 }
 
 test "a wall shows nothing if the two meet somewhere else" {
