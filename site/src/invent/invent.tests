@@ -2,6 +2,7 @@ import ../flight/trip { camera_at }
 import ../game/questions { wall_in_view }
 import ../game/samples { canyon_numbered }
 import ../rock/core { material_of }
+import ./eyewitness { expect_to_be_plain }
 import ./fingerprints { fingerprint, recorded_fingerprint }
 
 test "an invented canyon is a fair puzzle, and is as it always was" {
@@ -10,7 +11,8 @@ test "an invented canyon is a fair puzzle, and is as it always was" {
   // In 48, the inventor has to turn down a red herring that would mislead nobody. In 104, 464 and
   // 826, a fault runs through the spot that a fold's label would otherwise mark. In 246 and 303,
   // that spot is on the soil of a mesa and on a river bank. In 78, distant beds pass behind a dike.
-  expect_sound(each(1, 2, 5, 12, 48, 78, 104, 246, 303, 464, 826))
+  // In 5 and 252, the wall that's first drafted for the fold runs along it, and so looks flat.
+  expect_sound(each(1, 2, 5, 12, 48, 78, 104, 246, 252, 303, 464, 826))
 }
 
 // slow/every-canyon.sh calls this for every number.
@@ -31,6 +33,7 @@ fn expect_readable_walls(canyon: Canyon) {
       expect wall_in_view(canyon, camera_at(outcrop.wall), width, height) == wall
     }
 
+    expect_to_be_plain(canyon, outcrop)
     expect read_wall(history, terrain, outcrop.wall, outcrop.younger.feature, outcrop.older.feature)
       is none
     for label in [outcrop.older, outcrop.younger] {
