@@ -15,12 +15,11 @@ pub fn recorded_fingerprint(number: CanyonNumber) -> Text {
   recorded.words().list()[number - 1].utf8_lossy()
 }
 
-// It covers the order of events, each wall's place and question, and cores from around the crown.
+// It covers what a save relies on: the order of events, each wall's question, and cores from around
+// the crown. A note holds its wall's number, and not its place.
 pub fn fingerprint(canyon: Canyon) -> Text {
   var facts = canyon.history.map(event => "{event.feature.name}")
   for outcrop in canyon.outcrops {
-    center = outcrop.wall.center
-    facts.push("{center.x.to_fixed(1)} {center.y.to_fixed(1)} {center.z.to_fixed(1)}")
     facts.push("{outcrop.older.feature.name} {outcrop.younger.feature.name}")
   }
 

@@ -1,100 +1,100 @@
-9263ccb1 0ce4cc51 28d9da29 f5fb52e4 db96dfcf cdd9a44b fb3765fd 555d5931 a3477f80 7ed79384
-49e64568 0d56003c 665db4e9 f52aef06 3a97f875 dfb2137b c6146321 5562e110 bd9c6853 5aaf2067
-8bb422be d7a35365 5bd9ee61 533317cf 6bc28f82 9ae1dd5e 7b1143de ecc5a2ab 68e4b74b a83e2ba4
-cfa3641c 8204d583 d971f571 b5e3d052 8cbdbab9 4a2a8717 c00e02a0 16b534a1 00bec484 204d4a8f
-dee8c04a 3a05ca66 937ae6cc 8129de37 639e4f59 e88c1e67 082345d9 5f1d7632 93cf4e2f a85f507a
-7cc3c877 cc1fe74b 7ec6fdde e9892f0f e1299ce5 3822242d 18b5c406 1ad91d07 59eb88f3 448a7810
-f6b86cdf 93e475a1 8308e558 159dff1f 2822eed0 9c915993 949a9894 dfa58864 004154e8 9955b9d5
-37893b86 06469ec0 f20d6421 477eab42 260d2579 58213a1c 349f748f 80d78b0d 35fa5f42 ff71c831
-0b3bc10d 66d749bd bf511f33 2e56bbca b78df695 2c26ad29 384e4525 d6522002 edbb5ac3 4525ea30
-e6a9de38 a75ebde8 88fb9be3 cdcc70d0 88b8fc20 b10418a5 b458cc30 123e75c7 b3494b4e c3c54960
-94f4e8eb 8074bf32 9dac090d c23176f4 2ecf05c4 9d092028 6cb91967 f67476e8 cba49cc8 a1529a3d
-6ef49621 4f0ef07c 5c9e2f96 13fe05da 07dd0072 b63d98f1 3840e872 a5868c25 f300150f be4f2850
-fd616547 478fd859 ec6522f0 c532870c 1c5008d2 526dd2f7 7042b2aa 3b4574b1 0d110c43 47f83726
-11da90b3 1a29e0b2 7184f5fe 796205b8 381de40f 5ab4c7c4 e98a945b 7dc43a30 a536af7a d4ac04f0
-f94291f3 13560baf 5b5104ca 00398156 6d00a415 43c0f50f 6e51b2ec 18386264 2e9890f8 f5367674
-8d57773b e9ae0d8f f1a4f4b4 ba539711 f168aa47 44cad0e3 70a43efd f4f047dd 2092fa5d 9670b837
-d77e7597 64dd1c3d beb34faf a8280ce9 f1e87ab2 6c8f8c8c cce264af fa1b70ad 10191913 83a94513
-ed9ee23e 580285f9 b3d58794 5f0111aa 0a1e5153 df216232 2329d44a 2c50b011 a65bd199 bd461af5
-e4102b58 b0637eff 91b1f1d1 ce114143 8486a1bc cb4eaef7 a39e0f4d dce29708 ef01f077 6a38fccf
-f33a0662 f7fd10f8 ec34e580 8972f1ca 1386ab4f c58e03d5 99e5a15b c6865bbf 4762501a d54273eb
-bf6d9a26 f6186ee7 b44ffb9e 1057a7f5 16822e55 0f8b46e9 03aa5587 5a87e5f6 3c0ac5c0 41fcca18
-823ce180 0e73b7b9 8e5af705 ecb2be1b 7894c70f 37d33190 aace2950 6447d5a4 1409afcc b99f000e
-3a3c8f44 57849254 7a38de80 5d1996ed 4f8cfce1 0b1e23cd 93e64c3e 3a7c7a98 9c5caf69 1ed94ac1
-5aa68129 8e882a52 73f0438e 85cecbb9 716038dd 6963542d 31c598dc 866e8cf1 e6a86898 8548fb89
-013045c0 b12ad015 dc346fa0 afa6d333 5fc7570e c3255aa1 ec6d0930 14db5374 b2229a99 2d6cd89c
-2b12d9e3 4eb45475 9f258d53 77131538 e98b618c 51cb2cc1 b27514a7 9ef803d9 08d2812c e87bf1db
-127e31fe 0e67d44b bbd90856 9835ab42 40e5fa57 5430fb8a 177d74d1 ed45a4cd 1e394edb 5ec3bd1e
-29a5b3b4 e8d83a25 0d8d1485 7d3b1018 2da882ef 965ed718 66b57ec4 c950c6af 7bdc2ba7 10aac855
-346c157c 5909eea4 442fcbb0 1c399e30 4d193457 96b20d41 86345f2e 409471c2 5b6688de 54d24da2
-a8d613ad 2a594232 e326162c 262e7b20 d79c0959 0be39bcd e4996b78 86074a7e 4a87634b 8a1289fe
-05a1905b b78adee1 2d481129 e7402f60 9cda3c17 b943182d d07b9c57 116b737c 1a1849b9 f14ee48c
-77e6a763 559b873d 31f9f70c 1dc067ab 5b5bf5a0 ac4e95c2 bbc03d68 2025e716 4e950ead a30cf604
-93de21ee 73633c2c 446c53c9 f2330b23 2aeac630 586ae2ee 29f4269e 84a080ee f6dc1842 61995fe0
-5fc03da2 49893d10 dd447faf 995cdb60 d3600d34 5048eed2 127501dd ae5aef99 5dc93c4a 4db36bc2
-89d35e92 59e2e7d7 13cefc86 abaa222e 115c26a0 b4018e68 d7d42740 72135abc 51fe5168 68ab990f
-c41df8fe 1227a2ed e26f245a bc5edcb1 d1416461 26cc9488 9cc49935 eca4dce1 f260d351 1c25ad65
-8e6fd2ed 6f8725e2 e7de7821 a3929cb7 085327c5 fe9aa3a9 8e76c2a9 04a7f9b4 faffb201 6a0e8306
-429b465c 6b00f97b bf657a0c 259c6cfc b6861c81 701c03bb 2017fd94 066fc5ad 2f36aeb5 dc811e6e
-aefd7b96 82b8b251 8dbb3548 f97b42bd 5b98e149 2c5cfd61 5c8083d0 862f98d3 89060fc5 fafb0422
-5b9afb5e 412e4012 e68fafd4 ddeee6a2 5a9c8640 31ff4d3e 5bcb4527 24d2bcd5 239e9ccb dc404869
-992efb10 7502d9d3 0007624b 1c194a3f f23a0d74 8ae94584 0098d088 23e2d2ed eb619045 2a4f42e3
-7fc98f5f b9491063 5f3f76c9 42b464ba 114ee7a7 617850fa f386abca c671cddc da51e185 161b9582
-b20d47ee 39a00e96 77687c1d 5dbea82d fb798742 3ba56530 de422e56 6a0d945b 821e277e 3dd11122
-01e75ab6 fff5d9a9 e0beb53f df787052 90cf1339 7e1b56e3 983cfcbb cfdc9281 230bfb0f 4718b63d
-5093fd85 c5356f17 cdd96a0c c84b5187 3fe14c3f f39159b4 0d628b50 1ad5c66f eaee7edb a58bda08
-0f325e89 94c9be72 70b53b4b d70e52bb 2014d045 e0f7af2b 76459936 41a623d0 75d6f78b 7881ce38
-ce1015c4 f125784b 7b13e449 3e25417d c72bf04c 8109bcd3 c791b190 5ee32ddf 879a188f d925c820
-cd929406 ca0ba752 98c302ed 45257767 a6ffb482 6d9e1382 14dee493 8f447211 23e266b1 3e2fc8d1
-25b866b2 7ebb2044 9d38bd55 2157a66a f2647119 5170cb53 075852cc 550408f4 99863651 6da963d6
-cb0b5dfe 78896a6b e6b75f56 362b4786 d24ea3c8 d4f97449 efaa7e4b def64e8c 0e9fa870 f00b0da2
-97122024 bd3d57e4 79bc7516 892a6ec7 ad1b9a98 4a92d8b3 291311ab 12d05b5a 94eef4e8 ad9c06d1
-0ace5e9b a51a1e5e b1cc5b7b 0041f645 b11ecc40 456fda67 68b5575c 53889c76 04524fea 8271351b
-0a9e554e 78eb89a3 320a1f4e 6f0f6c18 fb5579d1 f0f2679f f40c6b7e f6a8c69f c8b27df6 97cbbc84
-15e177ca 1e723e33 979e9b32 c9b1d0e3 895cd252 3c44f691 8357ca04 94cb8a74 e408fda8 e26cec75
-2f1b5188 d0fdfa28 26a22465 f47f4575 cc786c3e 9f36e016 5dd9d2e1 710cc2b5 7f809dbb d316ad4e
-c7db58c8 88b38e12 379997ba 3594ee14 800a413b fc86d5a3 02ca751b 9a7f1acb 3e49129e fe329838
-0b2cc69d 9179415d cae19626 20e8d695 eb803682 bf6bd40d 324f3a78 38c223cd 16969379 32f706d8
-136e1e67 7a3d7bc0 5ea68849 a945be8d a45f8fce 869e44b1 fe90e498 477050d1 84f7ddaa ebb52766
-839495a9 adbf43be d6c63696 4d3b7de7 6021e59a b6859882 67be2591 a58a3fa7 dc1f1528 26187041
-40ce2ed5 073cd390 6bcc49f8 13d6fc08 e7814164 7fd0c06c d652ae96 f5941602 dd100e04 9f8e11d9
-86982a8f 61f3b3af 73b20761 40d2906f 0a50cc10 25baed29 b5625951 9224608b 831ee12f 40474dce
-dd48b67b dee2640e a75d62e1 ccbb84a6 afe5fe54 97961559 9172fd1c a14040ff 2df28593 4e303b19
-88d425ef 11e34a31 fe24df9d 0f2db086 dcab3008 685885bd 1512209e f220b531 66766314 956f0162
-44497f89 1cdbfd5d 4810d441 47419a2d 7c9f7e05 0ba09453 1d7cc2b8 ff6b6ad1 903a5950 7bb9419a
-5b5903ac 04c3ddc6 2e2c1216 f97347a8 e1ca94fc 914d39dd b5bd3607 dabc541c 8ce6b624 03b6a769
-bd02b24a d8296611 bb033df5 306023c4 59e22b77 80aa0307 f0534710 35064a56 762da802 b6dcc401
-e5422552 f68205dc 9b2d4bd0 6b3b2ddc c4ecfac2 2d405a9c b6abb01e f9c65a0f 3e24860e 8941eac9
-584a0b6e 2c3be2b1 470188ab 4bfc3d35 dd91aab0 38bfc2ca 10b63972 003ad9b8 04f39c3e edb5bb4f
-e665d963 4a3142b5 971a3914 8b047846 bc872fb4 31c6c424 cb910b87 63d64127 53382488 a6e20f36
-421e3b7b 41928769 c967e6e0 b43f2843 5d362684 3d2df111 5ae67034 e2d3f1f1 ea62466b 77107035
-5fccad0c 8231cbb5 9fb8c781 2e853ef4 7a4d6ccd 14bc42db 2192fa4a 8fe496fb ce2722b0 0a820c29
-aa582bc2 88467649 4e16c937 854a341a af2c7503 1b4d389b aad5b9c9 23374f52 c78d114a 0a6b9fa1
-b8b63b5b b6355021 37061fdd 8169883f 9d6e039f 7d37f36e cd98dc5b 07ce44fe 1142d2f7 fa9d3b41
-001b653c cbb3484a e28e37bd 3b9b9170 8c9d46be def4236c 538b17be 0d198ae8 38ad3fcc 5564eec6
-d09bb5f0 64a8b938 7afe8f97 6b4cc933 df445fe3 50bd8bc5 883d701b 1fddc440 9ec48719 a5b3dcf0
-d5375902 011926f1 5a1aa51c f9f97dd9 d2760349 c6749591 d7f571c9 f1a00457 7a958541 9260129e
-f6eac861 0b0e71bf 965655cb 3701c58b 620b81f0 4bcb3655 117f3476 26df2853 7a58b948 17a94fc4
-ff46b35b 4eeeeb8b ad9d7794 3c4079bf bef851f2 057db82e 082fd0a1 c415baac fdfb1d69 dd18292e
-3df301fd 9e7dd1aa 713a0d02 e6af8840 e83249bf 00d566b9 b554e3d2 42952aeb 56ade959 02b3b335
-e3223e0d 9edc708c 21d6042f 63db526d 6a994427 f870c7e3 f91ba40e fdacc7ae fc1cdb66 f5aa6021
-e18eeaa4 0f09ca40 04442964 b9bd31d2 d571e9eb 99eac21b dce4642a 641fa1cd b28fe44a 8b2cf14d
-19cdc1f8 df5e6e7a 2a540343 a1989226 fce17c13 4a94b2cb 835fa7ad 2589262f 7f8be3d3 a06d1280
-b3424740 62f5e2a4 8b8cd9f4 f964ac34 b9e2c775 48ec988e 16c09935 5b088116 6497a4c8 b61ea104
-5de18df7 fd68e014 1660b958 54a4fcc4 024f0a12 d865a728 0b9885e5 396e43d4 5c4f7506 a7403219
-c8afc69b 35476357 8aee4a08 5c5ff74d ff2dfbb0 d6094713 e86c24d9 49b8c160 891221d4 137137de
-16b8e3b0 9c779f2c e465c461 ca2b6aeb c9460159 55f1fe73 986a3f66 2a722125 7cc87976 7ebc41ee
-56779d9f e05f48aa fd5968b7 cab980c7 b943aca2 ab52b934 5e002fbd 76f995d2 f015b463 a7bf6fc5
-ba0dbd04 142bc190 ac612e93 7bb8b20c c99a153a 28cda14d deef8eb0 26fe7a35 21e3f9a8 e63e9965
-aa3f83d4 068568f3 3137bc7b 69c323e8 b44ddf5c 76cdaa4f 9aa91ca1 740f1183 fafc44c3 df0f70a4
-11eff81c ad12f9be 567bf2e1 2cf61164 bec526c3 0ca6cab4 365c1c55 64d41f12 5df56fd3 fedf4711
-003b0e2b fb4a3203 95af035b 3577f505 82cb4103 2580d4db ea160f1e 1e948d8a 8ebdb6f8 10f0d224
-4f8a6c52 1865a1aa 4c8b5606 acce1e63 04d671e0 3ec57e7a 513434df d6cfc4ee 7b16c020 3cc1214d
-a70b20d4 b3b93331 1260402d b5dee7b1 da0a6bc8 fc589d81 a7f2fdfe 5a590c0e 084c3359 374a38d9
-8992ec62 b51b8744 b67f7fba e662aea1 83130396 a4fc57bd e589f19f da404987 529065ac 748d86f0
-586d674d 5d9e6497 02770d65 a6ae092c 4d5cda2c 24e39c26 542e3e60 9bbeaef6 884319df f82cb432
-644cb8ee 69cd37b3 79da17f8 5fcda110 deb41943 c8036552 36eb6639 10f09270 5ea58a5d 52655256
-5fc64527 e31d84a4 4398a1e2 688848dc fd71eebd 58c4fd73 3fa6385b 51ecc610 6c21878f 220f8900
-d3b3ab36 42798ecb e0cecd56 b43d3961 312f14ab 8960afd8 e823010d 40d83c23 30a86f1d 3fef85d4
-55126d15 ccff3757 6e33c8c8 eaae4996 a4fbd546 d9d5824c 9fd22954 4a7dee04 cbe714cf affe2c5d
-3624e29d e7efe72c e49c98fe d106af37 ae63e2cf 87c390ec 65cddc0d 075d1c29 bfa49012
+125eda43 b7639848 c17e85d1 76ee3bdd 39b5a58f 87e83ea5 ef30dd5a e3d30042 bd3490ad 980aa80e
+60e6733b bec140ba de451550 c890e4f0 2bba47a3 67c85b42 2e5bde57 e739a9f1 e18b2795 3594b4fd
+12b3c38a 55572670 89d9630b df4a6706 d03ba966 3825e21b 6ff3e4a7 de8d743f 5eab15f4 f364112a
+9080e957 854efdbe f4749e5d 465aafc7 0c9069b9 7992f7c9 4eaa91cf bdcfee07 c237e150 e300a61f
+4f89d76c b2706cce a24323c7 1eba11e1 489d1e5e c063be33 1593809e 51a77258 9306278f 542af5f8
+535e5c4e 30e0bf98 bbbc4201 9a9d10e1 605243e2 ebfa7c72 f99a7a22 9d047a7d 961888a1 a77376da
+98dd1f91 0509e02a e60553a1 dcfec109 ffde8de8 c7bca060 f2cce76c 1716f844 a17fd240 f8a91f1d
+15b95046 58e05d46 d525c1fa fbf0f779 ae0f20f5 512b2a8d bed5d918 22b57661 ae5f0e61 a75396bc
+96f1e1dc a0b8f2ee fbda26bf 0e603745 d291304a 04fa1f23 90057a0a 9cbf15c1 c5a13196 31169a35
+baa4d2fd 6ceb58d2 aa8c9077 d2b98f19 25db81fc a99084ca 7e69e252 9367a101 940e87cf 1d7dbbdf
+d43b24fc bd1ba961 33d480ca 895193ff 3bd83bc0 0ffe9946 89744b4e 9e76b9c0 edfd9765 4f91208b
+b44540d9 a08c8a47 ef7d78d8 e6aa1f01 e0b03316 c06cb206 f2b66a78 c2fa9648 e7e8b836 aa9b9525
+4f04920d 2f846288 2e8c2b6f 89d5d96b 57dae751 6506206a d018efd7 b6f99ef4 b0ec52ba 9cbec315
+500ffd89 d142f3bc 14cb0dcd 7865974c 814192e4 2c914315 060a1668 09329ed2 2bd9f8a4 c34a96af
+608c92d5 11c17da0 06cb7c71 99feb74d 370dc96d f230504b 25648021 6d13a3df 7dcf675c 87a2d5d8
+c4bf5104 631992c6 d3c53793 2ca3dd27 8da20952 d2a867c1 289f2d07 1facc8d2 7ac39150 287dcc90
+1a9f93b9 719df040 61f38dd3 5ea37a8c e0a20a2d 677599b6 b1c0ba50 2fab4de2 373069d9 94180233
+4057fd43 81221042 a06b8083 475b2f6f 3bc97f74 fa7e4e27 846051cc c70ae2f5 08e3cc0c d39ab165
+427c0c6c 79ca036b 5ea44dbd eb0388c2 719dd4c6 ea2d1fa1 edac7704 4f558603 cb15c81a 580cc560
+fbc11c16 2faffb2f a2a30592 00e9c124 25cc3d53 bcbb34a2 02baf8ab 00110a83 b69d7099 cfb2b0ca
+58bffaaf 9e49c420 28c3fe4e 75c03fb4 6e929e4b dc7edc61 f4d38198 eb0e1307 7250ee86 50f1848e
+5e98185a c0a67178 cf317705 e67b7e28 3237a723 6b0dfae2 a9b3e02a ddbbd271 4482be7f adb6eeab
+a0a60f1e a4954d7d 42d6f56a 84c181e7 e87e41e2 896b16b8 793491d2 ac986492 a9c38e94 4fab2ba4
+7f214971 5ed58640 38035206 e25b168a f1bfdcd6 a7d017bc 48daba75 885f6bef 38301581 a426270a
+78ab30fa ecf9eb50 a81aa1aa 4e140a53 6f271a2b cbdee321 26e1e6eb 721d3a6b 2524f2f2 a5d6b327
+912bb8e0 b43b3a09 56a29b44 e766fad2 0f0adc12 0fa4138b a146d377 fc4bb164 43848a2b c5440929
+2012a46d bfada527 d4d32389 7f2af7bd de0a2759 a2477df4 e423de78 ca87471b 917a5899 39306327
+0c886db5 2afae406 660dc76f a49d0e14 099eefa2 6873babc 77f7252d 4669cebe 6e00b1c8 a519644e
+672d7e1f 0c9d3a4e 85d67b22 d35c6dd7 b68e0645 2d74d012 a181d6f0 749ee701 d428678c d0c8c377
+d3f417ea 28e22344 2f1756ac 2161393a 25851da8 1eb10bd4 18929015 5bc4b050 ab7ad3d1 6379a84a
+e4056ac4 057d57ce ba80e3a6 a71bbf4f d119c479 07c2385f d4ef57ec ec7d5440 46751c2c b6d2630a
+a3c15460 bd1d1f6a e830f1db a5ab10e6 6574f6e8 3f475052 8caebafd aaf5554c a46e8e54 378c09f5
+a885fbbc 2d4a1a7e ca17960d d585f522 edc30b96 16647785 9f540e8c fe826293 e78896f5 a182097f
+8e349b35 a627ad50 0c1d1ccd 58c216ba c69bd90c 832c6038 e6102bdf 2997922c 65ef3a50 73721432
+65e78cfa b8772e36 3369fccb e0c01656 81b23af5 bad7d056 c187c7d0 3b6f0ae9 c9b69131 3e0a89d4
+6515770f ab8d34d1 f015a568 70fcf706 d7a3732a 029e8b96 56320b81 ac569323 81b59257 8e14a4ae
+4f998794 94336b75 664c2dbe e5b7fe77 f71cf948 663f980c bb87beeb 1a58a6e0 4763d809 8a60915a
+e0b52900 82b9d8b1 648c6206 34cad729 65ea2efa 1bee38e7 6b5bfde1 f363713d 72ef1a18 231cc6f0
+83db0fc6 8725320d 34fdbfa8 ebfae527 74138558 34293159 f5234da5 017b1826 5d4efff2 9a091cd1
+1ddd9c39 03e2676a ae811c59 42301e85 c8c206d9 c9a51e0d 4a66fc53 061f82ea e10e5fad f79a6f07
+da86f7e3 ebf781a9 55b487a7 5d868b36 423af42c 2e73516f e87adacb f0542477 155e5207 816b09b2
+55da534e 05eaa58e 1328e074 749c1117 1db4f20a 637b6a2d bd72d235 6bc0fd94 fc5df390 4b19ef33
+7b5d296a ab3a8adf 22daccab 2d8eaae3 b02cd39c 2a70eaae 61e8af5d 845dc3d7 c30a636d 2e4c86c7
+73a04c6d 5200d8c1 042ce512 0e24aebb e2faa6bf 76472585 5a8eb783 ed2b4b82 7fd55818 dc5dad10
+2f81d477 e10201b8 15f16bd4 d6a07fce fc7e8557 bc250105 333ec7e9 54ee479f 87dc67e3 4ce10ecd
+703ab465 ad30bccc 82b7e8e3 2fde3a17 982ccc11 3bd6fe01 1347d222 eabfe2be 9eb8af4e 67b87f22
+ad5066aa 3e318d4c 6b417af3 d3073780 6fb55ce8 163b803f d52baad8 73bd7496 91a1c852 79638987
+0e561255 8fddaab8 39a15c67 254baeea 486b2bab 22d7075e 19630825 b6e4a876 becaec2b fcb238d5
+d1ac02d6 533806cd 8e96cd33 9c8dfe36 9b04c1bf c5cde052 2cdee59f 32729584 fc624645 6c0fe8e3
+2cb45bf4 d9095fdd 33fe7c39 3285ec61 f322ba90 28d2c331 e882f311 d2cce7fd 4fd2465e 0ac0f3f1
+b7ce0ba9 fdd98ab3 7b8f1348 c3ccf9ae 1a44b03a 395211cb c1208b4d 4008e2e3 8f3357d1 ea409c09
+01584398 066da6f0 6a6c16da 42e88085 d98be5f4 f00cddaf ac65ead7 4187cc82 a3d11673 5804136b
+6ae096c0 47579f4d 0c042931 52374212 64575d84 d68cc9c4 081b555e 4fba1e48 be0b6105 eee9e814
+56bd4b4b 3bafcdfa f797633f 3cd74ea6 983b1ba7 f8dd3b0d e22e60a5 d751f503 9cd424bd bd656368
+41855da9 df924d1f 1a4ed8e8 53e4d829 4ca9dff0 08fcf33c e71f1679 ef0e983b 65f8a850 5915b05c
+1dd95d50 2c197165 96f2e68c 409ab440 6c4c9488 949189e9 030c50b9 0d80bf8f 01217303 f40b2450
+6d14d9fa 5619d385 8dc19771 8b87f034 883f2e1f 81ffc69e 639dbb3c a68787d1 41ec014f 85d6a670
+c03a9737 8b00435e 93dfb9d5 b147171e 70217b53 3cb1cbc1 ca283997 6c56da68 24e9ff9f ee37453e
+3802b329 c959b32d efa0a74a b954aacd d166c8c5 0c835d4d e399a68c ce198167 e28aee78 ee385cc7
+b90a2c10 b7b49c5d c3ed74c2 ac65172c 8b1ef468 efe18f40 d8707acb 75c36cb8 e0756f3e 9fe23180
+5c0b4d73 42f10290 5e07ca44 7b8dd47d 455ac48f b6a82120 53b2809f b649df58 fd05072e c4b78265
+a390749e 7bcac819 57076063 d32d8f93 1e2ae2eb 0ab34293 6bf59a7e 97869877 44bd55e1 ee1f2bae
+5848f8bc 6aabcd25 76b429b5 eb8db86b 35db29bc 6ce0bbd9 7d4c312f 1ad96d77 213fca80 5bd39246
+54b33c7a 8de9bbd4 3b1777ce c39ea3ad cd6772a8 71ecf216 0c9fce8e 29513e3a e0736879 f5135fdd
+86217a85 ba4de6f3 4efeb6a5 945c311e a2c720ee 7e2d4f26 c82806c8 d65f07ef 7c8e5b66 71de5fe8
+a787ac2e e48be1ab d8fc0190 0d677d15 a2524d38 3776cfd1 8d6f8f1b 19b2bcf2 adf96979 854da60b
+60434b7a e5b5a5bc 7e75135c 3ef49cd7 e60ff451 d3a11f5b e3d483c9 c9514ef4 9516298a 0202a57e
+877ec93a 505c7b07 19c5cc27 1ed33f12 a1456921 31c3bdde c78e4361 de8c51ee 91a3471a 59b73051
+d698fe68 43039a2a 8ace04ff 315fe1cc 7658627e dc1ad31c 415c647c eb33ed56 1335a209 8ccf7f45
+a30c4a66 beb82946 f67d4b0e 5be2b2b0 89849a66 56489397 bf745605 3c30f5c6 39fbe218 9239005f
+c3da862e b1b3f070 4068dc4b 6133421f 1404469c 752bbf01 ea89cfd4 4a6495e8 270ccef6 5e2eb496
+cd931851 97a2c211 90533c35 e94d6b6e d361bc40 bd9dad57 ac0d470a a3a01eee 244df246 b416137d
+ab7cf0c9 0c0fd8e9 61d92fce 0206b10c 73214d11 41d5baf6 0a5273cd 54ad867c fee215bc d6754645
+ecdab7f6 5b6be3c0 80d72425 162fcd1f ed640064 e03e88e3 0758f471 e9429c5d c6da905c 9186fba3
+4439c9f3 bda6e0e1 2b364836 62608193 44fbfcba d18c780e 0e94ac53 46a57899 3606d8b3 51b2bd2e
+ec8a4341 c9ce5e4f c7703e13 cd9c5410 3a31cb06 7a57bede 6aff5e17 b9c36803 4411f757 03d8fec6
+96bb77b7 7e7e48d5 d241c8e6 e998c2b3 d53aa38b 8d5bb018 2408c86b 3e0d8b7c 600b1b61 336ee575
+28cff3e0 1ffa2278 c76a3e09 5c12e39b 4d4ffe0b 55fe08b1 5e9a290e 256d0336 3cc59a42 b5cea818
+b21b62d2 1c77747b 7a132b19 5c0b5243 a02cf7e1 ee3967b4 6567401c 60158889 b3c1f7e6 27099868
+729fb6a9 00c3fc5f 31f14253 9417939d 519bcc77 e9dd86da bcb6e61a f50fe8e0 2f216c65 a61c2108
+23a44ad3 02bfe864 34ec0537 7005da03 789f0a15 1f5071ba 85ab3594 3badde18 f0eb002b 3d1d1128
+f7abb53d f04030cc d8624dfe 66bb6d8c 0d650039 92f5a939 febb6845 a5483e18 84995816 ed13298a
+bd4d6043 86b1ef59 c4c82db4 d3cd3643 3aebc42c 3e025a16 579b9263 a12c7609 ab659212 d965ad9b
+b8b5a704 11625cc2 a2ca5303 515d30d9 7d366d79 aa2ca1b7 b3222bed 14340e6f b41f46f6 ccb28448
+7a01c1fd 0e276444 1a8d077a 6450c069 9cf5658f 42918655 403f16d6 652c62ba 338917f8 8f4a045b
+2448863d 04ac9006 96e2ebc6 7aaf9ae1 e79b8875 b0bb7b94 6ec7ed4f c9b66f3d 00c292b2 9a4f37b6
+150a1c92 3901a212 27381103 c6d5e1a4 a30f120f bed7efb4 8550e53f 7ad4f5be f1a0a6b9 ecef22bc
+4a046e42 e8877f24 2d205c59 dc1f82af 42fd412f ad557b5f 0c305d63 874e393a 7e0c0a1a ffbcd931
+a451237c a01c3128 bb71994a b29a98d3 a70de1ce 368c0553 30ae7eae ec3ce08f 54539fcb ac970cac
+6a8c8a17 705b2e00 275760bd f4cca8ad c00eefc4 7d723fe0 1caaf212 ee50d84f 1671dddf 6b2aa9f3
+04b265d9 c2606024 d7b61fb3 c8509c57 d47328da 73683eab 1ea063e8 36f31590 fda816c6 4d9d2541
+dd4c0771 76b1d491 bdfef9e9 84b7263e 86a0c1a4 bed68b28 1ff1eeab d5e0e06f 791ed838 acb21bce
+9d08b825 ff50e6f9 3daac875 0062bb6f 8d22f3bf 7aae670a cd69cc9a 6f7fec35 30de3eb1 9db7607c
+8134a8fa 8e5f633d c99480ca 7db4fdb8 7cf93656 2ababfc0 22ad609b 8b19bf9d eebf0023 2aeb49b2
+89c9b510 19c6ec8c caf6e37d 3c3e0e80 80a04905 df09b10f 0f7a65d1 0cbbedd8 dd473a42 750a9ab7
+b9a6ca9d 9846b389 3819b540 f3c3d62c 326feeca 5daff72f be795358 7c1bfc07 19023e6b 51fd20fd
+881433a7 93d4e9fe 635379ee e37f9d03 10861226 43b7c5c1 37aee34e ae9305c4 d8cad832 726ead93
+327b5204 707cdfad 9ebbd1ca e295b470 8743d6db bf5e13d1 17699bac 7a4df846 fdb7a6ab 5e21cfe0
+b92a9937 0ec53d10 09ecbe42 9cd30ef8 2a3d8c0a 0b541bad cd236897 3f64f115 b5a2043e 1bc2c3b6
+c8d20de1 a151902a 7e1545f7 3f7fec4b 8ee120ff bc3ffd6b 62b6595c 513579ed 2ca8caea
