@@ -18,7 +18,7 @@ It's written in Stet, whose pages are experimental, and has been tried only in C
 
 ## The rules that it keeps
 
-A proof covers the calls that return, and doesn't rule out a panic. "Checked" means that `Canyon.checked` tests it at run time, as each canyon is made, and it's proved that a `Canyon` can't exist otherwise. "For all 999" means by slow/every-canyon.sh, of which the ordinary tests run 11 canyons. Run it after any change to rock/, land/, survey/, invent/ or the camera.
+A proof covers the calls that return, and doesn't rule out a panic. "Checked" means that `Canyon.checked` tests it at run time, as each canyon is made, and it's proved that a `Canyon` can't exist otherwise. "For all 999" means by slow/every-canyon.sh, of which the ordinary tests run 13 canyons. Run it after any change to rock/, land/, survey/, invent/ or the camera.
 
 **Every cliff and drill core is colored from the same ordered list of events.** No rock is stored. `rock_at` works out the rock at a point from the list, and `stone_color` colors it. Light, haze, soil on the plateau, and sand and water on the canyon floor are painted over that.
 - Proved: `rock_at` gives what the events would leave, taken in order. A core starts at the ground, and each meter of it is `rock_at` at that depth. From ground that's 0 to 450 m high, it ends 20 m below the river, to about a meter.
@@ -27,13 +27,14 @@ A proof covers the calls that return, and doesn't rule out a panic. "Checked" me
 **A feature never cuts anything younger than itself.**
 - Proved: swap the events before any one for any others at all, and the rock of that event and of every later one is still just where it was.
 
-**The player is asked to order two events only when some exposed wall shows their relationship.** `read_wall` looks along lines of sight, and judges only by what they meet. It wants the younger feature to run unbroken across the view while the older one stops against it. For a fold, it wants a layer that's plainly bent, or one that lies flat across bent beds.
+**The player is asked to order two events only when some exposed wall shows their relationship.** `read_wall` looks along lines of sight, and judges only by what they meet. It wants the younger feature to run unbroken across the view while the older one stops against it. For a fold, it wants a layer that's plainly bent, or one that lies flat across bent beds. The place where two features touch, or 40 m of one layer's rise, has to be on the wall's own bare rock. The rest of what it sees may be under the scree, or on a cliff beyond the wall's end.
 - Checked: from each wall's hovering place, `read_wall` gives just the question and labels that the canyon holds, and that's the true order. Each label is on its own feature, or for a fold on the Red Beds, between the scree and the rim and within 200 m of the wall's center. Each event shares a wall with the next.
 - Checked whenever the view changes, and it's proved that no wall is picked for a question otherwise: `read_wall` accepts it from where you are, and both labels' points are on your screen and in sight.
 - Proved: an order of all the events that agrees with every wall is the true one, so nobody has to guess.
-- Only tested: that `read_wall` judges walls rightly, that lines of sight and the camera's projection are right, that all of the piece that's judged is on the screen, and that the page asks nothing else. That the autopilot always leads to a question is tested on four shapes of screen, for all 999.
+- Only tested, for all 999: a second, slower look from each hovering place finds that touch or bend too, on bare rock.
+- Only tested: the rest of how `read_wall` judges walls, that lines of sight and the camera's projection are right, that all of the piece that's judged is on the screen, and that the page asks nothing else. That the autopilot always leads to a question is tested on four shapes of screen, for all 999.
 - Only tested: any two features differ plainly in color, in sun or shade, to ordinary color vision. One bed of a stack may be closer than that.
-- Not checked: whether the question's card or the small map covers part of the wall. `read_wall` also counts rock that's under the scree at a wall's foot, or on a cliff beyond its end.
+- Not checked: whether the question's card or the small map covers part of the wall.
 
 **The notebook holds just what you wrote.**
 - Proved: an answer writes one note, of that wall's two features in the order that you chose, and keeps every other wall's note. Your order gains just those events, and keeps the rest as they were. A move shifts one event, and changes no note. The clashes that are counted are just those of your own notes that your order goes against.

@@ -54,7 +54,7 @@ test "nothing is asked while a buttress hides either label, though the wall coul
   set_time_limit(120s)
   (number, offset, hidden) = each(
     (127, Point { x: -100.0, y: 40.0, z: -30.0 }, [true, false]),
-    (32, Point { x: 70.0, y: -30.0, z: -60.0 }, [false, true]),
+    (77, Point { x: -90.0, y: -70.0, z: -30.0 }, [false, true]),
   )
   canyon = canyon_numbered(number)
   outcrop = canyon.outcrops[8]

@@ -1,5 +1,5 @@
-// A slow second opinion on `read_wall`, which shares none of its code. It looks about three times as
-// closely, and goes only by the bare rock of the wall itself and the heights at which that's seen.
+// A slow second opinion on `read_wall`, which shares none of its code. It looks three times as
+// closely, and goes only by the wall's own bare rock and the heights at which that's seen.
 import math { pi }
 import ../rock/beds { bed_at }
 import ../rock/features { Feature }
@@ -51,7 +51,10 @@ fn greatest_rise(columns: [List<Sample>], feature: Feature) -> F64 {
   var greatest = 0.0
   for bed in 0..60 {
     layer = columns.map(column => column.filter(it => it.feature == feature and it.bed == bed))
-    for edge in [layer.map(column => column.first()?.point), layer.map(column => column.last()?.point)] {
+    for edge in [
+      layer.map(column => column.first()?.point),
+      layer.map(column => column.last()?.point),
+    ] {
       var run = List<Point>()
       for seen in edge {
         point = seen else continue

@@ -13,7 +13,7 @@ import ../rock/history { restore, rock_at }
 import ../space { Point, along }
 import ../survey/canyon { Canyon }
 import ../survey/crown { can_be_struck, is_well_hidden, trail_of }
-import ../survey/outcrop { Outcrop, read_wall }
+import ../survey/outcrop { Outcrop, glance_at_wall, read_wall }
 import ../survey/sketch { Wall }
 import ./plot { choose_plot }
 import ./shapes { meeting_heights, propose_shape }
@@ -24,6 +24,7 @@ pub type CanyonNumber = Int where 1 <= it <= last_canyon, "Choose a number from 
 const tries_for_an_event = 25
 const plots_for_a_terrain = 40
 const viewing_distance = 255.0
+const wall_spacing = 240.0
 
 // A canyon's parts, as plain data that can leave Wasm. They've passed `Canyon.checked`.
 pub data Invention { history: List<Event>, terrain: Terrain, outcrops: List<Outcrop> }
@@ -37,10 +38,12 @@ pub fn invent(number: CanyonNumber) -> Invention {
       var draft = Draft(choose_plot(edit rng, number))
       if not draft.place_all(edit rng, terrain, cliffs) { continue }
 
-      // Walls are numbered from west to east, which gives away nothing about their ages.
-      outcrops = draft.outcrops.sorted_by(outcrop => outcrop.wall.center.x)
-      if Canyon.checked(draft.history, copy terrain, outcrops) is none { continue }
-      return Invention { history: draft.history, terrain, outcrops }
+      // Walls are numbered from west to east, which gives away nothing about their ages. One that's
+      // moved afterward keeps its number, since saved notes go by that.
+      draft.outcrops.sort_by(outcrop => outcrop.wall.center.x)
+      draft.move_unclear_walls(terrain, cliffs)
+      if Canyon.checked(copy draft.history, copy terrain, copy draft.outcrops) is none { continue }
+      return Invention { history: draft.history, terrain, outcrops: draft.outcrops }
     }
   }
 }
@@ -85,7 +88,7 @@ fn Draft.meeting_spots(self, index: Size, cliffs: [Point]) -> List<Point> {
   (low, high) = meeting_heights(@history[index].feature, next)
 
   // The pipe may show on only one wall, so its two outcrops can be close together.
-  spacing = if next == :pipe { 60.0 } else { 240.0 }
+  spacing = if next == :pipe { 60.0 } else { wall_spacing }
   cliffs.filter(
     point => low < point.z < high
       and (next is none or next == :fold or @is_edge_of(index + 1, point))
@@ -107,11 +110,8 @@ fn Draft.try_to_place(
   index: Size,
   spot: Point,
 ) -> Bool {
+  wall = wall_at(terrain, spot) else return false
   facing = terrain.uphill(spot)
-  wall = Wall { eye: spot.minus(along(facing).times(viewing_distance)), center: spot }
-  is_in_open_air = terrain.ground_at(wall.eye).z < cliff_foot - 10.0
-  if not is_in_open_air or not terrain.is_in_sight(wall.eye, spot) { return false }
-
   feature = @history[index].feature
   next: Event? = @history.get(index + 1)
   origin = restore(@history[min(index + 2, @history.size)..], spot)
@@ -123,16 +123,55 @@ fn Draft.try_to_place(
   if not @keeps_the_hunt_good(terrain, index) { return false }
 
   younger = next?.feature else return true
-  outcrop = read_wall(@history, terrain, wall, feature, younger) else return false
+  outcrop = glance_at_wall(@history, terrain, wall, feature, younger) else return false
 
   // The new feature may have spoiled another wall, or be where one of its labels pointed.
   var outcrops = List<Outcrop>()
   for other in @outcrops {
-    outcrops.push(other.reread(@history, terrain) else return false)
+    again =
+      glance_at_wall(@history, terrain, other.wall, other.older.feature, other.younger.feature)
+    outcrops.push(again else return false)
   }
 
   @outcrops = outcrops + [outcrop]
   true
+}
+
+// The wall around a spot, or none if there's nowhere to hover and see it from.
+fn wall_at(terrain: Terrain, spot: Point) -> Wall? {
+  eye = spot.minus(along(terrain.uphill(spot)).times(viewing_distance))
+  is_in_open_air = terrain.ground_at(eye).z < cliff_foot - 10.0
+  if is_in_open_air and terrain.is_in_sight(eye, spot) { Wall { eye, center: spot } } else { none }
+}
+
+// A cliff that runs along the fold shows flat layers, though at a glance they may seem bent. Its
+// question goes to the wall that cuts most squarely across the fold, of those that can be read.
+fn Draft.move_unclear_walls(edit self, terrain: Terrain, cliffs: [Point]) {
+  :fold(wave) = copy @history[@position_of(:fold)].shape else panic("a fold is a wave")
+  for index in 0..@outcrops.size {
+    drafted = copy @outcrops[index]
+    (older, younger) = (drafted.older.feature, drafted.younger.feature)
+    if older != :fold and younger != :fold or drafted.is_shown(@history, terrain) { continue }
+
+    layer = if older == :fold { younger } else { older }
+    (low, high) = meeting_heights(older, younger)
+    others = @outcrops.filter(other => other != drafted).map(other => other.wall.center)
+    spots = cliffs.filter(
+      point => low < point.z < high
+        and (layer == :red_beds or @is_edge_of(@position_of(layer), point))
+        and others.all(center => center.distance_to(point) > wall_spacing)
+    )
+
+    for spot in spots.sorted_by(point => along(terrain.uphill(point)).dot(wave.across).abs()) {
+      wall = wall_at(terrain, spot) else continue
+      @outcrops[index] = read_wall(@history, terrain, wall, older, younger) else continue
+      break
+    }
+  }
+}
+
+fn Draft.position_of(self, feature: Feature) -> Size {
+  @history.find_where(event => event.feature == feature) else panic("it's in the plot")
 }
 
 // The pipe has to be hidden but within reach. A fault that's older than it has to pass under its

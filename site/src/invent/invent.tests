@@ -12,7 +12,8 @@ test "an invented canyon is a fair puzzle, and is as it always was" {
   // 826, a fault runs through the spot that a fold's label would otherwise mark. In 246 and 303,
   // that spot is on the soil of a mesa and on a river bank. In 78, distant beds pass behind a dike.
   // In 5 and 252, the wall that's first drafted for the fold runs along it, and so looks flat.
-  expect_sound(each(1, 2, 5, 12, 48, 78, 104, 246, 252, 303, 464, 826))
+  // In 210, it bends only where it's seen edge-on.
+  expect_sound(each(1, 2, 5, 12, 48, 78, 104, 210, 246, 252, 303, 464, 826))
 }
 
 // slow/every-canyon.sh calls this for every number.

@@ -53,9 +53,27 @@ pub fn read_wall(
   older: Feature,
   younger: Feature,
 ) -> Outcrop? {
-  is_about_fold = older == :fold or younger == :fold
   (width, height) = extent_to_read(older, younger)
   sketch = Sketch(history, terrain, wall, width, height)
+  outcrop = try read_sketch(sketch, older, younger)
+  if is_on_the_wall_itself(sketch, older, younger) { outcrop } else { none }
+}
+
+// What a wall seems to show, if all that's in the view is counted, even rock under the scree or on
+// a distant cliff. Canyons are drafted by this, so a change to it would replace them.
+pub fn glance_at_wall(
+  history: [Event],
+  terrain: Terrain,
+  wall: Wall,
+  older: Feature,
+  younger: Feature,
+) -> Outcrop? {
+  (width, height) = extent_to_read(older, younger)
+  read_sketch(Sketch(history, terrain, wall, width, height), older, younger)
+}
+
+fn read_sketch(sketch: Sketch, older: Feature, younger: Feature) -> Outcrop? {
+  is_about_fold = older == :fold or younger == :fold
   strays = sketch.cells_where(other => other != older and other != younger and other.kind != :beds)
   in_the_way = strays.count(cell => is_about_fold or cell.ring() <= contact_ring)
   if in_the_way > most_stray_cells { return none }
@@ -67,10 +85,26 @@ pub fn read_wall(
   }
 
   Outcrop {
-    wall,
+    wall: sketch.wall,
     older: Label { feature: older, point: older_cell.point },
     younger: Label { feature: younger, point: younger_cell.point },
   }
+}
+
+// The evidence has to be on this wall's own bare rock: a layer that bends, or two features that
+// touch.
+fn is_on_the_wall_itself(sketch: Sketch, older: Feature, younger: Feature) -> Bool {
+  if older == :fold or younger == :fold {
+    bent = if older == :fold { Feature.red_beds } else { older }
+    return sketch.pieces(bent, on_one_face: true).any(piece => rise(piece) >= plain_bend)
+  }
+
+  sketch
+    .cells_where(other => other == older)
+    .any(
+      cell => sketch.around(cell, 1)
+        .any(near => near.feature == younger and sketch.wall.joins(cell, near))
+    )
 }
 
 pub fn Outcrop.reread(self, history: [Event], terrain: Terrain) -> Outcrop? {
@@ -129,8 +163,12 @@ fn read_fold(sketch: Sketch, older: Feature, younger: Feature) -> (Cell, Cell)? 
 // How far a layer rises and falls, or none if it can't be followed all the way across.
 fn bend(layer: [Cell]) -> F64? {
   if Set.of(layer.map(cell => cell.column)).size < side { return none }
+  rise(layer)
+}
+
+fn rise(layer: [Cell]) -> F64 {
   lifts = layer.map(cell => cell.lift)
-  (try lifts.max()) - (try lifts.min())
+  (lifts.max() else panic("a layer has cells")) - (lifts.min() else panic("a layer has cells"))
 }
 
 // A cell of bare rock that's near the label ring, well inside its feature, and far from `other`.

@@ -23,6 +23,20 @@ pub fn Wall.is_bare_at(self, point: Point) -> Bool {
   cliff_foot <= point.z <= rim_height and point.distance_to(@center) < wall_reach
 }
 
+// Neighboring cells that are further apart than this are on rock that's seen edge-on, or have a
+// buttress's edge between them.
+const longest_step_across = 20.0
+const longest_step_up = 8.0
+
+// Whether two neighboring cells are bare rock of this wall, and one isn't just seen behind the
+// other.
+pub fn Wall.joins(self, cell: Cell, other: Cell) -> Bool {
+  longest_step = if cell.row == other.row { longest_step_across } else { longest_step_up }
+  @is_bare_at(cell.point)
+    and @is_bare_at(other.point)
+    and cell.point.distance_to(other.point) < longest_step
+}
+
 // A level step of one meter to the right, as the wall is seen.
 fn Wall.right(self) -> Point { along(@center.minus(@eye).bearing() + pi / 2.0) }
 
@@ -84,8 +98,9 @@ pub fn Sketch.around(self, cell: Cell, reach: Int) -> List<Cell> {
   found
 }
 
-// The unbroken pieces of a feature. Each bed of a stack counts as a piece of its own.
-pub fn Sketch.pieces(self, feature: Feature) -> List<List<Cell>> {
+// The pieces of a feature that look unbroken. Each bed of a stack counts as a piece of its own.
+// With `on_one_face`, a piece also ends wherever the wall's bare rock does.
+pub fn Sketch.pieces(self, feature: Feature, on_one_face: Bool = false) -> List<List<Cell>> {
   var is_taken = List.filled(side * side, false)
   var pieces = List<List<Cell>>()
   for start in @cells_where(other => other == feature) {
@@ -96,7 +111,7 @@ pub fn Sketch.pieces(self, feature: Feature) -> List<List<Cell>> {
       if is_taken[index] or cell.feature != feature or cell.bed != start.bed { continue }
       is_taken[index] = true
       piece.push(cell)
-      waiting.append(@around(cell, 1))
+      waiting.append(@around(cell, 1).filter(near => not on_one_face or @wall.joins(cell, near)))
     }
 
     if not piece.is_empty() { pieces.push(piece) }
