@@ -63,3 +63,11 @@ test "a label points at rock of its own feature's color" {
   expect colors[0].r < 50 and colors[0].g < 50
   expect colors[1].r < 70 and colors[1].g > 110 and colors[1].b > 110
 }
+
+test "on a phone that's held sideways, the card doesn't hide what it asks about" {
+  tab = open_without_flights()
+  tab.resize(667, 320)
+  answer(tab, 4, "Diamond Pipe")
+  card = tab.bounding_box(css(".question"))
+  expect not tab.bounding_boxes(css(".leader circle")).any(dot => dot.overlaps(card))
+}
