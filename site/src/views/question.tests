@@ -1,4 +1,8 @@
-import test_tabs { css, wait }
+import test_tabs { BoundingBox, BrowserTab, css, wait }
+import ../flight/camera { Camera }
+import ../flight/trip { camera_at }
+import ../game/samples { canyon_numbered }
+import ../survey/outcrop { extent_to_read }
 import ./player { answer, open_game, open_without_flights, sky_view, wall_row }
 
 with test_tabs
@@ -70,4 +74,48 @@ test "on a phone that's held sideways, the card doesn't hide what it asks about"
   answer(tab, 4, "Diamond Pipe")
   card = tab.bounding_box(css(".question"))
   expect not tab.bounding_boxes(css(".leader circle")).any(dot => dot.overlaps(card))
+}
+
+// Where the piece of wall that's judged is in the window.
+fn box_of(outcrop: Outcrop, camera: Camera, view: BoundingBox) -> BoundingBox {
+  (across, up) = extent_to_read(outcrop.older.feature, outcrop.younger.feature)
+  lens = camera.lens(view.width, view.height)
+  corners = outcrop.wall.corners(across, up).filter_map(corner => lens.project(corner))
+  (left, top) = (min(corners[0].x, corners[2].x), min(corners[0].y, corners[1].y))
+  (right, bottom) = (max(corners[1].x, corners[3].x), max(corners[2].y, corners[3].y))
+  BoundingBox { x: view.x + left, y: view.y + top, width: right - left, height: bottom - top }
+}
+
+// Drags the scenery to the right and down, by shares of the focal length.
+fn look_around(tab: BrowserTab, edit camera: Camera, right: F64, down: F64) {
+  view = tab.bounding_box(sky_view)
+  focal_length = camera.lens(view.width, view.height).focal_length
+  (dx, dy) = ((right * focal_length).round(), (down * focal_length).round())
+  (x, y) = ((view.width / 2.0).round(), (view.height / 2.0).round())
+  tab.point_at(sky_view, x, y)
+  tab.pointer_down()
+  tab.point_at(sky_view, x + dx, y + dy)
+  tab.pointer_up()
+  camera.heading -= dx / focal_length
+  camera.tilt += dy / focal_length
+}
+
+test "on any screen and from any angle, she sees the card and all of the wall that it asks about" {
+  set_time_limit(180s)
+  (width, height) = each((1280, 800), (1000, 590), (667, 320), (360, 640), (320, 500))
+  canyon = canyon_numbered(1)
+  tab = open_without_flights()
+  tab.resize(width, height)
+  for (wall, turn) in [(0, 0.09), (3, 0.36)] {
+    outcrop = canyon.outcrops[wall]
+    for (right, down) in [(0.0, 0.0), (turn, -0.22), (-turn, 0.42)] {
+      answer(tab, wall + 1, outcrop.older.feature.title)
+      var camera = camera_at(outcrop.wall)
+      look_around(tab, edit camera, right, down)
+      card = tab.bounding_box(css(".question"))
+      expect card.y >= 0.0 and card.y + card.height <= F64(height)
+      piece = box_of(outcrop, camera, tab.bounding_box(sky_view))
+      expect not tab.bounding_boxes(css(".question, .minimap")).any(box => box.overlaps(piece))
+    }
+  }
 }
