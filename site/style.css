@@ -89,6 +89,6 @@ main { outline: 0; display: grid; grid-template: minmax(0, 1fr) / minmax(0, 1fr)
   .page > header nav { order: 1; width: 100% }
   .page [role="tablist"] { justify-content: space-between; gap: 0.5rem }
   main { grid-template: auto 1fr / minmax(0, 1fr) }
-  .stage { height: min(66svh, 135vw) }
+  .stage { height: min(66svh, 135vw, 100svh - 16rem) }
   .drill-site { height: 74vw }
 }

@@ -57,16 +57,19 @@ fn has_good_view(
 ) -> Bool {
   (older, younger) = (outcrop.older, outcrop.younger)
   from_here = Wall { eye: camera.eye, center: outcrop.wall.center }
-  (across, up) = extent_to_read(older.feature, younger.feature)
   lens = camera.lens(width, height)
   is_facing(camera, outcrop.wall)
-    and from_here.corners(across, up).all(corner => lens.takes_in(corner))
-    and lens.takes_in(older.point)
-    and lens.takes_in(younger.point)
+    and points_to_see(outcrop, camera.eye).all(point => lens.takes_in(point))
     and canyon.terrain.is_in_sight(camera.eye, older.point)
     and canyon.terrain.is_in_sight(camera.eye, younger.point)
     and read_wall(canyon.history, canyon.terrain, from_here, older.feature, younger.feature)
       is not none
+}
+
+// The two labels' points, and the corners of the piece of wall that's judged from this eye.
+pub fn points_to_see(outcrop: Outcrop, eye: Point) -> List<Point> {
+  (across, up) = extent_to_read(outcrop.older.feature, outcrop.younger.feature)
+  [outcrop.older.point, outcrop.younger.point] + Wall { ..outcrop.wall, eye }.corners(across, up)
 }
 
 fn is_facing(camera: Camera, wall: Wall) -> Bool {

@@ -23,7 +23,7 @@
   pointer-events: none;
 }
 
-/* On a small screen, the question takes the flight buttons' place. */
+/* On a small screen, the flight buttons would cover the wall that's asked about. */
 @media (max-width: 60rem) {
   .dashboard { inset: auto 0.4rem 0.4rem }
   .dashboard.asking :global(.pad) { display: none }

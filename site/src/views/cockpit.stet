@@ -10,7 +10,7 @@ import ../space { compass_point }
 import ./controls { FlightPad }
 import ./minimap { Minimap }
 import ./pins { PinsInSight }
-import ./question { Invitation, Labels, Question }
+import ./question { Invitation, Labels }
 import ./windshield { Windshield }
 
 // The name of the bare rock at a pixel, if that's what is there.
@@ -60,11 +60,7 @@ pub view Cockpit() {
     <Minimap/>
     <div class="dashboard" class.asking={pilot.wall_at_hand is not none}>
       <FlightPad/>
-      if pilot.wall_at_hand is some(wall) {
-        <Question wall={wall} outcrop={expedition.canyon.outcrops[wall]}/>
-      } else if not pilot.is_on_autopilot {
-        <Invitation/>
-      }
+      if pilot.wall_at_hand is none and not pilot.is_on_autopilot { <Invitation/> }
     </div>
   </section>
 }

@@ -1,6 +1,7 @@
 // The whole land from above, with the walls and the craft.
 import browser
 import ../expedition
+import ../game/questions { points_to_see }
 import ../land/rivers { land_size }
 import ../paint/chart { Chart, spread_out }
 import ../pilot
@@ -13,11 +14,24 @@ const whole_land = Chart {
   span: land_size,
 }
 
+// The map's size, and its distance from the picture's top and right, in pixels.
+fn side() -> F64 { min(200.0, 0.24 * pilot.lens.width) }
+const margin = 12.0
+
+// Whether the map's corner of the picture has some of the wall that's being asked about.
+fn is_in_the_way() -> Bool {
+  wall = pilot.wall_at_hand else return false
+  reach = margin + side()
+  points_to_see(expedition.canyon.outcrops[wall], pilot.lens.eye).any(
+    point => pilot.lens.project(point) is some(pixel) and pixel.x > pilot.lens.width - reach and pixel.y < reach
+  )
+}
+
 pub view Minimap() {
   live pins = spread_out(expedition.canyon.outcrops.map(outcrop => outcrop.wall.center), 270.0)
   live craft = whole_land.spot_of(pilot.camera.eye)
 
-  <div class="minimap">
+  <div class="minimap" class.aside={is_in_the_way()} style.width="{side()}px" style.margin="{margin}px">
     <canvas
       role="img"
       aria-label="Map of the canyons"

@@ -1,12 +1,8 @@
 .question {
   display: grid;
-  flex: 0 1 38rem;
   gap: 0.5rem;
-  margin-inline: auto;
   padding: 0.9rem 1.1rem 1rem;
-  border-radius: 0.8rem;
-  background: var(--glass);
-  pointer-events: auto;
+  overflow-y: auto;
 }
 
 h2 { font-size: 1.25rem }
@@ -14,6 +10,11 @@ h2 { font-size: 1.25rem }
 .choice { border: 0; color: var(--night); background: var(--cream) }
 .choice:hover { background: white }
 .choice[aria-pressed="true"] { background: var(--gold); box-shadow: 0 0 0 2px white }
+
+/* Its line is kept free, or the card would grow at an answer and move the choices. */
+.onward { display: flex; flex: 1 0 100%; justify-content: end; height: 2.25rem }
+
+@media (max-width: 60rem) and (orientation: portrait) { .onward { flex-basis: auto; height: auto } }
 
 .invitation {
   margin-left: auto;

@@ -25,7 +25,9 @@ pub view Question(wall: Size, outcrop: Outcrop) {
           <Name feature={feature}/>
         </button>
       }
-      if @answer is not none { <Onward wall={wall}/> }
+      <div class="onward">
+        if @answer is not none { <Onward wall={wall}/> }
+      </div>
     </div>
   </section>
 }
@@ -41,9 +43,9 @@ pub view Invitation() {
 
 view Onward(wall: Size) {
   if expedition.next_unread_after(wall) is some(next) {
-    <button class="primary end" on.click={pilot.fly_to(next)}>"Next wall"</button>
+    <button class="primary" on.click={pilot.fly_to(next)}>"Next wall"</button>
   } else {
-    <button class="primary end" on.click={screens.enter(:order)}>"Put them in order"</button>
+    <button class="primary" on.click={screens.enter(:order)}>"Put them in order"</button>
   }
 }
 

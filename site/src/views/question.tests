@@ -14,7 +14,9 @@ test "she flies to a wall, answers, and changes her mind" {
   wait(7s)
   expect tab.is_visible("Wall 3: which came first?")
   expect tab.texts(css(".tag")) == ["Diamond Pipe", "Slate-blue Sill"]
+  choices = tab.bounding_boxes(css(".choice"))
   tab.click(css(".choice", text: "Diamond Pipe"))
+  expect tab.bounding_boxes(css(".choice")) == choices
   expect tab.texts(wall_row(3)) == ["3 Diamond Pipe before Slate-blue Sill"]
   tab.double_click(css(".choice", text: "Slate-blue Sill"))
   expect tab.texts(wall_row(3)) == ["3 Slate-blue Sill before Diamond Pipe"]

@@ -1,3 +1,9 @@
+/* The question comes in under the notebook, so that the list of walls stays put. */
+.sidebar { display: flex; flex-direction: column-reverse }
+.notebook { flex: 1 }
+
+@media (max-width: 60rem) and (orientation: portrait) { .sidebar { flex-direction: column } }
+
 .walls { margin: 0 -0.5rem; padding: 0; list-style: none }
 .walls li + li { border-top: 1px solid var(--rule) }
 

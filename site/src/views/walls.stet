@@ -3,8 +3,19 @@ import ../expedition
 import ../pilot
 import ../screens
 import ./names { NoteText }
+import ./question { Question }
 
+// The question goes here and not over the picture, where it could hide the wall that it asks about.
 pub view WallNotes() {
+  <div class="sidebar">
+    if pilot.wall_at_hand is some(wall) {
+      <Question wall={wall} outcrop={expedition.canyon.outcrops[wall]}/>
+    }
+    <FieldNotes/>
+  </div>
+}
+
+view FieldNotes() {
   <aside class="notebook light" aria-label="Notebook">
     <hgroup>
       <h2>"Field notes"</h2>
