@@ -121,3 +121,10 @@ test "on any screen and from any angle, she sees the card and all of the wall th
     }
   }
 }
+
+test "where a wall's two dots are close together, both names can still be read" {
+  tab = open_without_flights()
+  tab.click(wall_row(5))
+  tags = tab.bounding_boxes(css(".tag"))
+  expect not tags[0].overlaps(tags[1])
+}
