@@ -52,10 +52,12 @@ view Onward(wall: Size) {
 pub view Labels(outcrop: Outcrop, lens: Lens) {
   center = lens.project(outcrop.wall.center) else return
   (first, second) = outcrop.choices()
+  first_spot = lens.project(first.point) else return
+  second_spot = lens.project(second.point) else return
+  (first_tag, second_tag) = tag_places(first_spot, second_spot, center, lens)
 
-  for label in [first, second] key label.feature {
-    spot = lens.project(label.point) else continue
-    tag = tag_place(spot, center, lens)
+  for (label, spot, tag) in [(first, first_spot, first_tag), (second, second_spot, second_tag)]
+      key label.feature {
     <svg class="leader" aria-hidden="true">
       <line x1={spot.x} y1={spot.y} x2={tag.x} y2={tag.y}/>
       <circle cx={spot.x} cy={spot.y} r="4"/>
@@ -64,6 +66,10 @@ pub view Labels(outcrop: Outcrop, lens: Lens) {
       {label.feature.title}
     </span>
   }
+}
+
+fn tag_places(first: Pixel, second: Pixel, center: Pixel, lens: Lens) -> (Pixel, Pixel) {
+  (tag_place(first, center, lens), tag_place(second, center, lens))
 }
 
 // A tag stands off on the side away from the contact, so as not to cover it.

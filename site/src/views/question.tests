@@ -2,6 +2,7 @@ import test_tabs { BoundingBox, BrowserTab, css, wait }
 import ../flight/camera { Camera }
 import ../flight/trip { camera_at }
 import ../game/samples { canyon_numbered }
+import ../space { Point }
 import ../survey/outcrop { extent_to_read }
 import ./player { answer, open_game, open_without_flights, sky_view, wall_row }
 
@@ -127,4 +128,31 @@ test "where a wall's two dots are close together, both names can still be read" 
   tab.click(wall_row(5))
   tags = tab.bounding_boxes(css(".tag"))
   expect not tags[0].overlaps(tags[1])
+}
+
+// The longest name's tag is 119 by 25 pixels.
+fn tag_at(place: Pixel) -> BoundingBox {
+  BoundingBox { x: place.x - 62.0, y: place.y - 13.0, width: 124.0, height: 26.0 }
+}
+
+test "wherever the dots are, both tags are whole, and clear of the dots and the contact" (
+  places: [(u8, u8); 3],
+) {
+  lens = Camera { eye: Point { x: 0.0, y: 0.0 }, heading: 0.0 }.lens(320.0, 255.0)
+  dots = places.map(((x, y)) => Pixel { x: F64(x) * 1.25, y: F64(y) })
+  (first, second) = tag_places(dots[0], dots[1], dots[2], lens)
+  expect not tag_at(first).overlaps(tag_at(second))
+  for tag in [tag_at(first), tag_at(second)] {
+    expect 0.0 <= tag.x <= 320.0 - tag.width and 0.0 <= tag.y <= 255.0 - tag.height
+
+    // At the top or the bottom of the picture, there may be no other room for a tag.
+    for dot in dots.filter(it => 30.0 < it.y < 225.0) {
+      expect not tag.overlaps(BoundingBox {
+        x: dot.x - 4.0,
+        y: dot.y - 4.0,
+        width: 8.0,
+        height: 8.0,
+      })
+    }
+  }
 }
