@@ -21,7 +21,7 @@ pub type Lens {
   pub readonly focal_length: F64,
   pub readonly horizon: F64,
   pub readonly width: F64,
-  height: F64,
+  pub readonly height: F64,
   forward: Point,
   right: Point,
 }

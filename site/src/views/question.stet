@@ -68,15 +68,19 @@ pub view Labels(outcrop: Outcrop, lens: Lens) {
   }
 }
 
+// One tag goes above both dots and the contact, and the other below, so that neither covers those
+// or its fellow.
 fn tag_places(first: Pixel, second: Pixel, center: Pixel, lens: Lens) -> (Pixel, Pixel) {
-  (tag_place(first, center, lens), tag_place(second, center, lens))
+  above = max(min(min(first.y, second.y), center.y) - 44.0, 14.0)
+  below = min(max(max(first.y, second.y), center.y) + 44.0, lens.height - 14.0)
+  (first_y, second_y) = if first.y <= second.y { (above, below) } else { (below, above) }
+  (
+    Pixel { x: tag_x(first, center, lens), y: first_y },
+    Pixel { x: tag_x(second, center, lens), y: second_y },
+  )
 }
 
-// A tag stands off on the side away from the contact, so as not to cover it.
-fn tag_place(spot: Pixel, center: Pixel, lens: Lens) -> Pixel {
-  angle = (spot.y - center.y - 6.0).atan2(spot.x - center.x)
-  Pixel {
-    x: max(min(spot.x + 80.0 * angle.cos(), lens.width - 64.0), 64.0),
-    y: spot.y + 46.0 * angle.sin() + 14.0.copysign(angle),
-  }
+// A tag stands off on the side away from the contact.
+fn tag_x(spot: Pixel, center: Pixel, lens: Lens) -> F64 {
+  max(min(spot.x + (spot.x - center.x).clamp(-60.0, 60.0), lens.width - 64.0), 64.0)
 }
