@@ -1,4 +1,4 @@
-import test_tabs { BrowserTab, becomes_true, css, wait }
+import test_tabs { BrowserTab, becomes_true, css, role, wait }
 import ./player { answer, drill_at, open_without_flights, wall_row }
 
 with test_tabs
@@ -118,4 +118,28 @@ test "notes that couldn't be saved are still there when the tab is shown again" 
   tab.hide()
   tab.show()
   expect tab.is_visible("2 of 6 walls read")
+}
+
+test "when another tab has drilled the first hole anew, its core is painted anew" {
+  set_time_limit(120s)
+  tab = open_without_flights()
+  drill_at(tab, 346.0, -347.0)
+  strike = tab.stored(:local, "canyon-walls")
+  tab.store(:local, "canyon-walls", none)
+  drill_at(tab, 0.0, 0.0)
+  tab.store(:local, "canyon-walls", strike)
+  expect tab.is_visible("Diamonds!")
+  core = role(:img, "Core 1")
+  ore = tab.color_at(core, 20.0, tab.bounding_box(core).height * 130.0 / 367.0)
+  expect ore.b > ore.r + 40
+}
+
+test "the true story closes when another tab starts the hunt over" {
+  set_time_limit(120s)
+  tab = open_without_flights()
+  drill_at(tab, 346.0, -347.0)
+  tab.click("The true story")
+  expect tab.count(css(".outcome")) == 1
+  tab.store(:local, "canyon-walls", none)
+  expect tab.count(css(".outcome")) == 0 and tab.is_visible("0 of 6 walls read")
 }
