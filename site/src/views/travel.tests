@@ -1,4 +1,4 @@
-import test_tabs { BrowserTab, becomes_true, css, role, wait }
+import test_tabs { BrowserTab, TestColor, becomes_true, css, role, wait }
 import ./player { answer, drill_at, open_without_flights, wall_row }
 
 with test_tabs
@@ -142,4 +142,46 @@ test "the true story closes when another tab starts the hunt over" {
   expect tab.count(css(".outcome")) == 1
   tab.store(:local, "canyon-walls", none)
   expect tab.count(css(".outcome")) == 0 and tab.is_visible("0 of 6 walls read")
+}
+
+// The page's text, and some pixels down each core.
+fn snapshot(tab: BrowserTab) -> (Text, List<TestColor>) {
+  var colors = List<TestColor>()
+  for number in 1..=tab.count(css(".rack canvas")) {
+    core = role(:img, "Core {number}")
+    for share in [0.1, 0.35, 0.6, 0.9] {
+      colors.push(tab.color_at(core, 20.0, share * tab.bounding_box(core).height))
+    }
+  }
+
+  (tab.screen(), colors)
+}
+
+fn show_if_allowed(tab: BrowserTab, screen: Str) {
+  if tab.is_enabled(screen) { tab.click(screen) }
+}
+
+test "a tab that takes up another's work shows just what it would after a reload" {
+  set_time_limit(180s)
+  screen = each("Read the walls", "Order the events", "Drill", "The true story")
+  other = open_without_flights()
+  answer(other, 4, "Diamond Pipe")
+  drill_at(other, 346.0, -347.0)
+  won = other.stored(:local, "canyon-walls")
+  other.store(:local, "canyon-walls", none)
+  drill_at(other, 0.0, 0.0)
+  begun = other.stored(:local, "canyon-walls")
+  other.close()
+
+  tab = open_without_flights()
+  show_if_allowed(tab, screen)
+  for saved in [won, begun, none] {
+    tab.store(:local, "canyon-walls", saved)
+    show_if_allowed(tab, screen)
+    taken_up = snapshot(tab)
+    tab.reload()
+    wait(500ms)
+    show_if_allowed(tab, screen)
+    expect snapshot(tab) == taken_up
+  }
 }
