@@ -50,7 +50,7 @@ A proof covers the calls that return, and doesn't rule out a panic. "Checked" me
 **A number always gives the same canyon,** since a save holds the number and not the rock.
 - Only tested, for all 999: the order of events, each wall's question, and 16 cores match a checksum in site/src/invent/fingerprints.txt.
 
-Flight and saving, from two tabs too, are only tested.
+Flight and saving are only tested. So is that a tab which takes up another's work shows what it would after a reload.
 
 ## Choices that the brief left open
 

@@ -1,5 +1,6 @@
 // Which part of the expedition is showing.
 import ./pilot
+import ./rig
 
 pub table Screen | title: Str {
   walls          | "Read the walls"
@@ -21,6 +22,13 @@ pub fn enter(screen: Screen) {
   select(screen)
   Window.focus("screen")
   Window.scroll_to("top")
+}
+
+// Another tab may start the hunt over, and the story would give that away.
+task close_story {
+  run while @current == :story and not rig.is_finished
+
+  select(:walls)
 }
 
 pub fn visit(wall: Size) {

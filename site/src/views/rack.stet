@@ -21,7 +21,8 @@ pub view CoreRack() {
       <div class="slot">
         <small>"{index + 1}"</small>
         if expedition.drilling.holes.get(index) is some(hole) {
-          <CoreStripes index={index} hole={hole}/>
+          // A core is painted just once, and another tab may drill this hole anew.
+          <CoreStripes key="{hole.east} {hole.north}" index={index} hole={hole}/>
         }
       </div>
     }
