@@ -80,3 +80,23 @@ test "the map shows where a wall is, and the craft once it's there" {
   craft = tab.bounding_box(css(".minimap path"))
   expect (craft.x - pin.x).hypot(craft.y - pin.y) < 0.11 * map.width
 }
+
+test "the keyboard alone finds the same name for a rock as the pointer does" {
+  set_time_limit(120s)
+  tab = open_without_flights()
+  view = tab.bounding_box(sky_view)
+  var names = List<Text>()
+  for wall in 1..=6 {
+    tab.point_at(sky_view, view.width / 2.0, view.height / 2.0)
+    tab.press_in(wall_row(wall), "enter")
+    pointed = tab.texts(css(".rock-name"))
+    tab.hover(css("h1"))
+    expect tab.texts(css(".rock-name")) == []
+    tab.press("n")
+    expect tab.texts(css(".rock-name")) == pointed
+    tab.press("n")
+    names.extend(pointed)
+  }
+
+  expect names.size == 6 and Set.of(names).size > 1
+}
