@@ -2,7 +2,7 @@
 
 A geology puzzle that you fly through. Long ago a volcanic pipe brought up diamonds, and then faults sliced off its rich crown and carried it away. The canyon walls show what happened when, and so where to drill.
 
-1. **Read the walls.** Pick a numbered wall and the autopilot flies there. Say which of its two features came first: whatever cuts is younger than what it cuts. To fly yourself, use the arrow keys, A and D to slide, and Q and E to sink and rise, or the buttons on the screen. Drag to look around, and point at any rock for its name.
+1. **Read the walls.** Pick a numbered wall and the autopilot flies there. Say which of its two features came first: whatever cuts is younger than what it cuts. To fly yourself, use the arrow keys, A and D to slide, and Q and E to sink and rise, or the buttons on the screen. Drag to look around, and point at any rock for its name. N turns on a sight that names the rock straight ahead.
 2. **Order the events** until the list agrees with your notes.
 3. **Drill.** The map traces the crown by *your* order, right or wrong. You have three holes, and each brings up a striped core.
 4. **Watch the true story** play out on a cutaway block, from the first bed of sand to the carving of the canyons.

@@ -12,6 +12,7 @@
 }
 
 .rock-name { translate: -50% -170% }
+.sights { top: 50%; left: 50%; width: 12px; height: 12px; border: 2px solid white; border-radius: 50%; box-shadow: 0 0 0 1px var(--night); pointer-events: none }
 .gauges { top: 0.75rem; left: 0.75rem; font-variant-numeric: tabular-nums }
 
 .dashboard {

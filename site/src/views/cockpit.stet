@@ -31,6 +31,11 @@ fn follow(motion: gestures.Motion) {
 pub view Cockpit() {
   var pointers = gestures.Pointers.new()
   var pointed_at: Pixel? = none
+  live aim: Pixel? = if controls.is_aiming {
+    Pixel { x: pilot.lens.width / 2.0, y: pilot.lens.height / 2.0 }
+  } else {
+    @pointed_at
+  }
 
   <section class="stage" aria-label="Flight">
     <Windshield
@@ -51,7 +56,8 @@ pub view Cockpit() {
     } else {
       <PinsInSight lens={pilot.lens}/>
     }
-    if @pointed_at is some(pixel) and rock_name_at(pixel) is some(name) {
+    if controls.is_aiming { <span class="sights placed"></span> }
+    if @aim is some(pixel) and rock_name_at(pixel) is some(name) {
       <span class="rock-name" style.left="{pixel.x}px" style.top="{pixel.y}px">{name}</span>
     }
     <p class="gauges">

@@ -16,10 +16,14 @@ table control_for(code: Str) -> Control? {
   else                  => none
 }
 
+// Whether the rock in the middle of the view is named, which is how a keyboard points.
+pub var is_aiming = false
+
 pub fn press_key(event: KeyEvent) {
   // A Mac doesn't report keys that are let go while Command is down.
   if event.meta { pilot.release_all() }
   if event.in_text_field or event.ctrl or event.meta or event.alt { return }
+  if event.code == "KeyN" and not event.repeat { @is_aiming = not @is_aiming }
   control = control_for(event.code) else return
   event.prevent_default()
   pilot.hold(control)

@@ -52,7 +52,8 @@ view FieldNotes() {
     <p class="hint wide-only">
       "Pick a wall and the autopilot takes you there, or fly yourself with the arrow keys. "
       <kbd>"A"</kbd> " " <kbd>"D"</kbd> " slide, " <kbd>"Q"</kbd> " " <kbd>"E"</kbd>
-      " sink and rise. Drag to look around, and point at any rock for its name."
+      " sink and rise. Drag to look around, and point at any rock for its name, or press "
+      <kbd>"N"</kbd> " to name the one ahead."
     </p>
   </aside>
 }
