@@ -2,6 +2,7 @@
 import colors
 import ../land/samples { straight_canyon }
 import ../rock/beds { bed_at }
+import ../rock/core { Material }
 import ../rock/events { Shape, Slab }
 import ../rock/features { Feature }
 import ../rock/samples as rocks { at }
@@ -18,9 +19,19 @@ fn shape_of(feature: Feature) -> Shape {
   }
 }
 
-// A feature's average color along a cliff, at the middle of each of its first 20 beds.
-fn shades_of(edit scene: Scene, feature: Feature, facing: F64) -> List<Color> {
-  scene.history = [Event { feature, shape: shape_of(feature) }]
+fn history_of(material: Material) -> List<Event> {
+  match material {
+    :basement => []
+    :ore => [Event { feature: :pipe, shape: :pipe(at(0.0, 0.0, -1000.0)) }]
+    :part_of(feature) => [Event { feature, shape: shape_of(feature) }]
+  }
+}
+
+fn is_beds(material: Material) -> Bool { material is :part_of(feature) and feature.kind == :beds }
+
+// A material's average color along a cliff, at the middle of each of its first 20 beds.
+fn shades_of(edit scene: Scene, material: Material, facing: F64) -> List<Color> {
+  scene.history = history_of(material)
   var shades = List<Color>()
   var bed = bed_at(cliff_foot + 10.0)
   for _ in 0..20 {
@@ -60,14 +71,18 @@ fn can_tell_apart(first: [Point], second: [Point], are_both_beds: Bool) -> Bool 
   gaps[gaps.size / 2] > 2.5 * noticeable and (are_both_beds or gaps[0] > noticeable)
 }
 
-fn lookalikes(facing: F64) -> List<(Feature, Feature)> {
+fn lookalikes(facing: F64) -> List<(Material, Material)> {
   var scene = Scene([], straight_canyon())
-  features = Feature.all.filter(feature => feature != :fold)
-  shades = features.map(feature => shades_of(edit scene, feature, facing).map(as_seen))
-  var pairs = List<(Feature, Feature)>()
-  for later, second in features {
-    for earlier, first in features[..later] {
-      are_both_beds = first.kind == :beds and second.kind == :beds
+  var materials: List<Material> = [:basement, :ore]
+  for feature in Feature.all {
+    if feature != :fold { materials.push(:part_of(feature)) }
+  }
+
+  shades = materials.map(material => shades_of(edit scene, material, facing).map(as_seen))
+  var pairs = List<(Material, Material)>()
+  for later, second in materials {
+    for earlier, first in materials[..later] {
+      are_both_beds = is_beds(first) and is_beds(second)
       if not can_tell_apart(shades[earlier], shades[later], are_both_beds) {
         pairs.push((first, second))
       }
@@ -77,6 +92,6 @@ fn lookalikes(facing: F64) -> List<(Feature, Feature)> {
   pairs
 }
 
-test "any two features can be told apart on a cliff, in deep shade or full sun" {
+test "any two kinds of rock can be told apart, in deep shade or full sun" {
   expect lookalikes(each(-0.5, 0.2, 0.8)) == []
 }
