@@ -33,7 +33,7 @@ A proof covers the calls that return, and doesn't rule out a panic. "Checked" me
 - Proved: an order of all the events that agrees with every wall is the true one, so nobody has to guess.
 - Only tested, for all 999: a second, slower look from each hovering place finds that touch or bend too, on bare rock.
 - Only tested: the rest of how `read_wall` judges walls, that lines of sight and the camera's projection are right, that all of the piece that's judged is on the screen, and that the page asks nothing else. That the autopilot always leads to a question is tested on four shapes of screen, for all 999.
-- Only tested: any two features differ plainly in color, in sun or shade, to ordinary color vision. One bed of a stack may be closer than that.
+- Only tested: any two kinds of rock differ plainly in color, in sun or shade, to ordinary color vision. One bed of a stack may be closer than that.
 - Only tested, on five sizes of screen: neither the question's card nor the small map covers the piece that's judged. The card is outside the picture, and the map hides when it's in the way. The height gauge and the see-through flight buttons can still lie over a corner of that piece. The labels' two tags can lie over it too, but are tested to keep off each other, and off their dots and the wall's center unless those are at the picture's top or bottom.
 
 **The notebook holds just what you wrote.**

@@ -8,7 +8,7 @@ import ../rock/history { Rock }
 import ../space { Point, ease }
 import ./color { Color, hex }
 
-pub const basement_color = 0x574a4d
+pub const basement_color = 0x968c96
 pub const ore_color = 0x4f8fe0
 
 const reds = [0xb5532f, 0xe39d62, 0xc9673a, 0x8f3f2c, 0xeab982, 0xd0783f, 0xa3482f, 0xdc8c50]
