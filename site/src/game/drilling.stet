@@ -73,6 +73,13 @@ fn advise(canyon: Canyon, notebook: Notebook) -> Advice {
     every note in notebook.notes { note.older == canyon.outcrops.get(note.wall)?.older.feature }
   }
 
+  // She's sent to the end of her trail just when a hole there would strike.
+  claim (result is :follow_your_trail)
+    == (trail_of(notebook.theory(canyon)) is some(trail)
+      and canyon.core_at(trail.end).meters_of_ore(canyon.history) > 0)
+
+  claim if result is :read_more_walls { notebook.notes.size < canyon.outcrops.size }
+
   if trail_of(notebook.theory(canyon)) is some(trail)
       and meters_of_ore_under(canyon.history, canyon.terrain, trail.end) > 0 {
     return :follow_your_trail

@@ -23,7 +23,9 @@ fn is_in_the_way() -> Bool {
   wall = pilot.wall_at_hand else return false
   reach = margin + side()
   points_to_see(expedition.canyon.outcrops[wall], pilot.lens.eye).any(
-    point => pilot.lens.project(point) is some(pixel) and pixel.x > pilot.lens.width - reach and pixel.y < reach
+    point => pilot.lens.project(point) is some(pixel)
+      and pixel.x > pilot.lens.width - reach
+      and pixel.y < reach
   )
 }
 
@@ -31,7 +33,12 @@ pub view Minimap() {
   live pins = spread_out(expedition.canyon.outcrops.map(outcrop => outcrop.wall.center), 270.0)
   live craft = whole_land.spot_of(pilot.camera.eye)
 
-  <div class="minimap" class.aside={is_in_the_way()} style.width="{side()}px" style.margin="{margin}px">
+  <div
+    class="minimap"
+    class.aside={is_in_the_way()}
+    style.width="{side()}px"
+    style.margin="{margin}px"
+  >
     <canvas
       role="img"
       aria-label="Map of the canyons"
