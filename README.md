@@ -16,6 +16,12 @@ It's written in Stet, whose pages are experimental, and has been tried only in C
     stet test --thorough --scripts    # needs Node 22.15 or later, and Chromium
     slow/every-canyon.sh              # checks all 999 canyons, in a few minutes
 
+## Questions for the owner
+
+1. **Should a wrong order ever strike?** In 522 canyons, some order that has the red herring follow the pipe still ends over ore. In 155 of those it can even leave out a true fault, as in canyon 8. After a near miss she's then told that her trail was sound. Refusing those canyons would replace them under players' saves. They could be mended under new numbers.
+2. **Should the colors suit red-green color blindness?** They're tested only for ordinary vision. In a rough simulation, the pipe against the Red Beds and the sill against the Violet Dike fall below that test's bar. Labels, and naming the rock, are the only help.
+3. **Should a save that doesn't fit its canyon be kept?** It's ignored, notes and holes together, and the next save in that canyon writes over it without a word. Only a save that's edited by hand, or a canyon that has changed, is known to cause that.
+
 ## The rules that it keeps
 
 A proof covers the calls that return, and doesn't rule out a panic. "Checked" means that `Canyon.checked` tests it at run time, as each canyon is made, and it's proved that a `Canyon` can't exist otherwise. "For all 999" means by slow/every-canyon.sh, of which the ordinary tests run 13 canyons. Run it after any change to rock/, land/, survey/, invent/ or the camera.
@@ -58,9 +64,8 @@ Flight and saving are only tested. So is that a tab which takes up another's wor
 - The pipe's barren stem shows on a wall, since its age couldn't be read otherwise. Its crown is always buried.
 - You're told where the pipe's root is, and how far each fault slipped. The puzzle is which faults moved the crown.
 - Drilling is allowed at any time, and a canyon can be started over.
-- Not every wrong order misses. In 395 canyons, the red herring can be put after one of the true faults and still give the right trail, as the crown has by then slid under it. Refusing those canyons would cost players their saves.
 - Some walls can be read from few places but the autopilot's. Elsewhere you see the wall's pin, which flies you there.
-- Saved work that doesn't fit its canyon is ignored.
+- Walls are numbered from west to east, but for a fold's wall that had to be moved to where the fold shows.
 
 ## The code
 
