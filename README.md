@@ -16,11 +16,12 @@ It's written in Stet, whose pages are experimental, and has been tried only in C
     stet test --thorough --scripts    # needs Node 22.15 or later, and Chromium
     slow/every-canyon.sh              # checks all 999 canyons, in a few minutes
 
-## Questions for the owner
+## Limits
 
-1. **Should a wrong order ever strike?** In 522 canyons, some order that has the red herring follow the pipe still ends over ore. In 155 of those it can even leave out a true fault, as in canyon 8. After a near miss she's then told that her trail was sound. Refusing those canyons would replace them under players' saves. They could be mended under new numbers.
-2. **Should the colors suit red-green color blindness?** They're tested only for ordinary vision. In a rough simulation, the pipe against the Red Beds and the sill against the Violet Dike fall below that test's bar. Labels, and naming the rock, are the only help.
-3. **Should a save that doesn't fit its canyon be kept?** It's ignored, notes and holes together, and the next save in that canyon writes over it without a word. Only a save that's edited by hand, or a canyon that has changed, is known to cause that.
+The owner has decided to keep these.
+- All 999 canyons stay as they are, with their lucky strikes. In 522 of them, some order that has the red herring follow the pipe still ends over ore.
+- A save that doesn't fit its canyon is ignored, notes and holes together, and the next save in that canyon writes over it.
+- The labels' tags, the height gauge and the flight buttons may lie over part of a wall.
 
 ## The rules that it keeps
 
