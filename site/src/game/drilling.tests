@@ -1,3 +1,4 @@
+import ../rock/features { Feature }
 import ./samples { canyon_numbered }
 
 const far_away = Point { x: 100.0, y: 100.0 }
@@ -18,6 +19,18 @@ fn advice_for(canyon: Canyon, notebook: Notebook) -> Advice? {
   var drilling = Drilling()
   expect drilling.drill(canyon, notebook, far_away)
   drilling.holes[0].advice
+}
+
+// `answers` has walls by the numbers that she sees, and `order` is oldest first.
+fn notebook_with(canyon: Canyon, answers: [(Size, Feature)], order: [Feature]) -> Notebook {
+  var notebook = Notebook()
+  for (number, older) in answers { notebook.note(canyon, number - 1, older) }
+  for to, feature in order {
+    notebook.move(notebook.order.find(feature) else panic("it's noted"), to)
+  }
+
+  expect notebook.order == order
+  notebook
 }
 
 test "a careful geologist strikes with her first hole, and can drill no more" {
@@ -51,6 +64,30 @@ test "the advice after a dry hole names what went wrong" {
   expect advice_for(canyon, notebook) == :mend_your_order
   notebook.note(canyon, 3, :turquoise_fault)
   expect advice_for(canyon, notebook) == :look_again(3)
+}
+
+test "a trail by the wrong faults isn't called sound, though a hole at its end strikes" {
+  canyon = canyon_numbered(8)
+  notebook = notebook_with(
+    canyon,
+    [(1, :raven_fault), (5, :pipe), (6, :raven_fault)],
+    [:raven_fault, :pipe, :quartz_fault, :turquoise_fault],
+  )
+
+  trail = trail_of(notebook.theory(canyon)) else panic("she has seen the pipe")
+  var drilling = Drilling()
+  expect drilling.drill(canyon, notebook, trail.start)
+  expect drilling.drill(canyon, notebook, trail.end)
+  expect drilling.holes.map(hole => hole.meters_of_ore) == [0, 23]
+  expect drilling.holes[0].advice == :look_again(4)
+}
+
+test "a trail by the true faults is sound, though it takes them in the wrong order" {
+  canyon = canyon_numbered(1)
+  notebook =
+    notebook_with(canyon, [(4, :pipe), (5, :raven_fault)], [:pipe, :raven_fault, :turquoise_fault])
+
+  expect advice_for(canyon, notebook) == :follow_your_trail
 }
 
 test "a saved hole doesn't fit if its ore or its advice couldn't be right" {
