@@ -1,5 +1,7 @@
 // The holes that have been drilled, and what was learned from each.
 import json { Json }
+import ../rock/events { Event }
+import ../rock/features { Feature }
 import ../space { Point }
 import ../survey/canyon { Canyon }
 import ../survey/crown { meters_of_ore_under, trail_of }
@@ -73,10 +75,14 @@ fn advise(canyon: Canyon, notebook: Notebook) -> Advice {
     every note in notebook.notes { note.older == canyon.outcrops.get(note.wall)?.older.feature }
   }
 
-  // She's sent to the end of her trail just when a hole there would strike.
+  // Her trail is called sound just when a hole at its end would strike, and it's right about which
+  // faults moved the crown.
   claim (result is :follow_your_trail)
     == (trail_of(notebook.theory(canyon)) is some(trail)
-      and canyon.core_at(trail.end).meters_of_ore(canyon.history) > 0)
+      and canyon.core_at(trail.end).meters_of_ore(canyon.history) > 0
+      and every fault: Feature {
+        moves_crown(notebook.theory(canyon), fault) == moves_crown(canyon.history, fault)
+      })
 
   claim if result is :read_more_walls { notebook.notes.size < canyon.outcrops.size }
 
@@ -88,6 +94,11 @@ fn advise(canyon: Canyon, notebook: Notebook) -> Advice {
   misread = notebook.notes.first_where(note => not note.is_right(canyon))
   if misread is some(note) { return :look_again(note.wall) }
   if notebook.notes.size < canyon.outcrops.size { :read_more_walls } else { :mend_your_order }
+}
+
+spec fn moves_crown(history: [Event], fault: Feature) -> Bool {
+  trail = trail_of(history) else return false
+  any leg in trail.legs { leg.feature == fault and leg.length() > 0.0 }
 }
 
 // Whether these holes could have been drilled in this canyon, which saved ones might not have been.
