@@ -50,7 +50,7 @@ A proof covers the calls that return, and doesn't rule out a panic. "Checked" me
 
 **The hunt is fair.**
 - Checked: at least two faults have moved the crown. A hole at the end of its trail finds at least 30 m of ore, and one over the root finds none. Its ore is buried, going by points 12 m apart.
-- Proved: there are at most three holes and none after a strike. Each is drilled where it was asked for, leaves the earlier ones alone, and strikes just when its core has ore. Advice never blames a note that's right, or calls your notes right when one isn't. It calls your trail sound just when a hole at its end would strike.
+- Proved: there are at most three holes and none after a strike. Each is drilled where it was asked for, leaves the earlier ones alone, and strikes just when its core has ore. Advice never blames a note that's right, or calls your notes right when one isn't. It calls your trail sound just when a hole at its end would strike, and the faults that move the crown on it are exactly those that truly did, in any order.
 - Only tested: the crown's trail, which rock counts as ore, and the rest of the advice.
 - Only tested, for all 999: each number does give a canyon, and no ore shows at the surface around the crown. Put any one fault, the red herring too, just on the wrong side of the pipe, and the trail ends in a dry hole.
 

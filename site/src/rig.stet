@@ -5,7 +5,7 @@ import ./space { Point }
 import ./survey/crown { trail_of }
 
 // The spot over the pipe's root, where it erupted.
-pub live root = trail_of(expedition.canyon.history)?.start else panic("every canyon has a pipe")
+pub live root = expedition.canyon.true_trail().start
 
 // It's wide enough for the slips of three faults, end to end.
 pub live field = Chart { center: @root, span: 1680.0 }

@@ -87,7 +87,8 @@ fn advise(canyon: Canyon, notebook: Notebook) -> Advice {
   claim if result is :read_more_walls { notebook.notes.size < canyon.outcrops.size }
 
   if trail_of(notebook.theory(canyon)) is some(trail)
-      and meters_of_ore_under(canyon.history, canyon.terrain, trail.end) > 0 {
+      and meters_of_ore_under(canyon.history, canyon.terrain, trail.end) > 0
+      and trail.has_same_movers(canyon.true_trail()) {
     return :follow_your_trail
   }
 

@@ -6,7 +6,7 @@ import ../rock/events { Event }
 import ../rock/features { Feature }
 import ../rock/history { rock_at }
 import ../space { Point }
-import ./crown { can_be_struck, is_buried, is_well_hidden, meters_of_ore_under, trail_of }
+import ./crown { Trail, can_be_struck, is_buried, is_well_hidden, meters_of_ore_under, trail_of }
 import ./outcrop { Label, Outcrop }
 import ./sketch { Wall }
 
@@ -78,6 +78,8 @@ fn is_on_its_feature(label: Label, wall: Wall, history: [Event]) -> Bool {
 fn has_wall_for(outcrops: [Outcrop], older: Feature, younger: Feature) -> Bool {
   outcrops.any(outcrop => outcrop.older.feature == older and outcrop.younger.feature == younger)
 }
+
+pub fn Canyon.true_trail(self) -> Trail { trail_of(@history) else panic("every canyon has a pipe") }
 
 pub fn Canyon.core_at(self, place: Point) -> Core {
   spec ground = Point { x: place.x, y: place.y, z: @terrain.height_at(place.x, place.y) }

@@ -17,6 +17,22 @@ pub fn Leg.length(self) -> F64 { @to.map_distance_to(@from) }
 // `legs` has every fault that's younger than the pipe, even one that left the crown where it was.
 pub data Trail { start: Point, legs: List<Leg>, end: Point }
 
+// The faults that move the crown, in order.
+pub fn Trail.movers(self) -> List<Feature> {
+  claim every fault: Feature {
+    result.has(fault) == any leg in @legs { leg.feature == fault and leg.length() > 0.0 }
+  }
+
+  @legs.filter(leg => leg.length() > 0.0).map(leg => leg.feature)
+}
+
+// Whether just the same faults move the crown on both trails, in any order.
+pub fn Trail.has_same_movers(self, other: Trail) -> Bool {
+  claim result == every fault: Feature { @movers().has(fault) == other.movers().has(fault) }
+
+  Set.of(@movers()) == Set.of(other.movers())
+}
+
 // The pipe's neck and the events that came after it, or none if the history has no pipe.
 fn eruption(history: [Event]) -> (Point, List<Event>)? {
   for index, event in history {

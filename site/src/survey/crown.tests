@@ -22,6 +22,7 @@ test "only the faults that are younger than the pipe move its crown" {
 test "a fault that passes over the crown leaves it where it was" {
   trail = trail_of([red_beds, pipe, raven_fault(300.0, 180.0), fault]) else panic("there's a pipe")
   expect trail.legs.map(leg => leg.length()) == [0.0, 200.0]
+  expect trail.movers() == [:quartz_fault]
 }
 
 test "a crown is well hidden if it's moved twice, and buried" {
