@@ -5,7 +5,7 @@ A geology puzzle that you fly through. Long ago a volcanic pipe brought up diamo
 1. **Read the walls.** Pick a numbered wall and the autopilot flies there. Say which of its two features came first: whatever cuts is younger than what it cuts. To fly yourself, use the arrow keys, A and D to slide, and Q and E to sink and rise, or the buttons on the screen. Drag to look around, and point at any rock for its name. N turns on a sight that names the rock straight ahead.
 2. **Order the events** until the list agrees with your notes.
 3. **Drill.** The map traces the crown by *your* order, right or wrong. You have three holes, and each brings up a striped core.
-4. **Watch the true story** play out on a cutaway block, from the first bed of sand to the carving of the canyons.
+4. **Watch the true story** play out on a cutaway block, from the first bed of sand to the carving of the canyons. It says which faults moved the crown, in order, and names any that didn't because it's older than the pipe.
 
 There are 999 canyons, each invented from its number. From the second on, one fault is a red herring. Your work is kept in the browser.
 
@@ -52,7 +52,7 @@ A proof covers the calls that return, and doesn't rule out a panic. "Checked" me
 - Checked: at least two faults have moved the crown. A hole at the end of its trail finds at least 30 m of ore, and one over the root finds none. Its ore is buried, going by points 12 m apart.
 - Proved: there are at most three holes and none after a strike. Each is drilled where it was asked for, leaves the earlier ones alone, and strikes just when its core has ore. Advice never blames a note that's right, or calls your notes right when one isn't. It calls your trail sound just when a hole at its end would strike, and the faults that move the crown on it are exactly those that truly did, in any order.
 - Only tested: the crown's trail, which rock counts as ore, and the rest of the advice.
-- Only tested, for all 999: each number does give a canyon, and no ore shows at the surface around the crown. Put any one fault, the red herring too, just on the wrong side of the pipe, and the trail ends in a dry hole.
+- Only tested, for all 999: each number does give a canyon, and no ore shows at the surface around the crown. Put any one fault, the red herring too, just on the wrong side of the pipe, and the trail ends in a dry hole. The true story has every fault that's younger than the pipe move the crown, and names every other as older.
 
 **A number always gives the same canyon,** since a save holds the number and not the rock.
 - Only tested, for all 999: the order of events, each wall's question, and 16 cores match a checksum in site/src/invent/fingerprints.txt.

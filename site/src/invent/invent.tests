@@ -22,6 +22,7 @@ fn expect_sound(number: CanyonNumber) {
   expect_readable_walls(canyon)
   expect_no_ore_in_view(canyon)
   expect_every_fault_to_matter(canyon, red_herrings: if number == 1 { 0 } else { 1 })
+  expect_the_story_to_name_every_fault(canyon)
   expect fingerprint(canyon) == recorded_fingerprint(number)
 }
 
@@ -71,6 +72,13 @@ fn expect_every_fault_to_matter(canyon: Canyon, red_herrings: Int) {
     guess = trail_of(theory)?.end else panic("the pipe is still there")
     expect canyon.core_at(guess).meters_of_ore(history) == 0
   }
+}
+
+fn expect_the_story_to_name_every_fault(canyon: Canyon) {
+  order = canyon.history.map(event => event.feature)
+  pipe = order.find(:pipe) else panic("every canyon has a pipe")
+  expect canyon.red_herrings() == order[..pipe].filter(feature => feature.kind == :fault)
+  expect canyon.true_trail().movers() == order[pipe..].filter(feature => feature.kind == :fault)
 }
 
 test "a fault slips along its own seam, so that undoing it leaves no gap" {

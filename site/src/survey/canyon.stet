@@ -81,6 +81,12 @@ fn has_wall_for(outcrops: [Outcrop], older: Feature, younger: Feature) -> Bool {
 
 pub fn Canyon.true_trail(self) -> Trail { trail_of(@history) else panic("every canyon has a pipe") }
 
+// The faults that are older than the pipe, and so can't have moved its crown.
+pub fn Canyon.red_herrings(self) -> List<Feature> {
+  order = @history.map(event => event.feature)
+  order.filter(feature => feature.kind == :fault and comes_before(order, feature, :pipe))
+}
+
 pub fn Canyon.core_at(self, place: Point) -> Core {
   spec ground = Point { x: place.x, y: place.y, z: @terrain.height_at(place.x, place.y) }
   claim identical(result, drill(@history, ground))

@@ -1,5 +1,5 @@
 // Steps that the page tests share.
-import test_tabs { BrowserTab, css, open_tab, role, wait }
+import test_tabs { BrowserTab, becomes_true, css, open_tab, role, wait }
 import ../game/samples { right_answers }
 
 pub const sky_view = role(:img, "The view from the air")
@@ -19,6 +19,13 @@ pub fn open_without_flights() -> BrowserTab {
   tab = open_game()
   tab.set_reduced_motion(true)
   tab
+}
+
+pub fn go(tab: BrowserTab, from: Int, to: Int) {
+  tab.click("Canyon {from}")
+  tab.type("Canyon number", "{to}")
+  tab.click("Go")
+  expect becomes_true(10s, () => tab.is_visible("Canyon {to}"))
 }
 
 pub fn answer(tab: BrowserTab, wall: Int, older: Str) {

@@ -58,6 +58,7 @@ pub view Story() {
   <aside class="notebook light" aria-label="Notebook">
     <h2>"What really happened"</h2>
     <p class="outcome">{outcome()}</p>
+    <p class="journey">{journey()}</p>
     <Chapters current={@chapter} on.choose={pause_at(F64(value + 1))}/>
     <NextCanyon/>
   </aside>
@@ -127,4 +128,15 @@ fn outcome() -> Text {
 
   right = expedition.notebook.notes.count(note => note.is_right(expedition.canyon))
   "{hunt}, and your notes are right about {right} of the {expedition.canyon.outcrops.size} walls."
+}
+
+// A wrong order can strike by luck, so this is told however the hunt went.
+fn journey() -> Text {
+  movers = expedition.canyon.true_trail().movers().map(fault => fault.title)
+  var told = "The {movers.join(" and then the ")} moved the crown."
+  for fault in expedition.canyon.red_herrings() {
+    told.add(" The {fault.title} didn't, because it's older than the pipe.")
+  }
+
+  told
 }

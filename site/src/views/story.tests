@@ -1,5 +1,5 @@
 import test_tabs { BrowserTab, css, wait }
-import ./player { answer, drill_at, open_without_flights }
+import ./player { answer, drill_at, go, move_event, open_without_flights }
 
 with test_tabs
 
@@ -24,6 +24,59 @@ test "the true story is told only once the hunt is over" {
     == ["You found the diamonds with 2 holes, and your notes are right about 1 of the 6 walls."]
   expect tab.texts(css(".chapters li")).reversed().join(", ")
     == "Red Beds, Great Fold, Slate-blue Sill, Diamond Pipe, Turquoise Fault, Raven Fault, Pale Beds, The canyons"
+}
+
+fn drill_at_the_end_of_her_trail(tab: BrowserTab) {
+  tab.click("Follow my trail")
+  tab.click("Drill here")
+  wait(3s)
+}
+
+test "after a lucky strike, the story says which faults truly moved the crown" {
+  set_time_limit(120s)
+  tab = open_without_flights()
+  go(tab, 1, 8)
+  answer(tab, 1, "Raven Fault")
+  answer(tab, 5, "Diamond Pipe")
+  answer(tab, 6, "Raven Fault")
+  tab.click("Order the events")
+  move_event(tab, "Raven Fault", "down", 3)
+  move_event(tab, "Quartz Fault", "up", 1)
+  drill_at(tab, 0.0, 0.0)
+  expect tab.is_visible("The driller leafs through your notes, and frowns at wall 5.")
+  drill_at_the_end_of_her_trail(tab)
+  expect tab.is_visible("The core has 23 m of blue ore from the pipe's crown.")
+  tab.click("See what really happened")
+  expect tab.texts(css(".journey")) == [
+    "The Raven Fault and then the Turquoise Fault moved the crown. "
+      + "The Quartz Fault didn't, because it's older than the pipe.",
+  ]
+}
+
+test "the story has the faults in their true order, and not in hers" {
+  set_time_limit(120s)
+  tab = open_without_flights()
+  answer(tab, 4, "Diamond Pipe")
+  answer(tab, 5, "Raven Fault")
+  tab.click("Order the events")
+  move_event(tab, "Diamond Pipe", "down", 2)
+  drill_at(tab, 0.0, 0.0)
+  expect tab.texts(css(".legs .name")) == ["Raven Fault", "Turquoise Fault"]
+  expect tab.is_visible("Your trail was sound, but this hole was too far from its end.")
+  drill_at_the_end_of_her_trail(tab)
+  tab.click("See what really happened")
+  expect tab.texts(css(".journey"))
+    == ["The Turquoise Fault and then the Raven Fault moved the crown."]
+}
+
+test "the story says what moved the crown when she has missed it too" {
+  set_time_limit(120s)
+  tab = open_without_flights()
+  for east in [0.0, 100.0, 200.0] { drill_at(tab, east, 0.0) }
+  tab.click("See what really happened")
+  expect tab.has_text(css(".outcome"), "You missed the diamonds")
+  expect tab.texts(css(".journey"))
+    == ["The Turquoise Fault and then the Raven Fault moved the crown."]
 }
 
 test "the replay shows the crown sliding, and plays on from where it was paused" {

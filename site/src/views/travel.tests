@@ -1,14 +1,7 @@
 import test_tabs { BrowserTab, TestColor, becomes_true, css, role, wait }
-import ./player { answer, drill_at, open_without_flights, wall_row }
+import ./player { answer, drill_at, go, open_without_flights, wall_row }
 
 with test_tabs
-
-fn go(tab: BrowserTab, from: Int, to: Int) {
-  tab.click("Canyon {from}")
-  tab.type("Canyon number", "{to}")
-  tab.click("Go")
-  expect becomes_true(10s, () => tab.is_visible("Canyon {to}"))
-}
 
 test "each canyon keeps its own notes and holes, through a reload" {
   set_time_limit(120s)
