@@ -18,6 +18,25 @@ test "each canyon keeps its own notes and holes, through a reload" {
   expect tab.is_visible("2 holes left")
 }
 
+// An earlier version wrote this. Today the same hole would earn a frown at wall 5.
+const praised_in_canyon_8 = `{"latest":8,"visits":[{"number":8,"notebook":{"notes":[`
+  + `{"wall":0,"older":"raven_fault","younger":"turquoise_fault"},`
+  + `{"wall":4,"older":"pipe","younger":"quartz_fault"},`
+  + `{"wall":5,"older":"raven_fault","younger":"pipe"}],`
+  + `"order":["raven_fault","pipe","quartz_fault","turquoise_fault"]},`
+  + `"drilling":{"holes":[{"east":1172.7755976747815,"north":1245.3671153715536,`
+  + `"meters_of_ore":0,"advice":"follow_your_trail"}]}}]}`
+
+test "an old save loads, and its hole keeps the hint that it got" {
+  set_time_limit(120s)
+  tab = open_without_flights()
+  tab.store(:local, "canyon-walls", praised_in_canyon_8)
+  tab.reload()
+  expect becomes_true(10s, () => tab.is_visible("3 of 9 walls read"))
+  tab.click("Drill")
+  expect tab.is_visible("Your trail was sound, but this hole was too far from its end.")
+}
+
 test "the story leads on to the next canyon, where the rig is packed away" {
   set_time_limit(120s)
   tab = open_without_flights()
