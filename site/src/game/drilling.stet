@@ -84,7 +84,9 @@ fn advise(canyon: Canyon, notebook: Notebook) -> Advice {
         moves_crown(notebook.theory(canyon), fault) == moves_crown(canyon.history, fault)
       })
 
+  // Unread walls are blamed only if she's short of notes, and her order only if she isn't.
   claim if result is :read_more_walls { notebook.notes.size < canyon.outcrops.size }
+  claim if result is :mend_your_order { notebook.notes.size >= canyon.outcrops.size }
 
   if trail_of(notebook.theory(canyon)) is some(trail)
       and meters_of_ore_under(canyon.history, canyon.terrain, trail.end) > 0

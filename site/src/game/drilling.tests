@@ -1,4 +1,4 @@
-import ../rock/features { Feature }
+import ../survey/canyon { comes_before }
 import ./samples { canyon_numbered }
 
 const far_away = Point { x: 100.0, y: 100.0 }
@@ -88,6 +88,76 @@ test "a trail by the true faults is sound, though it takes them in the wrong ord
     notebook_with(canyon, [(4, :pipe), (5, :raven_fault)], [:pipe, :raven_fault, :turquoise_fault])
 
   expect advice_for(canyon, notebook) == :follow_your_trail
+}
+
+test "one unread wall is enough to be blamed, when her order agrees with all of her notes" {
+  canyon = canyon_numbered(1)
+  notebook = notebook_with(
+    canyon,
+    [(1, :fold), (2, :red_beds), (3, :sill), (4, :pipe), (6, :raven_fault)],
+    [:raven_fault, :red_beds, :fold, :sill, :pipe, :turquoise_fault, :pale_beds],
+  )
+
+  var drilling = Drilling()
+  expect drilling.drill(canyon, notebook, canyon.true_trail().start)
+  expect notebook.clashes() == [] and drilling.holes[0].advice == :read_more_walls
+}
+
+// The rest of the walls are read rightly, and the events that they name are in their true order.
+fn notebook_with_slips(canyon: Canyon, unread: Size?, misread: Size?) -> Notebook {
+  var answers = List<(Size, Feature)>(), named = Set<Feature>()
+  for wall, outcrop in canyon.outcrops {
+    if wall == unread { continue }
+    (older, younger) = (outcrop.older.feature, outcrop.younger.feature)
+    answers.push((wall + 1, if wall == misread { younger } else { older }))
+    for feature in [older, younger] { named.add(feature) }
+  }
+
+  notebook_with(
+    canyon,
+    answers,
+    canyon.history.map(event => event.feature).filter(it => named.has(it)),
+  )
+}
+
+fn expect_a_true_hint(canyon: Canyon, notebook: Notebook) {
+  walls = canyon.outcrops
+  is_misread = notebook.notes.any(note => note.older != walls[note.wall].older.feature)
+  is_unread = List.filled_by(walls.size, wall => notebook.note_on(wall)).has(none)
+  match advise(canyon, notebook) {
+    :follow_your_trail => {
+      trail = trail_of(notebook.theory(canyon)) else panic("a sound trail is a trail")
+      order = canyon.history.map(event => event.feature)
+      for fault in order.filter(feature => feature.kind == :fault) {
+        expect trail.legs.any(leg => leg.feature == fault and leg.from != leg.to)
+          == comes_before(order, :pipe, fault)
+      }
+    }
+    :look_again(wall) => expect notebook.note_on(wall)?.older == walls[wall].younger.feature
+    :read_more_walls => expect is_unread and not is_misread
+    :mend_your_order => expect not is_unread and not is_misread and notebook.clashes() != []
+  }
+}
+
+test "every hint is true, whichever wall is unread or misread, and whichever events are swapped" {
+  set_time_limit(120s)
+  canyon = canyon_numbered(each(1, 2, 8))
+  var walls: List<Size?> = [none]
+  for wall in 0..canyon.outcrops.size { walls.push(wall) }
+  for unread in walls {
+    for misread in walls {
+      unswapped = notebook_with_slips(canyon, unread, misread)
+      expect_a_true_hint(canyon, unswapped)
+      for later in 1..unswapped.order.size {
+        for earlier in 0..later {
+          var notebook = copy unswapped
+          notebook.move(later, earlier)
+          notebook.move(earlier + 1, later)
+          expect_a_true_hint(canyon, notebook)
+        }
+      }
+    }
+  }
 }
 
 test "a saved hole doesn't fit if its ore or its advice couldn't be right" {
