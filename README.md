@@ -55,7 +55,7 @@ A proof covers the calls that return, and doesn't rule out a panic. "Checked" me
 - Only tested, for all 999: each number does give a canyon, and no ore shows at the surface around the crown. Put any one fault, the red herring too, just on the wrong side of the pipe, and the trail ends in a dry hole. The true story has every fault that's younger than the pipe move the crown, and names every other as older.
 
 **A number always gives the same canyon,** since a save holds the number and not the rock.
-- Only tested, for all 999: the order of events, each wall's question, and 16 cores match a checksum in site/src/invent/fingerprints.txt.
+- Only tested, for all 999: the order of events, each wall's place, hovering place and question, and 16 cores match a checksum in site/src/invent/fingerprints.txt.
 
 Flight and saving are only tested. So is that a tab which takes up another's work shows what it would after a reload.
 

@@ -1,6 +1,6 @@
 // A saved game holds only its canyon's number, so a canyon that changed would cost players their
-// notes and holes. fingerprints.txt has a checksum of each canyon as it was first given out, ten to
-// a line. If one no longer matches, mend the code, unless those saves are meant to be lost.
+// notes and holes. fingerprints.txt has a checksum of each canyon, ten to a line. If one no longer
+// matches, mend the code, unless those saves are meant to be lost.
 import crc { crc32 }
 import ../space { Point }
 import ../survey/canyon { Canyon }
@@ -16,10 +16,14 @@ pub fn recorded_fingerprint(number: CanyonNumber) -> Text {
 }
 
 // It covers what a save relies on: the order of events, each wall's question, and cores from around
-// the crown. A note holds its wall's number, and not its place.
+// the crown. It covers each wall's place and hovering place too, which a note's photograph shows.
 pub fn fingerprint(canyon: Canyon) -> Text {
   var facts = canyon.history.map(event => "{event.feature.name}")
   for outcrop in canyon.outcrops {
+    for place in [outcrop.wall.center, outcrop.wall.eye] {
+      facts.push("{place.x.to_fixed(1)} {place.y.to_fixed(1)} {place.z.to_fixed(1)}")
+    }
+
     facts.push("{outcrop.older.feature.name} {outcrop.younger.feature.name}")
   }
 

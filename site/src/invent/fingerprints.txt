@@ -1,100 +1,100 @@
-125eda43 b7639848 c17e85d1 76ee3bdd 39b5a58f 87e83ea5 ef30dd5a e3d30042 bd3490ad 980aa80e
-60e6733b bec140ba de451550 c890e4f0 2bba47a3 67c85b42 2e5bde57 e739a9f1 e18b2795 3594b4fd
-12b3c38a 55572670 89d9630b df4a6706 d03ba966 3825e21b 6ff3e4a7 de8d743f 5eab15f4 f364112a
-9080e957 854efdbe f4749e5d 465aafc7 0c9069b9 7992f7c9 4eaa91cf bdcfee07 c237e150 e300a61f
-4f89d76c b2706cce a24323c7 1eba11e1 489d1e5e c063be33 1593809e 51a77258 9306278f 542af5f8
-535e5c4e 30e0bf98 bbbc4201 9a9d10e1 605243e2 ebfa7c72 f99a7a22 9d047a7d 961888a1 a77376da
-98dd1f91 0509e02a e60553a1 dcfec109 ffde8de8 c7bca060 f2cce76c 1716f844 a17fd240 f8a91f1d
-15b95046 58e05d46 d525c1fa fbf0f779 ae0f20f5 512b2a8d bed5d918 22b57661 ae5f0e61 a75396bc
-96f1e1dc a0b8f2ee fbda26bf 0e603745 d291304a 04fa1f23 90057a0a 9cbf15c1 c5a13196 31169a35
-baa4d2fd 6ceb58d2 aa8c9077 d2b98f19 25db81fc a99084ca 7e69e252 9367a101 940e87cf 1d7dbbdf
-d43b24fc bd1ba961 33d480ca 895193ff 3bd83bc0 0ffe9946 89744b4e 9e76b9c0 edfd9765 4f91208b
-b44540d9 a08c8a47 ef7d78d8 e6aa1f01 e0b03316 c06cb206 f2b66a78 c2fa9648 e7e8b836 aa9b9525
-4f04920d 2f846288 2e8c2b6f 89d5d96b 57dae751 6506206a d018efd7 b6f99ef4 b0ec52ba 9cbec315
-500ffd89 d142f3bc 14cb0dcd 7865974c 814192e4 2c914315 060a1668 09329ed2 2bd9f8a4 c34a96af
-608c92d5 11c17da0 06cb7c71 99feb74d 370dc96d f230504b 25648021 6d13a3df 7dcf675c 87a2d5d8
-c4bf5104 631992c6 d3c53793 2ca3dd27 8da20952 d2a867c1 289f2d07 1facc8d2 7ac39150 287dcc90
-1a9f93b9 719df040 61f38dd3 5ea37a8c e0a20a2d 677599b6 b1c0ba50 2fab4de2 373069d9 94180233
-4057fd43 81221042 a06b8083 475b2f6f 3bc97f74 fa7e4e27 846051cc c70ae2f5 08e3cc0c d39ab165
-427c0c6c 79ca036b 5ea44dbd eb0388c2 719dd4c6 ea2d1fa1 edac7704 4f558603 cb15c81a 580cc560
-fbc11c16 2faffb2f a2a30592 00e9c124 25cc3d53 bcbb34a2 02baf8ab 00110a83 b69d7099 cfb2b0ca
-58bffaaf 9e49c420 28c3fe4e 75c03fb4 6e929e4b dc7edc61 f4d38198 eb0e1307 7250ee86 50f1848e
-5e98185a c0a67178 cf317705 e67b7e28 3237a723 6b0dfae2 a9b3e02a ddbbd271 4482be7f adb6eeab
-a0a60f1e a4954d7d 42d6f56a 84c181e7 e87e41e2 896b16b8 793491d2 ac986492 a9c38e94 4fab2ba4
-7f214971 5ed58640 38035206 e25b168a f1bfdcd6 a7d017bc 48daba75 885f6bef 38301581 a426270a
-78ab30fa ecf9eb50 a81aa1aa 4e140a53 6f271a2b cbdee321 26e1e6eb 721d3a6b 2524f2f2 a5d6b327
-912bb8e0 b43b3a09 56a29b44 e766fad2 0f0adc12 0fa4138b a146d377 fc4bb164 43848a2b c5440929
-2012a46d bfada527 d4d32389 7f2af7bd de0a2759 a2477df4 e423de78 ca87471b 917a5899 39306327
-0c886db5 2afae406 660dc76f a49d0e14 099eefa2 6873babc 77f7252d 4669cebe 6e00b1c8 a519644e
-672d7e1f 0c9d3a4e 85d67b22 d35c6dd7 b68e0645 2d74d012 a181d6f0 749ee701 d428678c d0c8c377
-d3f417ea 28e22344 2f1756ac 2161393a 25851da8 1eb10bd4 18929015 5bc4b050 ab7ad3d1 6379a84a
-e4056ac4 057d57ce ba80e3a6 a71bbf4f d119c479 07c2385f d4ef57ec ec7d5440 46751c2c b6d2630a
-a3c15460 bd1d1f6a e830f1db a5ab10e6 6574f6e8 3f475052 8caebafd aaf5554c a46e8e54 378c09f5
-a885fbbc 2d4a1a7e ca17960d d585f522 edc30b96 16647785 9f540e8c fe826293 e78896f5 a182097f
-8e349b35 a627ad50 0c1d1ccd 58c216ba c69bd90c 832c6038 e6102bdf 2997922c 65ef3a50 73721432
-65e78cfa b8772e36 3369fccb e0c01656 81b23af5 bad7d056 c187c7d0 3b6f0ae9 c9b69131 3e0a89d4
-6515770f ab8d34d1 f015a568 70fcf706 d7a3732a 029e8b96 56320b81 ac569323 81b59257 8e14a4ae
-4f998794 94336b75 664c2dbe e5b7fe77 f71cf948 663f980c bb87beeb 1a58a6e0 4763d809 8a60915a
-e0b52900 82b9d8b1 648c6206 34cad729 65ea2efa 1bee38e7 6b5bfde1 f363713d 72ef1a18 231cc6f0
-83db0fc6 8725320d 34fdbfa8 ebfae527 74138558 34293159 f5234da5 017b1826 5d4efff2 9a091cd1
-1ddd9c39 03e2676a ae811c59 42301e85 c8c206d9 c9a51e0d 4a66fc53 061f82ea e10e5fad f79a6f07
-da86f7e3 ebf781a9 55b487a7 5d868b36 423af42c 2e73516f e87adacb f0542477 155e5207 816b09b2
-55da534e 05eaa58e 1328e074 749c1117 1db4f20a 637b6a2d bd72d235 6bc0fd94 fc5df390 4b19ef33
-7b5d296a ab3a8adf 22daccab 2d8eaae3 b02cd39c 2a70eaae 61e8af5d 845dc3d7 c30a636d 2e4c86c7
-73a04c6d 5200d8c1 042ce512 0e24aebb e2faa6bf 76472585 5a8eb783 ed2b4b82 7fd55818 dc5dad10
-2f81d477 e10201b8 15f16bd4 d6a07fce fc7e8557 bc250105 333ec7e9 54ee479f 87dc67e3 4ce10ecd
-703ab465 ad30bccc 82b7e8e3 2fde3a17 982ccc11 3bd6fe01 1347d222 eabfe2be 9eb8af4e 67b87f22
-ad5066aa 3e318d4c 6b417af3 d3073780 6fb55ce8 163b803f d52baad8 73bd7496 91a1c852 79638987
-0e561255 8fddaab8 39a15c67 254baeea 486b2bab 22d7075e 19630825 b6e4a876 becaec2b fcb238d5
-d1ac02d6 533806cd 8e96cd33 9c8dfe36 9b04c1bf c5cde052 2cdee59f 32729584 fc624645 6c0fe8e3
-2cb45bf4 d9095fdd 33fe7c39 3285ec61 f322ba90 28d2c331 e882f311 d2cce7fd 4fd2465e 0ac0f3f1
-b7ce0ba9 fdd98ab3 7b8f1348 c3ccf9ae 1a44b03a 395211cb c1208b4d 4008e2e3 8f3357d1 ea409c09
-01584398 066da6f0 6a6c16da 42e88085 d98be5f4 f00cddaf ac65ead7 4187cc82 a3d11673 5804136b
-6ae096c0 47579f4d 0c042931 52374212 64575d84 d68cc9c4 081b555e 4fba1e48 be0b6105 eee9e814
-56bd4b4b 3bafcdfa f797633f 3cd74ea6 983b1ba7 f8dd3b0d e22e60a5 d751f503 9cd424bd bd656368
-41855da9 df924d1f 1a4ed8e8 53e4d829 4ca9dff0 08fcf33c e71f1679 ef0e983b 65f8a850 5915b05c
-1dd95d50 2c197165 96f2e68c 409ab440 6c4c9488 949189e9 030c50b9 0d80bf8f 01217303 f40b2450
-6d14d9fa 5619d385 8dc19771 8b87f034 883f2e1f 81ffc69e 639dbb3c a68787d1 41ec014f 85d6a670
-c03a9737 8b00435e 93dfb9d5 b147171e 70217b53 3cb1cbc1 ca283997 6c56da68 24e9ff9f ee37453e
-3802b329 c959b32d efa0a74a b954aacd d166c8c5 0c835d4d e399a68c ce198167 e28aee78 ee385cc7
-b90a2c10 b7b49c5d c3ed74c2 ac65172c 8b1ef468 efe18f40 d8707acb 75c36cb8 e0756f3e 9fe23180
-5c0b4d73 42f10290 5e07ca44 7b8dd47d 455ac48f b6a82120 53b2809f b649df58 fd05072e c4b78265
-a390749e 7bcac819 57076063 d32d8f93 1e2ae2eb 0ab34293 6bf59a7e 97869877 44bd55e1 ee1f2bae
-5848f8bc 6aabcd25 76b429b5 eb8db86b 35db29bc 6ce0bbd9 7d4c312f 1ad96d77 213fca80 5bd39246
-54b33c7a 8de9bbd4 3b1777ce c39ea3ad cd6772a8 71ecf216 0c9fce8e 29513e3a e0736879 f5135fdd
-86217a85 ba4de6f3 4efeb6a5 945c311e a2c720ee 7e2d4f26 c82806c8 d65f07ef 7c8e5b66 71de5fe8
-a787ac2e e48be1ab d8fc0190 0d677d15 a2524d38 3776cfd1 8d6f8f1b 19b2bcf2 adf96979 854da60b
-60434b7a e5b5a5bc 7e75135c 3ef49cd7 e60ff451 d3a11f5b e3d483c9 c9514ef4 9516298a 0202a57e
-877ec93a 505c7b07 19c5cc27 1ed33f12 a1456921 31c3bdde c78e4361 de8c51ee 91a3471a 59b73051
-d698fe68 43039a2a 8ace04ff 315fe1cc 7658627e dc1ad31c 415c647c eb33ed56 1335a209 8ccf7f45
-a30c4a66 beb82946 f67d4b0e 5be2b2b0 89849a66 56489397 bf745605 3c30f5c6 39fbe218 9239005f
-c3da862e b1b3f070 4068dc4b 6133421f 1404469c 752bbf01 ea89cfd4 4a6495e8 270ccef6 5e2eb496
-cd931851 97a2c211 90533c35 e94d6b6e d361bc40 bd9dad57 ac0d470a a3a01eee 244df246 b416137d
-ab7cf0c9 0c0fd8e9 61d92fce 0206b10c 73214d11 41d5baf6 0a5273cd 54ad867c fee215bc d6754645
-ecdab7f6 5b6be3c0 80d72425 162fcd1f ed640064 e03e88e3 0758f471 e9429c5d c6da905c 9186fba3
-4439c9f3 bda6e0e1 2b364836 62608193 44fbfcba d18c780e 0e94ac53 46a57899 3606d8b3 51b2bd2e
-ec8a4341 c9ce5e4f c7703e13 cd9c5410 3a31cb06 7a57bede 6aff5e17 b9c36803 4411f757 03d8fec6
-96bb77b7 7e7e48d5 d241c8e6 e998c2b3 d53aa38b 8d5bb018 2408c86b 3e0d8b7c 600b1b61 336ee575
-28cff3e0 1ffa2278 c76a3e09 5c12e39b 4d4ffe0b 55fe08b1 5e9a290e 256d0336 3cc59a42 b5cea818
-b21b62d2 1c77747b 7a132b19 5c0b5243 a02cf7e1 ee3967b4 6567401c 60158889 b3c1f7e6 27099868
-729fb6a9 00c3fc5f 31f14253 9417939d 519bcc77 e9dd86da bcb6e61a f50fe8e0 2f216c65 a61c2108
-23a44ad3 02bfe864 34ec0537 7005da03 789f0a15 1f5071ba 85ab3594 3badde18 f0eb002b 3d1d1128
-f7abb53d f04030cc d8624dfe 66bb6d8c 0d650039 92f5a939 febb6845 a5483e18 84995816 ed13298a
-bd4d6043 86b1ef59 c4c82db4 d3cd3643 3aebc42c 3e025a16 579b9263 a12c7609 ab659212 d965ad9b
-b8b5a704 11625cc2 a2ca5303 515d30d9 7d366d79 aa2ca1b7 b3222bed 14340e6f b41f46f6 ccb28448
-7a01c1fd 0e276444 1a8d077a 6450c069 9cf5658f 42918655 403f16d6 652c62ba 338917f8 8f4a045b
-2448863d 04ac9006 96e2ebc6 7aaf9ae1 e79b8875 b0bb7b94 6ec7ed4f c9b66f3d 00c292b2 9a4f37b6
-150a1c92 3901a212 27381103 c6d5e1a4 a30f120f bed7efb4 8550e53f 7ad4f5be f1a0a6b9 ecef22bc
-4a046e42 e8877f24 2d205c59 dc1f82af 42fd412f ad557b5f 0c305d63 874e393a 7e0c0a1a ffbcd931
-a451237c a01c3128 bb71994a b29a98d3 a70de1ce 368c0553 30ae7eae ec3ce08f 54539fcb ac970cac
-6a8c8a17 705b2e00 275760bd f4cca8ad c00eefc4 7d723fe0 1caaf212 ee50d84f 1671dddf 6b2aa9f3
-04b265d9 c2606024 d7b61fb3 c8509c57 d47328da 73683eab 1ea063e8 36f31590 fda816c6 4d9d2541
-dd4c0771 76b1d491 bdfef9e9 84b7263e 86a0c1a4 bed68b28 1ff1eeab d5e0e06f 791ed838 acb21bce
-9d08b825 ff50e6f9 3daac875 0062bb6f 8d22f3bf 7aae670a cd69cc9a 6f7fec35 30de3eb1 9db7607c
-8134a8fa 8e5f633d c99480ca 7db4fdb8 7cf93656 2ababfc0 22ad609b 8b19bf9d eebf0023 2aeb49b2
-89c9b510 19c6ec8c caf6e37d 3c3e0e80 80a04905 df09b10f 0f7a65d1 0cbbedd8 dd473a42 750a9ab7
-b9a6ca9d 9846b389 3819b540 f3c3d62c 326feeca 5daff72f be795358 7c1bfc07 19023e6b 51fd20fd
-881433a7 93d4e9fe 635379ee e37f9d03 10861226 43b7c5c1 37aee34e ae9305c4 d8cad832 726ead93
-327b5204 707cdfad 9ebbd1ca e295b470 8743d6db bf5e13d1 17699bac 7a4df846 fdb7a6ab 5e21cfe0
-b92a9937 0ec53d10 09ecbe42 9cd30ef8 2a3d8c0a 0b541bad cd236897 3f64f115 b5a2043e 1bc2c3b6
-c8d20de1 a151902a 7e1545f7 3f7fec4b 8ee120ff bc3ffd6b 62b6595c 513579ed 2ca8caea
+e738e285 9e8bc78b a2c60050 7adab179 08dcc15f 85732cc0 67e48b40 757d006a bdea9164 889b957d
+923a9cd0 feb4df17 4d09fb6a b99443fb b17680b8 f2920b36 252ae262 4aaa468b a379a29f 66a5ba36
+a0f79a6e 84abd51b db775acc 8f9b7b08 7bcfdeb0 cb50ce4c e3282ed1 834b7771 9f40b17d 1b2c2525
+67023221 b53f89aa 9863b160 dc5da404 054698a6 38d7c096 538d2b14 72e0ebf0 59694034 17a17995
+ce556860 cbc50b45 b9a341ae 3abf2b11 e7ce6d20 c08e2def cb7596be e9bcd581 834b337d a682b2b4
+b07d6d0e d1bfb1bb 524c063e 4c971f7d 2577c61f 1218c70b 80871e94 5b38ba24 c5c8662f 1cf589fc
+89307b46 f3c47a91 c75b2ede 461fe01b cf2af7d0 be1bf35e 3bc84b35 0f6ec282 2efbc659 7a3105d0
+a866aebc 86f9959f 9c808aee b81666d0 80582c3e aa40b022 aa6a6813 2308008b 0dc905a2 942057d6
+8b9879a2 dc3d7c41 bc6f9adf 164c7e4d d993ea7c c36e801e 4cf1f633 960f9c95 e4e8311f c1cc934c
+190a23a0 67f7fc2a a94bd678 4ff89e29 a8db3777 c670305c c10c92d1 cc1b24dd 1f2c614d 58b5e80a
+7bf714d6 31646a72 769707a3 a090d3d3 dfe08772 bb845238 6c969fa7 2a110b69 74fe5ac9 97ed594e
+beff1ff2 dad2f78a 8817e412 5d04cbab a54be654 d84141cd 188bcdfd ae156eb0 834ebaa5 bc46d671
+524e6916 8578b818 40d01318 fa01fa71 40c0093c fe4e107e ad6a410d d9d404e0 2dd30fd9 ef77cd32
+eee4e764 c5377348 3fee0acb cb49f516 6b814651 c7b1c804 59cfa431 abba2d12 b0b7c1cf 4f10cc87
+2213804a f0ec7066 15a1e2dd 899035cc 9b8e1669 04cde66a 70cf43c3 27ae1194 6b36aed5 d9b6ea3c
+9b260f90 ca17e374 e6cf6441 4b9848a8 76cb10e2 85e95c4a 47441e3b bc8c6612 df497b50 ebe88b61
+8fde6330 bff302db 92cd1c5a def8fe3d 43267f40 431ff8df d48b9174 fdd06e22 a32847e0 d8f1dbbd
+a4541489 97f0f641 f40d7462 8e91a929 3d1c8a06 db13278d fd6f0fa1 2dab6b14 f1e64b26 081f5f4b
+aca95a7f 9e5a8f39 029fe198 76c10720 4f60a21d 28bacdda f55653d9 dbb9717c 02936140 625fb578
+8bf3c548 df9e7073 a6900e21 9e7085cf 332659d3 ba769984 23ee3dab 59a79f16 aff6f0b5 b4b08a5c
+aed8f1b2 1dffbd23 f2d4651e 91e9a6ae 9d3b9df1 5df16b60 263cebe2 8141fb26 ec74d244 f519d267
+c232e551 bb09bede f3e26653 61d03eb4 8e4a0700 d21badcd 51aa99ce cfc15949 5f06d373 2a71723b
+2f56aa69 13ca58e3 312857d1 0577cd0d 058e405e 6d889793 d11371a8 c84ae793 ac452aee e5bbd3e7
+81e3cb84 81e3b4be ce56f835 94303e87 cbb19f6e 00578c28 d0011899 50a319a8 836374ae 90992541
+bd40b1af 8f44d346 9e3a9d57 858ee792 2f348f86 ba94c7b2 6e5d7724 cf280c0f 0bc61897 e6b58448
+e2a747cf 6d77654c 83b74f28 d987e0e5 966ea0d1 92aa79ee 55abd2a3 9db14913 2106baa8 a7169875
+d91bc63a d0a026bc ed7b77db 98e45669 c58b1cff 33ba596a 5860aa72 e357517a c4534fc7 3c5864e2
+f46ecb0e c7e74115 20ab7091 6791edb8 161b8e1d 8ca9ddf2 cfa8d843 e4a655de 1324acc8 a965c9b6
+18f4844f e05d337d df8a994a ec448565 79a7d7ad 2a2b9c95 ef273947 c34791e5 41306073 931c550d
+636431c8 bb1fba30 045bde41 14220961 26f8cb65 3134c7ee 72ffb690 fcb0b58b d4847653 75567a84
+21396f0c c2e87a6d 61053340 7550b3b0 4a24fb51 fad6afde 2135f5f8 47c16d34 c336967f 70efba8a
+acfa996a b21d6a39 010698f3 9e122a49 1c453511 36ce1bcb fac49bf7 d9a247cb 3d1fa5e6 b6c122a9
+0c51bf43 70142e7c 81e0b90a 389bb9d9 af3577bc 175505a6 99ba6978 3802671b 95249aa8 48814599
+82091826 e21ad79e 6350892c a7b1ec0f 7fb98dd1 b94f8b3c b23d3928 9a16f8a3 e1896e06 2edea1d1
+50fb5643 652a5918 fffd6350 502cb6fa 9dd98f0e aeff86a6 0cfbfe89 4bb893c8 2f83e43f 70f9ea23
+cdd7d1db a28bf7e2 075ec473 e78a8e4b f3c6554b 90da6225 5c35d4b5 155aaf67 a332aba9 f7a4b25e
+379018b6 0b8e5aa8 4c509ce6 411d1e2a 0b76d03c 9e3b670e df073dd5 d3d59b82 c3c43c34 c9901d7a
+d89981e0 22814611 9f214f8c 7dba1619 baf460db 6c235a16 ef61e129 9babb3e2 7aa41b8c 2210c35d
+f0e89755 62ba2188 5213ee72 63240759 626f8ad7 647cbc6d acc0f4ba 2ca5b0a4 a5340dd9 51724fb8
+4c297022 1c7d21cd f6448eeb 10983ba9 442b9f80 0496afd2 7cec246f 2a661a09 46422482 61c413f3
+2c0bb146 e39ff53e 910cb728 94aea336 87fe5d89 374df208 a25e553a 322d5765 8ea3261f d56ff9d9
+b1158e47 c0b53062 cf3ae67c 5eb86b10 85db700f 2a8ee3ea 650dc20b d9f832fd a4e2b08d cfe9f10c
+c0f7b549 41cea736 63aa6994 59de517d 293c2392 a0b16416 712681e8 ee4b65d5 d6d91b0a 0cb53dde
+8062c6cf 4b87b40c fb6c9e30 0c98168e edb475ff 94e73075 7d60d47a 91e31c6e 729da210 f1628f61
+ce2b3e79 ba71b8a4 a37d86c5 58d89c4c d71ac72f e6970cc9 2cdb194b b7afdadb f77303f3 bc31e46d
+b6fac797 16db5d0e d11a1cfb bdc4ea9c 6c51970a 4ee751a6 430e3de9 8f75e89f afc50785 5d41b0a5
+a48f7f8f 4945d656 eeef919c 83007f50 dcb73363 d87c930e 46053e65 57634e7d f115ba99 5d8c8061
+dc096b3c fc12d17a 794e92b2 6e51b563 73b6b3d1 7ee0dfc4 b130f1d9 8fbb58af a530960e 8e99cff9
+d97a468f 1f1a00d9 48dd9c62 4c09fd4e 7aea7d61 392399e1 9241a74c 7b72990c c01ef650 c2b236da
+8dbfb77b 1a2b8a29 50211c32 0a69bcde 4eff0385 ab067306 81c225d3 394edd06 6a427904 83db47f8
+c30d28f3 7643b587 8452d4b1 3ae47ebf 05f16985 5905b9da 0f28357d 8b34f4ff 9f00fcc3 5176f75e
+f805be33 3a86d780 1e09ec47 51ca1ea8 3b12e3b4 01341065 94c95fb3 33565145 9c3ff1e9 64b71e2f
+683e5f59 cab8a925 f2f04f36 d5466951 e270dbd8 dba0caa3 6f973e9e 8090833f bc3adbbc 3298c3a9
+3a313aa0 e14e33cf 9f46e1a9 7615a7ee a63476d9 81cc9d1c b17190c3 896bce82 ad1c7cd4 df740598
+66e8e0c2 b1f3ba85 681363cb 3e379797 35669a0c 8f9559c9 7cc7b393 fd1363f9 c6a2c622 e28da083
+e5d48dea 0c75e036 c72bd8bd 09e3a6d0 6e3e01f6 f189d0fc 9dd213d3 e6ab226f 9fe43ace 9a8a4499
+976c2853 f17a50a8 b4dfd95a 3b9aa195 1b55f34e f4c148ad e6b84f8e 3ff2cc2f 42bb04bf ecc40434
+9a1d3214 dea62edf 3b1cde1f aa13918a c27f1a22 dff027c0 ec377d0c 9796d240 940a7d6d 01cfd962
+5433f71f 1d604c7b 88b9c2d8 80dba5f4 5d6d38e9 f5a889a0 dac1c710 cc797d49 5c45722c 1b17532c
+b386e992 89adc021 cb09013c f0f3d79c e618ee5f 7068f65d e2321570 6fde6ebc aaf67740 b94206f6
+2200c315 33cc9a67 ff1c7cc5 443255d1 c6521c03 e6bba40b 7efa9f16 f0114db2 47680c97 10b0995e
+0495ade5 3c927f7a bd4e9105 4e78a77a 87d77606 eec7d430 93eb7fd7 76167817 24b09b86 8f1b0583
+f7dd358d 3f0c6126 9a20eaf9 7e99e9cb a8591d29 f7e8b42d f0ee88b0 f3eebea8 f5fa0ba9 eaa746b6
+03e6beea 2b659be2 36188b88 d1d63b9a 192c2210 0387ae73 86e7cac6 fd3ad566 9bb6606e dcda476a
+4a9f689e 4312b8ef 0ac1b50a e39ade13 2e03baed 12c4eeff a418a82f a5f65fa3 265bc948 f8f4a1ad
+d088841b f22cba5e e2be27e4 0098b053 388afdb0 0e1cea1b a2541257 f6ab823c 59411086 45c56685
+49289b40 0ae1cdf5 7392517e 9f84eab0 53f3a5b1 039fe1b2 ff367559 0898fc63 6e39620c 9e5b0e99
+a52302af f417fb10 30166580 073fd340 34c03191 dc7990ef 7e765fc4 ab9a7efb fe07bf99 cec3d09a
+bb2f51af 2d761a95 0d84bc3e f755a465 c72f04ae 9479972f b5c2ad64 a1169de1 f4914be5 812b564e
+5a9dd464 480c8603 2932bf98 1be05767 649e7b90 4a9dc362 fc0bc784 acc8ecd2 c6ce33f8 39fead29
+87c4b40c 93883534 2f72256f 4e314786 411a75a0 0293517e d8f56d59 db677e7c b6fa14f2 4e732322
+fa23d242 c5b2ee2d 6066fcf2 e0acbde8 958f3600 bd0eb019 8445cf57 74e4a694 8b353f70 415ad73b
+e76d7d16 3e280978 07b967f7 6ab019b8 fa504b92 62ba496a c8c12df9 ad2827ba f31fba29 4858c826
+06071ec2 8bca1365 bd1f84d6 e2a3ea4c dae18065 f302f0b0 c328a13d d01691e9 d06cb8ef 05547be2
+a59f06f4 ad4698fa ee053116 c8ed7673 09301323 ac950176 2f7ad202 08313bca f723ac24 566fff0c
+42d8424b 822711e5 5eefdd65 8d7803c7 cfb35b07 b3bdfea3 dbd0a6b7 ed5c8018 b616f4f7 72b9c93f
+205e31b6 6a7b2ee6 f7ffb06b 79c298fc fe1efde9 fbe883de 1364b013 b4b610ca 84db6ef5 b9b5e808
+1f4a75c4 349227df 59349010 b8c11197 f026b23e 579bdf14 9040fe8c 32f85479 d1a9e4ff 93cb3921
+3f53621c 89f0c4bd 00848b12 fc4d5187 65e58844 e2740188 49c0dfc1 dd2d6123 3522f7cd b55b970f
+de920cb9 e19f178b 3e8eefb4 71b27189 61c1ce53 d7e70125 5495b264 b942d905 6de2e848 0d16e6d6
+14c44f1d 735e7170 38648142 0f074ab7 f4613018 1beffff6 007752b4 04734fbc b2456867 fc30fe3c
+15081662 bfb11876 5f8fb2df fc0ab947 f9cbd350 8f4034f3 48288468 7bcf208c cfc2f901 05d52ed4
+4caf5f31 f2dc4ee1 21dedaf9 8b4bac99 76a6fd40 d12bccbc 495d3d38 594e7e78 239f4336 b61c2fe1
+709a4202 1f591fd5 5220bbb9 55e7154b 9f0197e2 dae5e3fc 48722aca 0a6def08 c4b94c2b cf799554
+698db67c f5b64208 87eae035 0144fe6d bb71b3ff abee156c f9445b1c aed7847e e8c266d2 a60f1f6d
+68e20dee 5f402973 50853253 c72d7396 dedb122b 7a0cc250 6c36e1b3 1b2db096 92fd3c00 9ea8fbc0
+47bb424f eac2ac99 f136449f 08b9dfa6 4878538b f3f92b4a 5d6eea7a 49a4251f 331f4876 38281da8
+3e92b638 ea79c661 5c40a72e baea7f94 5815161a 29d9d155 8f831f2b 9a50cc06 37c4f8d5 f27a136e
+06b0f4ad 3d52134f 8a525468 f08e6935 ce627e8d d1a0d6cb 403cf5c5 4d3812cd 96b129b7 3a8d550d
+88c1f58f 46292e88 875ca411 6df8ab62 75c6f0c5 64a4b8da 7646bdcd 3d6490ed 89e5f8d7 407b885e
+87496bf8 856f33d5 c8408e8d c6cf56fe 669e522c 8eaa59bd 0a54443a b47c5a32 c93c8952 b13d8073
+4ef2db82 8dd33ae2 47dd3347 dab71897 07e0c66c 4d919804 9a052e4d 3578e9e6 07ef9a1a d70d179f
+fad07376 8621d12a 10e2141f eff63e45 ea79683b 78de4966 e47e3ede a9ac10e7 b3936734 9a49fcab
+1311b103 8a3fb7df c49f0597 1f7b7088 5c6b86e1 d067751e ba8e0203 590589a3 d8c8a62b d2f07797
+76d8d002 d7a3d5ae 4739325f 40a33929 77ef09c1 623960ae df8b8470 14131566 aa850862 99c5a775
+4a0fedc5 31010672 2a5c6aec e374b825 3446406e 86ab5545 f46301d6 d442830b 3a58b391 97fec9b2
+7902515e a7476f97 2eef0c21 738f563b 680ce41a 392bb44c 83bd9fae 3b669d20 ff60f6be 733d1fda
+aa2e6fda d1fb68e4 71b6acea 47dd6836 745fe535 a428da0b abe5eb6a 74ec8a5c cba4a6f3 15f74c7d
+95876c28 7f85b441 a7590d43 f5b55542 71abd662 2cdc6536 06768555 db50a297 6aa858ff d6637887
+33131ecb 2fd0f678 f86fbb19 bc6c034d 68ca96ea f88dc645 8dd98dea f7c4c857 2c4bf82c

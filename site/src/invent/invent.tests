@@ -92,3 +92,9 @@ test "a number always gives the same canyon" {
   expect invent(1).history.map(event => event.feature)
     == [:red_beds, :fold, :sill, :pipe, :turquoise_fault, :raven_fault, :pale_beds]
 }
+
+test "a fold's wall that has to be moved is always moved to the same cliff" {
+  (number, wall, place) = each((5, 5, (325.0, 2171.0)), (252, 8, (2620.0, 920.0)))
+  center = invent(number).outcrops[wall - 1].wall.center
+  expect (center.x.round(), center.y.round()) == place
+}
