@@ -1,11 +1,11 @@
 // `read_wall` tells features apart by name, and the player only by color.
-import colors
 import ../land/samples { straight_canyon }
 import ../rock/beds { bed_at }
 import ../rock/core { Material }
 import ../rock/events { Shape, Slab }
 import ../rock/features { Feature }
 import ../rock/samples as rocks { at }
+import ./eyes { as_seen, noticeable, plain }
 
 // A shape that fills all of the wall that's sampled.
 fn shape_of(feature: Feature) -> Shape {
@@ -49,26 +49,10 @@ fn shades_of(edit scene: Scene, material: Material, facing: F64) -> List<Color> 
   shades
 }
 
-// A screen also reflects the room, which washes out dark colors most. WCAG allows this much for it.
-const glare = 0.05
-
-// In Oklab, distance is how different two colors look. This much can just be noticed.
-const noticeable = 0.02
-
-fn as_seen(color: Color) -> Point {
-  bytes = [color.red, color.green, color.blue].map(part => {
-    shining = mix(glare, 1.0, colors.srgb_to_linear(part / 255.0))
-    u8((colors.linear_to_srgb(shining) * 255.0).to_int_clamped(0, 255))
-  })
-
-  (x, y, z) = colors.rgb(bytes[0], bytes[1], bytes[2]).to_oklab()
-  Point { x, y, z }
-}
-
 // One bed of a stack may be much like another feature, as long as most of them plainly aren't.
 fn can_tell_apart(first: [Point], second: [Point], are_both_beds: Bool) -> Bool {
   gaps = first.flat_map(shade => second.map(other => shade.distance_to(other))).sorted()
-  gaps[gaps.size / 2] > 2.5 * noticeable and (are_both_beds or gaps[0] > noticeable)
+  gaps[gaps.size / 2] > plain and (are_both_beds or gaps[0] > noticeable)
 }
 
 fn lookalikes(facing: F64) -> List<(Material, Material)> {
@@ -78,7 +62,9 @@ fn lookalikes(facing: F64) -> List<(Material, Material)> {
     if feature != :fold { materials.push(:part_of(feature)) }
   }
 
-  shades = materials.map(material => shades_of(edit scene, material, facing).map(as_seen))
+  shades = materials.map(
+    material => shades_of(edit scene, material, facing).map(shade => as_seen(shade, :ordinary))
+  )
   var pairs = List<(Material, Material)>()
   for later, second in materials {
     for earlier, first in materials[..later] {
