@@ -51,6 +51,12 @@ pub fn as_seen(color: Color, vision: Vision) -> Point {
 // How far a place in Oklab is from gray.
 pub fn chroma(seen: Point) -> F64 { Point { ..seen, x: 0.0 }.length() }
 
+pub fn average(samples: [Color]) -> Color {
+  var mean = samples[0]
+  for index, sample in samples { mean = mean.toward(sample, 1.0 / F64(index + 1)) }
+  mean
+}
+
 // Gray is gray to everyone, and red and green are much closer without either kind of cone.
 test "each kind of vision loses just color" {
   vision = each(Vision.no_red, :no_green)

@@ -1,7 +1,7 @@
 import colors
 import test_tabs { BrowserTab, css, wait }
 import ../paint/color { Color }
-import ../paint/eyes { Vision, as_seen, chroma, noticeable, plain }
+import ../paint/eyes { Vision, as_seen, average, chroma, noticeable, plain }
 import ./player { go, open_without_flights, sky_view, wall_row }
 
 with test_tabs
@@ -21,11 +21,11 @@ fn labeled_rocks(tab: BrowserTab) -> List<Color> {
     pixels = [0.0, 0.25, 0.5, 0.75, 1.0].map(
       share => tab.color_at(sky_view, dot.x + dot.width * share, dot.y + dot.height / 2.0 - top)
     )
-    Color {
-      red: F64(pixels.sum(pixel => pixel.r)) / 5.0,
-      green: F64(pixels.sum(pixel => pixel.g)) / 5.0,
-      blue: F64(pixels.sum(pixel => pixel.b)) / 5.0,
-    }
+    average(pixels.map(pixel => Color {
+      red: F64(pixel.r),
+      green: F64(pixel.g),
+      blue: F64(pixel.b),
+    }))
   })
 }
 
