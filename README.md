@@ -40,8 +40,12 @@ A proof covers the calls that return, and doesn't rule out a panic. "Checked" me
 - Proved: an order of all the events that agrees with every wall is the true one, so nobody has to guess.
 - Only tested, for all 999: a second, slower look from each hovering place finds that touch or bend too, on bare rock.
 - Only tested: the rest of how `read_wall` judges walls, that lines of sight and the camera's projection are right, that all of the piece that's judged is on the screen, and that the page asks nothing else. That the autopilot always leads to a question is tested on four shapes of screen, for all 999.
-- Only tested: any two kinds of rock differ plainly in color, in sun or shade, to ordinary color vision. One bed of a stack may be closer than that.
 - Only tested, on five sizes of screen: neither the question's card nor the small map covers the piece that's judged. The card is outside the picture, and the map hides when it's in the way. The height gauge and the see-through flight buttons can still lie over a corner of that piece. The labels' two tags can lie over it too, but are tested to keep off each other, and off their dots and the wall's center unless those are at the picture's top or bottom.
+
+**Any two kinds of rock look different,** to red-green color-blind players too. This is only tested, on each rock's average color in deep shade, half light, full sun and a core, without haze. Color blindness is simulated at full strength (Machado, 2009).
+- Any two differ plainly to ordinary vision, and without red or green cones. One bed of a stack may be closer than that. Without blue cones, only the Pale Beds and the Sulfur Fault look alike.
+- To ordinary vision, no two are closer than site/src/paint/ordinary_gaps.txt records.
+- Each rock and its swatch are the color that its name says, in any of those lights. In a core, the rock that's most like a swatch is its own, without red or green cones too.
 
 **The notebook holds just what you wrote.**
 - Proved: an answer writes one note, of that wall's two features in the order that you chose, and keeps every other wall's note. Your order gains just those events, and keeps the rest as they were. A move shifts one event, and changes no note. The clashes that are counted are just those of your own notes that your order goes against.

@@ -109,13 +109,14 @@ fn floor_color(ground: Ground, streaks: F64) -> Color {
   sand.toward(leaves, ease(0.0, 0.15, 0.7 * bushes + 0.3 * streaks + lushness - 0.85))
 }
 
-// Sunlight is warm. Shade is lit by the sky and the far wall, brightly enough to read the rock.
+// Sunlight is warm. Shade is bright enough to read the rock, and so nearly neutral that each keeps
+// its own hue.
 fn light(color: Color, ground: Ground) -> Color {
   sunshine = ease(0.0, 0.8, ground.facing) * ease(-14.0, 14.0, ground.point.z - ground.shadow_top)
   glow = 0.71 + 0.11 * ground.facing + 0.0003 * min(ground.point.z, 250.0) - 0.1 * ground.level
   Color {
-    red: color.red * (glow * 1.03 + 0.2 * sunshine),
-    green: color.green * (glow * 0.96 + 0.2 * sunshine),
-    blue: color.blue * (glow + 0.1 * sunshine) + 6.0,
+    red: color.red * (glow * 1.13 + 0.14 * sunshine),
+    green: color.green * (glow * 1.12 + 0.11 * sunshine),
+    blue: color.blue * (glow * 1.11 + 0.07 * sunshine),
   }
 }

@@ -8,11 +8,14 @@ import ../rock/history { Rock }
 import ../space { Point, ease }
 import ./color { Color, hex }
 
-pub const basement_color = 0x968c96
-pub const ore_color = 0x4f8fe0
+pub const basement_color = 0x908e98
+pub const ore_color = 0x3f8ee5
 
-const reds = [0xb5532f, 0xe39d62, 0xc9673a, 0x8f3f2c, 0xeab982, 0xd0783f, 0xa3482f, 0xdc8c50]
-const creams = [0xefdcae, 0xb3a67e, 0xe6cb94, 0xcdb07c, 0xf4e8c6]
+// Between its pale lumps, the stem is darker than the pipe's overall color.
+const stem_color = 0x32824c
+
+const reds = [0xb64f27, 0xe39d62, 0xcf5812, 0xa23a16, 0xeab982, 0xdb7019, 0xab401f, 0xdd8c4e]
+const creams = [0xefdcae, 0xb4aa84, 0xefc78d, 0xcdb07c, 0xf4e8c6]
 
 pub fn stone_color(history: [Event], found: Rock?) -> Color {
   rock = found else return hex(basement_color)
@@ -22,7 +25,7 @@ pub fn stone_color(history: [Event], found: Rock?) -> Color {
     :beds(base) => bed_color(event.feature, rock.origin, base)
     :pipe(_) => {
       // The pipe is full of pale lumps that it tore from the rock on its way up.
-      ground = if material_of(history, rock) == :ore { hex(ore_color) } else { color }
+      ground = hex(if material_of(history, rock) == :ore { ore_color } else { stem_color })
       ground.toward(hex(0xe4f2e0), 0.55 * ease(0.45, 0.6, grain(rock.origin, 3.0)))
     }
     :sheet(_) => color.times(1.0 + 0.12 * grain(rock.origin, 1.6))
