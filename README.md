@@ -54,9 +54,14 @@ A proof covers the calls that return, and doesn't rule out a panic. "Checked" me
 
 **The hunt is fair.**
 - Checked: at least two faults have moved the crown. A hole at the end of its trail finds at least 30 m of ore, and one over the root finds none. Its ore is buried, going by points 12 m apart.
-- Proved: there are at most three holes and none after a strike. Each is drilled where it was asked for, leaves the earlier ones alone, and strikes just when its core has ore. Advice never blames a note that's right, or calls your notes right when one isn't. It calls your trail sound just when a hole at its end would strike, and the faults that move the crown on it are exactly those that truly did, in any order.
-- Only tested: the crown's trail, which rock counts as ore, and the rest of the advice.
+- Proved: there are at most three holes and none after a strike. Each is drilled where it was asked for, leaves the earlier ones alone, and strikes just when its core has ore.
+- Only tested: the crown's trail, and which rock counts as ore.
 - Only tested, for all 999: each number does give a canyon, and no ore shows at the surface around the crown. Put any one fault, the red herring too, just on the wrong side of the pipe, and the trail ends in a dry hole. The true story has every fault that's younger than the pipe move the crown, and names every other as older.
+
+**Every hint is true of your notes and your order when the hole was drilled.** A saved hole keeps the hint that it got, even from an earlier version.
+- Proved: your trail is called sound just when a hole at its end would strike, and the faults that move the crown on it are exactly those that truly did, in any order. One that passed above the crown doesn't count. Working out the two trails is only tested.
+- Proved: any other trail is blamed on a wall that you misread, if there is one. If not, it's blamed on unread walls if you have fewer notes than there are walls, and otherwise on your order.
+- Only tested: that no wall has two notes, and that an order which is blamed does go against a note. Each hint is held to its words in three canyons, with any one wall unread, any one misread and any two events swapped.
 
 **A number always gives the same canyon,** since a save holds the number and not the rock.
 - Only tested, for all 999: the order of events, each wall's place, hovering place and question, and 16 cores match a checksum in site/src/invent/fingerprints.txt.
