@@ -1,4 +1,5 @@
 import test_tabs { BrowserTab, css, role, wait }
+import ../game/samples { right_answers }
 import ./player { answer, drill_at, field_map, move_event, open_without_flights, place_rig }
 
 with test_tabs
@@ -78,4 +79,22 @@ test "a dry hole points to a wall that was misread, and three end the hunt" {
   drill_at(tab, 200.0, 0.0)
   expect tab.is_visible("That was your last hole.") and not tab.is_visible("Drill here")
   expect tab.count(css(".rack canvas")) == 3
+}
+
+test "an unread wall is blamed, and her order only once it goes against a note" {
+  set_time_limit(120s)
+  tab = open_without_flights()
+  for wall in [1, 2, 3, 4, 6] { answer(tab, wall, right_answers[wall - 1].title) }
+  tab.click("Order the events")
+  move_event(tab, "Pale Beds", "up", 5)
+  move_event(tab, "Turquoise Fault", "up", 4)
+  move_event(tab, "Diamond Pipe", "up", 3)
+  move_event(tab, "Great Fold", "down", 1)
+  expect tab.is_visible("This fits your notes so far, with 1 wall still to read.")
+  drill_at(tab, 0.0, 0.0)
+  expect tab.is_visible("There were walls that you hadn't read.")
+  tab.click("Back to the walls")
+  answer(tab, 5, "Turquoise Fault")
+  drill_at(tab, 100.0, 0.0)
+  expect tab.is_visible("Your notes were right, but your order went against them.")
 }
