@@ -3,9 +3,9 @@
 A geology puzzle that you fly through. Long ago a volcanic pipe brought up diamonds, and then faults sliced off its rich crown and carried it away. The canyon walls show what happened when, and so where to drill.
 
 1. **Read the walls.** Pick a numbered wall and the autopilot flies there. Say which of its two features came first: whatever cuts is younger than what it cuts. To fly yourself, use the arrow keys, A and D to slide, and Q and E to sink and rise, or the buttons on the screen. Drag to look around, and point at any rock for its name. N turns on a sight that names the rock straight ahead.
-2. **Order the events** until the list agrees with your notes.
-3. **Drill.** The map traces the crown by *your* order, right or wrong. You have three holes, and each brings up a striped core.
-4. **Watch the true story** play out on a cutaway block, from the first bed of sand to the carving of the canyons. It says which faults moved the crown, in order, and names any that didn't because it's older than the pipe.
+2. **Order the events** until the list agrees with your notes. Each wall's photograph has both of its features labeled. Once your order has every event, the page says how many meters of each finished core it matches, and keeps up as you drag.
+3. **Drill.** The map traces the crown from the vent, where the pipe erupted, by *your* order, right or wrong. Place the rig by a click or the arrow keys, and the page says how deep the hole would go. Once your order has every event, you also get a free *forecast* of the core there, and a *section* of the land through the vent and the rig. You have three holes. Each brings up a striped core, which is compared with the forecast that stood when it was drilled.
+4. **Watch the true story** play out on a cutaway block, from the first bed of sand to the carving of the canyons. It says which faults moved the crown, in order, and names any that didn't because it's older than the pipe. It lists each wall as right, misread or unread, and shows how the rock tells the truth at each that you misread.
 
 There are 999 canyons, each invented from its number. From the second on, one fault is a red herring. Your work is kept in the browser.
 
@@ -22,6 +22,7 @@ The owner has decided to keep these.
 - All 999 canyons stay as they are, with their lucky strikes. In 522 of them, some order that has the red herring follow the pipe still ends over ore.
 - A save that doesn't fit its canyon is ignored, notes and holes together, and the next save in that canyon writes over it.
 - The labels' tags, the height gauge and the flight buttons may lie over part of a wall.
+- A match isn't proof. A wrong order can match every meter of a core, as in canyon 1 with the pipe before the sill.
 
 ## The rules that it keeps
 
@@ -53,10 +54,16 @@ A proof covers the calls that return, and doesn't rule out a panic. "Checked" me
 - Only tested: that no event is listed twice, and how the page shows all this.
 
 **The hunt is fair.**
-- Checked: at least two faults have moved the crown. A hole at the end of its trail finds at least 30 m of ore, and one over the root finds none. Its ore is buried, going by points 12 m apart.
+- Checked: at least two faults have moved the crown. A hole at the end of its trail finds at least 30 m of ore, and one at the vent finds none. Its ore is buried, going by points 12 m apart.
 - Proved: there are at most three holes and none after a strike. Each is drilled where it was asked for, leaves the earlier ones alone, and strikes just when its core has ore.
 - Only tested: the crown's trail, and which rock counts as ore.
 - Only tested, for all 999: each number does give a canyon, and no ore shows at the surface around the crown. Put any one fault, the red herring too, just on the wrong side of the pipe, and the trail ends in a dry hole. The true story has every fault that's younger than the pipe move the crown, and names every other as older.
+
+**A forecast or a section depends on your order, and never on the true one.** It's the rock that the canyon's events, each with its own shape and slip, would leave in your order. With the true order, the forecast is the core, meter for meter. There's none while an event is missing.
+
+**A hole keeps the forecast that stood when it was drilled,** until you start the canyon over. One that was drilled with events missing, or by an earlier version, has none. A meter matches when both logs give it the same name.
+
+**No wall is marked right or misread until the hunt is over,** but for the one that a hint may point to.
 
 **Every hint is true of your notes and your order when the hole was drilled.** A saved hole keeps the hint that it got, even from an earlier version.
 - Proved: your trail is called sound just when a hole at its end would strike, and the faults that move the crown on it are exactly those that truly did, in any order. One that passed above the crown doesn't count. Working out the two trails is only tested.
@@ -72,7 +79,7 @@ Flight and saving are only tested. So is that a tab which takes up another's wor
 
 - Answers aren't marked as you give them. The drill is the test, and a dry hole earns one hint.
 - The pipe's barren stem shows on a wall, since its age couldn't be read otherwise. Its crown is always buried.
-- You're told where the pipe's root is, and how far each fault slipped. The puzzle is which faults moved the crown.
+- You're told where the vent is, and how far each fault slipped. The puzzle is which faults moved the crown.
 - Drilling is allowed at any time, and a canyon can be started over.
 - Some walls can be read from few places but the autopilot's. Elsewhere you see the wall's pin, which flies you there.
 - Walls are numbered from west to east, but for a fold's wall that had to be moved to where the fold shows.
