@@ -4,17 +4,17 @@ import ./paint/chart { Chart }
 import ./space { Point }
 import ./survey/crown { trail_of }
 
-// The spot over the pipe's root, where it erupted.
-pub live root = expedition.canyon.true_trail().start
+// Where the pipe erupted. Faults may have moved all of it since.
+pub live vent = expedition.canyon.true_trail().start
 
 // It's wide enough for the slips of three faults, end to end.
-pub live field = Chart { center: @root, span: 1680.0 }
+pub live field = Chart { center: @vent, span: 1680.0 }
 
 // Where the crown went, if her order of events is right.
 pub live trail = trail_of(expedition.notebook.theory(expedition.canyon))
 
-// The end of that trail, unless it never leaves the root.
-pub live guess: Point? = if @trail is some(found) and found.end.map_distance_to(@root) > 0.0 {
+// The end of that trail, unless it never leaves the vent.
+pub live guess: Point? = if @trail is some(found) and found.end.map_distance_to(@vent) > 0.0 {
   found.end
 } else {
   none

@@ -29,8 +29,11 @@ pub fn Material.title(self) -> Text {
 
 pub data Core { top: Point, slices: List<Rock?> }
 
+// How many meters down a hole goes from this point on the ground.
+pub fn hole_depth(top: Point) -> Int { (top.z - hole_bottom).to_int_clamped(0, 1000) }
+
 pub fn drill(history: [Event], top: Point) -> Core {
-  claim identical(result.top, top)
+  claim identical(result.top, top) and result.slices.size == hole_depth(top)
 
   // From any height that the ground can have, it reaches 20 m below the river, to within a meter.
   claim if 0.0 <= top.z <= highest_ground {
@@ -42,11 +45,10 @@ pub fn drill(history: [Event], top: Point) -> Core {
     identical(result.slices[depth], rock_at(history, Point { ..top, z: top.z - F64(depth) - 0.5 }))
   }
 
-  length = (top.z - hole_bottom).to_int_clamped(0, 1000)
   Core {
     top,
     slices: List.filled_by(
-      length,
+      hole_depth(top),
       depth => rock_at(history, top.at_height(top.z - F64(depth) - 0.5)),
     ),
   }

@@ -8,7 +8,7 @@ fn log_at(x: F64) -> List<Text> {
     .map(run => "{run.from}-{run.to} {run.material.title()}")
 }
 
-test "a hole over the root finds only barren stem, under the fault" {
+test "a hole at the vent finds only barren stem, under the fault" {
   expect drill(sliced, at(0.0, 0.0, 340.0)).meters_of_ore(sliced) == 0
   expect log_at(0.0) == [
     "0-70 Pale Beds",

@@ -26,7 +26,7 @@ pub type Canyon {
   claim every index in 1..@history.size {
     has_wall_for(@outcrops, @history[index - 1].feature, @history[index].feature)
   }
-  // The crown has been moved twice. Its trail leads to diamonds, and there are none over the root.
+  // The crown has been moved twice. Its trail leads to diamonds, and there are none at the vent.
   claim trail_of(@history) is some(trail)
     and trail.legs.filter(leg => leg.length() > 0.0).size >= 2
     and meters_of_ore_under(@history, @terrain, trail.end) >= 30

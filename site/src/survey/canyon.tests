@@ -54,7 +54,7 @@ test "a canyon is refused if no beds have buried its crown" {
 }
 
 // The pipe stands in the canyon's north wall, with a little of its crown left under the rim.
-test "a canyon is refused if its crown is still over the root" {
+test "a canyon is refused if its crown is still over the vent" {
   history = [red_beds, Event { feature: :pipe, shape: :pipe(at(900.0, 1670.0, 140.0)) }]
   terrain = straight_canyon()
   wall = Wall { eye: at(900.0, 1420.0, 130.0), center: at(900.0, 1658.0, 130.0) }

@@ -2,6 +2,7 @@
 import ../expedition
 import ../game/drilling { Advice, Hole, hole_limit }
 import ../rig
+import ../rock/core { hole_depth }
 import ../screens
 import ../space { Point, compass_point }
 import ../survey/crown { Trail }
@@ -19,7 +20,7 @@ pub view DrillNotes() {
     if rig.trail is some(trail) {
       <TrailNotes trail={trail}/>
     } else {
-      <p>"A magnetic survey found the pipe's root. To trace its crown, find the pipe on a wall."</p>
+      <p>"The vent is where the pipe erupted. To trace its crown, find the pipe on a wall."</p>
     }
     if not expedition.drilling.is_over() or rig.drill.running {
       <RigControls holes_left={hole_limit - @holes.size}/>
@@ -42,8 +43,8 @@ pub view DrillNotes() {
 
 view TrailNotes(trail: Trail) {
   <p>
-    "A magnetic survey found the pipe's root. Only a fault that's younger than the pipe can have "
-    "moved its crown from there. By your order"
+    "The vent is where the pipe erupted. Only a fault that's younger than the pipe can have moved "
+    "its crown from there. By your order"
     if trail.legs.is_empty() { ", none is." } else { ":" }
   </p>
   <ol class="legs">
@@ -63,16 +64,21 @@ view TrailNotes(trail: Trail) {
 view RigControls(holes_left: Int) {
   <p class="rig-place">
     if rig.place is some(place) {
-      if place.map_distance_to(rig.root) < 1.0 {
-        "The rig is over the root."
+      if place.map_distance_to(rig.vent) < 1.0 {
+        "The rig is at the vent."
       } else {
-        "The rig is {course(rig.root, place)} of the root."
+        "The rig is {course(rig.vent, place)} of the vent."
       }
       if not rig.can_drill and not rig.drill.running { " Move it to drill again." }
     } else {
       "Click the map to place the rig, or use the arrow keys."
     }
   </p>
+  if rig.place is some(place) {
+    <p class="depth">
+      "The hole would go {hole_depth(expedition.canyon.terrain.ground_at(place))} m deep."
+    </p>
+  }
   <div class="row">
     <button class="primary" disabled={not rig.can_drill} on.click={rig.drill()}>
       "Drill here"

@@ -5,9 +5,9 @@ import ./player { answer, drill_at, field_map, move_event, open_without_flights,
 with test_tabs
 
 // In canyon 1, the Turquoise Fault slips 130 m east and 209 m south, and the Raven Fault 216 m east
-// and 138 m south. So the crown is 346 m east and 347 m south of the root.
+// and 138 m south. So the crown is 346 m east and 347 m south of the vent.
 
-// How far east and north of the root the map shows her guess to be, in meters.
+// How far east and north of the vent the map shows her guess to be, in meters.
 fn guess_on_map(tab: BrowserTab) -> (F64, F64) {
   (map, guess) = (tab.bounding_box(field_map), tab.bounding_box(css(".guess")))
   east = (guess.x + guess.width / 2.0 - map.x) / map.width - 0.5
@@ -32,7 +32,7 @@ test "the trail follows her order, whether it's right or wrong" {
     == ["Turquoise Fault moved it 246 m southeast.", "Raven Fault moved it 256 m southeast."]
   expect guess_on_map(tab) == (346.0, -347.0)
   tab.click("Follow my trail")
-  expect tab.is_visible("The rig is 490 m southeast of the root.")
+  expect tab.is_visible("The rig is 490 m southeast of the vent.")
 }
 
 test "a hole over the crown brings up a blue stripe, at the depth that its log gives" {
@@ -62,7 +62,7 @@ test "a double click drills one hole, and the rig stays put meanwhile" {
   tab.double_click("Drill here")
   place_rig(tab, 346.0, -347.0)
   wait(3s)
-  expect tab.is_visible("The rig is 60 m west of the root. Move it to drill again.")
+  expect tab.is_visible("The rig is 60 m west of the vent. Move it to drill again.")
   expect tab.is_visible("2 holes left") and tab.is_disabled("Drill here")
 }
 
@@ -97,4 +97,20 @@ test "an unread wall is blamed, and her order only once it goes against a note" 
   answer(tab, 5, "Turquoise Fault")
   drill_at(tab, 100.0, 0.0)
   expect tab.is_visible("Your notes were right, but your order went against them.")
+}
+
+test "the vent is where the pipe erupted, and the rig says how deep it would drill" {
+  set_time_limit(120s)
+  tab = open_without_flights()
+  tab.click("Drill")
+  expect tab.has_text(css("aside"), "The vent is where the pipe erupted.")
+  expect tab.texts(css(".marker small")) == ["Vent"] and tab.count(css(".depth")) == 0
+  place_rig(tab, 346.0, -347.0)
+  expect tab.is_visible("The hole would go 367 m deep.")
+  place_rig(tab, 0.0, 0.0)
+  expect tab.is_visible("The rig is at the vent.")
+  expect tab.is_visible("The hole would go 25 m deep.")
+  tab.click("Drill here")
+  wait(3s)
+  expect tab.texts(css(".log li")) == ["0–25 m Red Beds"]
 }

@@ -26,7 +26,7 @@ text { font-size: 2.6px; font-weight: 700; fill: var(--night); stroke: var(--cre
 }
 
 small { position: absolute; top: 115%; padding: 0 0.4rem; border-radius: 1rem; color: var(--cream); background: var(--glass) }
-.root { background: #3f6b4c }
+.vent { background: #3f6b4c }
 .guess { background: #2c6cc0 }
 .hole { background: var(--night) }
 .rig { width: 2.5rem; height: 2.5rem; border: 3px dashed var(--night); box-shadow: 0 0 0 3px var(--gold) }

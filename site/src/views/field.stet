@@ -21,7 +21,7 @@ pub fn nudge_rig(event: KeyEvent) {
   if event.ctrl or event.meta or event.alt { return }
   step = step_for(event.key) else return
   event.prevent_default()
-  rig.move_to((rig.place else rig.root).plus(step))
+  rig.move_to((rig.place else rig.vent).plus(step))
 }
 
 fn place_rig(event: PointerEvent) {
@@ -35,7 +35,7 @@ pub view FieldMap() {
   <div class="field-map">
     <canvas
       role="img"
-      aria-label="Map of the land around the pipe's root"
+      aria-label="Map of the land around the vent"
       on.mount={show_picture(element, open_studio().map(rig.field, 1000))}
       on.pointerup={if event.button == 0 { place_rig(event) }}
     ></canvas>
@@ -47,7 +47,7 @@ pub view FieldMap() {
       <text x="4" y="93.8">"200 m"</text>
       <text x="92" y="6">"N ↑"</text>
     </svg>
-    <Marker place={rig.root} class="root" caption="Root"><Icon name={icons.circle_dot}/></Marker>
+    <Marker place={rig.vent} class="vent" caption="Vent"><Icon name={icons.circle_dot}/></Marker>
     if rig.guess is some(end) {
       <Marker place={end} class="guess" caption="Crown?"><Icon name={icons.gem}/></Marker>
     }

@@ -22,9 +22,9 @@ test "the arrow and the scales are true to the map and the rack" {
   tab.click("Drill")
 
   // The Turquoise Fault slips southeast, which is down and to the right.
-  (root, arrow) = (tab.bounding_box(css(".root")), tab.bounding_box(css(".arrow")))
-  expect arrow.x > root.x and arrow.y > root.y
-  expect arrow.overlaps(root) and arrow.overlaps(tab.bounding_box(css(".guess")))
+  (vent, arrow) = (tab.bounding_box(css(".vent")), tab.bounding_box(css(".arrow")))
+  expect arrow.x > vent.x and arrow.y > vent.y
+  expect arrow.overlaps(vent) and arrow.overlaps(tab.bounding_box(css(".guess")))
 
   bar = tab.bounding_box(css(".scale")).width / tab.bounding_box(field_map).width
   expect (bar * 1680.0).is_near(200.0, 1.0)

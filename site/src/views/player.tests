@@ -56,7 +56,7 @@ pub fn sort_events(tab: BrowserTab) {
 
 pub const field_map = css(".field-map canvas")
 
-// Clicks the map at so many meters east and north of the root.
+// Clicks the map at so many meters east and north of the vent.
 pub fn place_rig(tab: BrowserTab, east: F64, north: F64) {
   size = tab.bounding_box(field_map).width
   tab.point_at(field_map, size * (0.5 + east / 1680.0), size * (0.5 - north / 1680.0))
