@@ -1,5 +1,5 @@
 import ../survey/canyon { comes_before }
-import ./samples { canyon_numbered }
+import ./samples { canyon_numbered, notebook_with }
 
 const far_away = Point { x: 100.0, y: 100.0 }
 
@@ -19,18 +19,6 @@ fn advice_for(canyon: Canyon, notebook: Notebook) -> Advice? {
   var drilling = Drilling()
   expect drilling.drill(canyon, notebook, far_away)
   drilling.holes[0].advice
-}
-
-// `answers` has walls by the numbers that she sees, and `order` is oldest first.
-fn notebook_with(canyon: Canyon, answers: [(Size, Feature)], order: [Feature]) -> Notebook {
-  var notebook = Notebook()
-  for (number, older) in answers { notebook.note(canyon, number - 1, older) }
-  for to, feature in order {
-    notebook.move(notebook.order.find(feature) else panic("it's noted"), to)
-  }
-
-  expect notebook.order == order
-  notebook
 }
 
 test "a careful geologist strikes with her first hole, and can drill no more" {

@@ -1,6 +1,7 @@
 import ../invent/invent { CanyonNumber, Invention, invent }
 import ../rock/features { Feature }
 import ../survey/canyon { Canyon }
+import ./notebook { Notebook }
 
 pub fn canyon_numbered(number: CanyonNumber) -> Canyon {
   Invention { history, terrain, outcrops } = invent(number)
@@ -15,3 +16,26 @@ pub const right_answers: List<Feature> = [
 pub const true_order: List<Feature> = [
   :red_beds, :fold, :sill, :pipe, :turquoise_fault, :raven_fault, :pale_beds,
 ]
+
+// In canyon 2, the Raven Fault truly came just after the Red Beds, and so never moved the crown.
+pub const raven_too_late: List<Feature> = [
+  :red_beds, :black_dike, :pipe, :raven_fault, :quartz_fault, :sill, :fold, :pale_beds,
+  :sulfur_fault,
+]
+
+// `answers` has walls by the numbers that she sees, and `order` is oldest first.
+pub fn notebook_with(canyon: Canyon, answers: [(Size, Feature)], order: [Feature]) -> Notebook {
+  var notebook = Notebook()
+  for (number, older) in answers { notebook.note(canyon, number - 1, older) }
+  for to, feature in order {
+    notebook.move(notebook.order.find(feature) else panic("it's noted"), to)
+  }
+
+  expect notebook.order == order
+  notebook
+}
+
+pub fn read_rightly(canyon: Canyon, order: [Feature]) -> Notebook {
+  walls = canyon.outcrops
+  notebook_with(canyon, List.filled_by(walls.size, at => (at + 1, walls[at].older.feature)), order)
+}

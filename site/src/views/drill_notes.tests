@@ -104,7 +104,7 @@ test "the vent is where the pipe erupted, and the rig says how deep it would dri
   tab = open_without_flights()
   tab.click("Drill")
   expect tab.has_text(css("aside"), "The vent is where the pipe erupted.")
-  expect tab.texts(css(".marker small")) == ["Vent"] and tab.count(css(".depth")) == 0
+  expect tab.texts(css(".field-map .caption")) == ["Vent"] and tab.count(css(".depth")) == 0
   place_rig(tab, 346.0, -347.0)
   expect tab.is_visible("The hole would go 367 m deep.")
   place_rig(tab, 0.0, 0.0)

@@ -3,12 +3,13 @@
   flex: none;
   width: var(--map-size);
   height: var(--map-size);
+  font-size: clamp(0.7rem, var(--map-size) / 26, 1rem);
   box-shadow: 0 0 0 5px var(--cream), 0 6px 24px rgb(0 0 0 / 0.6);
 }
 
 canvas, .field-map > svg { position: absolute; inset: 0; width: 100%; height: 100% }
 canvas { cursor: crosshair }
-svg, .marker { pointer-events: none }
+svg, .marker, .caption { pointer-events: none }
 
 text { font-size: 2.6px; font-weight: 700; fill: var(--night); stroke: var(--cream); stroke-width: 0.5; paint-order: stroke }
 .scale { fill: none; stroke: var(--night); stroke-width: 0.35 }
@@ -17,20 +18,36 @@ text { font-size: 2.6px; font-weight: 700; fill: var(--night); stroke: var(--cre
 .marker {
   display: grid;
   place-items: center;
-  width: 1.5rem;
-  height: 1.5rem;
+  width: 1.5em;
+  height: 1.5em;
   border-radius: 50%;
   font-weight: 700;
   color: white;
   box-shadow: 0 0 0 1.5px white;
 }
 
-small { position: absolute; top: 115%; padding: 0 0.4rem; border-radius: 1rem; color: var(--cream); background: var(--glass) }
 .vent { background: #3f6b4c }
 .guess { background: #2c6cc0 }
 .hole { background: var(--night) }
-.rig { width: 2.5rem; height: 2.5rem; border: 3px dashed var(--night); box-shadow: 0 0 0 3px var(--gold) }
+.rig { width: 2.5em; height: 2.5em; border: 3px dashed var(--night); box-shadow: 0 0 0 3px var(--gold) }
 .turning { animation: turn 1.2s linear infinite }
+
+.caption {
+  position: absolute;
+  padding: 0 0.4rem;
+  border-radius: 1rem;
+  font-size: max(0.75rem, 0.85em);
+  font-weight: 700;
+  line-height: 1.35;
+  color: var(--cream);
+  background: var(--glass);
+  transform: translateY(1.9em);
+}
+
+.above { transform: translateY(calc(-100% - 1.9em)) }
+
+/* The map's own lettering shrinks with it. */
+@media (max-width: 60rem), (max-height: 36rem) { text { font-size: 5px; stroke-width: 1 } }
 
 @keyframes turn { to { rotate: 1turn } }
 @media (prefers-reduced-motion: reduce) { .turning { animation: none } }

@@ -45,11 +45,11 @@ pub view FieldMap() {
       }
       <path class="scale" d="M 4 95 v 1 h {20_000.0 / rig.field.span} v -1"/>
       <text x="4" y="93.8">"200 m"</text>
-      <text x="92" y="6">"N ↑"</text>
+      <text x="96" y="7" text-anchor="end">"N ↑"</text>
     </svg>
-    <Marker place={rig.vent} class="vent" caption="Vent"><Icon name={icons.circle_dot}/></Marker>
+    <Marker place={rig.vent} class="vent"><Icon name={icons.circle_dot}/></Marker>
     if rig.guess is some(end) {
-      <Marker place={end} class="guess" caption="Crown?"><Icon name={icons.gem}/></Marker>
+      <Marker place={end} class="guess"><Icon name={icons.gem}/></Marker>
     }
     for index, hole in expedition.drilling.holes key index {
       <Marker place={hole.place()} class="hole">"{index + 1}"</Marker>
@@ -57,15 +57,35 @@ pub view FieldMap() {
     if rig.place is some(place) {
       <Marker place={place} class="rig" class.turning={rig.drill.running}>""</Marker>
     }
+    <Caption place={rig.vent} away_from={rig.guess else rig.vent}>"Vent"</Caption>
+    if rig.guess is some(end) {
+      <Caption place={end} away_from={rig.vent}>"Crown?"</Caption>
+    }
   </div>
 }
 
-view Marker(place: Point, caption: Str? = none, children: view(), ...span) {
+view Marker(place: Point, children: view(), ...span) {
   spot = rig.field.spot_of(place)
   <span class="marker placed" style.left="{spot.left}%" style.top="{spot.top}%" ...>
     children()
-    if caption is some(words) { <small>{words}</small> }
   </span>
+}
+
+// A caption lies over the markers, and outside the ring of a rig that's on its own. It's on the
+// side away from the other caption, unless that would take it off the map.
+view Caption(place: Point, away_from: Point, children: view()) {
+  spot = rig.field.spot_of(place)
+  is_above = if 18.0 < spot.top < 82.0 { place.y > away_from.y } else { spot.top > 50.0 }
+
+  <small
+    class="caption"
+    class.above={is_above}
+    style.left="{spot.left}%"
+    style.top="{spot.top}%"
+    style.translate="{-spot.left}%"
+  >
+    children()
+  </small>
 }
 
 view Arrow(leg: Leg) {

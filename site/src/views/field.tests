@@ -1,5 +1,8 @@
-import test_tabs { css }
-import ./player { answer, drill_at, field_map, open_without_flights }
+import test_tabs { BoundingBox, BrowserTab, css }
+import ../game/samples { raven_too_late, true_order }
+import ./player {
+  answer, drill_at, field_map, follow_her_trail, open_with_order, open_without_flights,
+}
 
 with test_tabs
 
@@ -32,4 +35,30 @@ test "the arrow and the scales are true to the map and the rack" {
   ticks = tab.bounding_boxes(css(".depths small"))
   share = (ticks[4].y - ticks[0].y) / tab.bounding_boxes(css(".slot"))[0].height
   expect (share * 470.0).is_near(400.0, 1.0)
+}
+
+test "no marker, ring or other caption covers Vent or Crown?, on a phone or a wide screen" {
+  set_time_limit(120s)
+  (number, order) = each((1, true_order), (2, raven_too_late))
+  tab = open_with_order(number, order)
+  follow_her_trail(tab)
+  for (width, height) in [(1280, 800), (390, 800)] {
+    tab.resize(width, height)
+    tab.click("Follow my trail")
+    expect_clear_captions(tab)
+    player.place_rig(tab, 0.0, 0.0)
+    expect_clear_captions(tab)
+  }
+}
+
+fn expect_clear_captions(tab: BrowserTab) {
+  expect tab.texts(css(".caption")) == ["Vent", "Crown?"]
+  captions = tab.bounding_boxes(css(".caption"))
+  expect not captions[0].overlaps(captions[1])
+
+  // The ring's gold edge is 3 pixels outside its box.
+  for marker in tab.bounding_boxes(css(".marker")) {
+    edge = BoundingBox { ..marker, y: marker.y - 3.0, height: marker.height + 6.0 }
+    expect not captions.any(caption => caption.overlaps(edge))
+  }
 }

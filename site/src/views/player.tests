@@ -1,6 +1,9 @@
 // Steps that the page tests share.
+import json
 import test_tabs { BrowserTab, becomes_true, css, open_tab, role, wait }
-import ../game/samples { right_answers }
+import ../game/samples { canyon_numbered, read_rightly, right_answers }
+import ../invent/invent { CanyonNumber }
+import ../rock/features { Feature }
 
 pub const sky_view = role(:img, "The view from the air")
 
@@ -19,6 +22,21 @@ pub fn open_without_flights() -> BrowserTab {
   tab = open_game()
   tab.set_reduced_motion(true)
   tab
+}
+
+// Takes up a save in which every wall has been read rightly, and the events are in this order.
+pub fn open_with_order(number: CanyonNumber, order: [Feature]) -> BrowserTab {
+  notebook = json.encode(read_rightly(canyon_numbered(number), order))
+  visit = "\{\"number\":{number},\"notebook\":{notebook},\"drilling\":\{\"holes\":[]}}"
+  tab = open_without_flights()
+  tab.store(:local, "canyon-walls", "\{\"latest\":{number},\"visits\":[{visit}]}")
+  reload(tab)
+  tab
+}
+
+pub fn reload(tab: BrowserTab) {
+  tab.reload()
+  expect becomes_true(10s, () => tab.is_visible("Field notes"))
 }
 
 pub fn go(tab: BrowserTab, from: Int, to: Int) {
@@ -69,4 +87,9 @@ pub fn drill_at(tab: BrowserTab, east: F64, north: F64) {
   place_rig(tab, east, north)
   tab.click("Drill here")
   wait(3s)
+}
+
+pub fn follow_her_trail(tab: BrowserTab) {
+  tab.click("Drill")
+  tab.click("Follow my trail")
 }
