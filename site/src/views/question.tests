@@ -18,9 +18,9 @@ test "she flies to a wall, answers, and changes her mind" {
   choices = tab.bounding_boxes(css(".choice"))
   tab.click(css(".choice", text: "Diamond Pipe"))
   expect tab.bounding_boxes(css(".choice")) == choices
-  expect tab.texts(wall_row(3)) == ["3 Diamond Pipe before Slate-blue Sill"]
+  expect tab.texts(wall_row(3)) == ["3 Diamond Pipe before Slate-blue Sill You're here"]
   tab.double_click(css(".choice", text: "Slate-blue Sill"))
-  expect tab.texts(wall_row(3)) == ["3 Slate-blue Sill before Diamond Pipe"]
+  expect tab.texts(wall_row(3)) == ["3 Slate-blue Sill before Diamond Pipe You're here"]
   expect tab.is_visible("1 of 6 walls read")
 }
 

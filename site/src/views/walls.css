@@ -19,3 +19,11 @@
 }
 
 .walls button:hover, .walls button[aria-current="true"] { background: #ecdcba }
+.walls small { display: block; font-size: 0.72rem }
+
+/* Beside the picture, nine rows have to fit above the question. */
+@media (min-width: 60.01rem) {
+  .notebook { gap: 0.5rem; padding-top: 0.8rem }
+  hgroup { display: flex; align-items: baseline; justify-content: space-between }
+  .walls button { min-height: 2.1rem; padding-block: 0; line-height: 1.1 }
+}

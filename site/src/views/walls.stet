@@ -32,19 +32,21 @@ view FieldNotes() {
     <ol class="walls">
       for wall in 0..expedition.canyon.outcrops.size {
         found = expedition.notebook.note_on(wall)
+        is_here = pilot.wall_at_hand == wall
         <li>
-          <button
-            class="plain"
-            aria-current={pilot.wall_at_hand == wall}
-            on.click={screens.visit(wall)}
-          >
+          <button class="plain" aria-current={is_here} on.click={screens.visit(wall)}>
             <span class="pin" class.noted={found is not none}>"{wall + 1}"</span>
             " "
-            if found is some(note) {
-              <NoteText note={note}/>
-            } else {
-              <span class="muted">"Fly there and read it"</span>
-            }
+            <span>
+              if found is some(note) {
+                <NoteText note={note}/>
+                if is_here { " " <small>"You're here"</small> }
+              } else if is_here {
+                <strong>"You're here"</strong>
+              } else {
+                <span class="muted">"Fly there and read it"</span>
+              }
+            </span>
           </button>
         </li>
       }
