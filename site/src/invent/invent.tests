@@ -1,4 +1,5 @@
 import ../flight/trip { camera_at }
+import ../game/photograph { dots_on_photo }
 import ../game/questions { wall_in_view }
 import ../game/samples { canyon_numbered }
 import ../rock/core { material_of }
@@ -33,6 +34,11 @@ fn expect_readable_walls(canyon: Canyon) {
     // The autopilot leads to a question on any screen. The last shape here takes in the least.
     for (width, height) in [(912.0, 749.0), (390.0, 526.0), (3000.0, 300.0), (820.0, 800.0)] {
       expect wall_in_view(canyon, camera_at(outcrop.wall), width, height) == wall
+    }
+
+    // Both dots are on its photograph, clear of the wall's number and of the two names.
+    for dot in dots_on_photo(outcrop) {
+      expect 20.0 < dot.pixel.x < 520.0 and 60.0 < dot.pixel.y < 295.0
     }
 
     expect_to_be_plain(canyon, outcrop)

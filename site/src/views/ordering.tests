@@ -55,3 +55,26 @@ test "after a click on a tab the arrow keys fly, and on other screens they don't
   wait(1250ms)
   expect tab.is_visible("400 m up, facing south")
 }
+
+test "a photograph names the rock under each dot, whichever way she read its wall" {
+  set_time_limit(120s)
+  tab = open_without_flights()
+  tab.resize(each(1280, 360), 800)
+  for older in ["Turquoise Fault", "Raven Fault"] {
+    tab.click("Read the walls")
+    answer(tab, 5, older)
+    tab.click("Order the events")
+    wait(2s)
+    expect tab.texts(css(".print .tag")) == ["Raven Fault", "Turquoise Fault"]
+    photo = css(".print canvas")
+    (box, dots) = (tab.bounding_box(photo), tab.bounding_boxes(css(".print circle")))
+    tags = tab.bounding_boxes(css(".print .tag"))
+    expect tags[0].x + tags[0].width < tags[1].x
+    expect not dots.any(dot => tags.any(tag => tag.overlaps(dot)))
+    colors = dots.map(
+      dot => tab.color_at(photo, dot.x + dot.width / 2.0 - box.x, dot.y + dot.height / 2.0 - box.y)
+    )
+    expect colors[0].r < 50 and colors[0].g < 50
+    expect colors[1].r < 70 and colors[1].g > 110 and colors[1].b > 110
+  }
+}

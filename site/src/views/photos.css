@@ -1,6 +1,6 @@
 .photos {
   display: grid;
-  grid-template-columns: repeat(auto-fill, minmax(max(10rem, 27%), 1fr));
+  grid-template-columns: repeat(auto-fill, minmax(max(14.5rem, 27%), 1fr));
   align-content: safe center;
   gap: 1rem;
   margin: 0;
@@ -27,9 +27,8 @@ li {
 .clash { rotate: -1.6deg; outline: 3px solid #e5533d }
 .unread { place-content: center; min-height: 9rem; border: 2px dashed #6b5646; background: none; box-shadow: none }
 
-.print { display: block; width: 100%; aspect-ratio: 3 / 2; padding: 0; background: var(--rule) }
-canvas { display: block; width: 100% }
-.pin { position: absolute; top: 0.7rem; left: 0.7rem }
+.frame { display: block; width: 100%; padding: 0 }
+.pin { position: absolute; top: -0.5rem; left: -0.4rem }
 
 .verdict {
   position: absolute;
@@ -49,5 +48,5 @@ canvas { display: block; width: 100% }
 
 /* On a phone they're in one row that scrolls, which leaves the list in view. */
 @media (max-width: 60rem) and (orientation: portrait) {
-  .photos { grid: auto / auto-flow max(10rem, 29%); overflow-x: auto }
+  .photos { grid: auto / auto-flow max(14.5rem, 29%); overflow-x: auto }
 }

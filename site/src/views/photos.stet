@@ -1,16 +1,11 @@
 // A photograph of each wall that has been read, marked by whether her order agrees with its note.
-import browser
 import icons { Icon }
 import ../expedition
-import ../flight/camera { Camera }
-import ../flight/trip { camera_at }
 import ../paint/color { Picture }
-import ../paint/vista { Strip }
 import ../screens
-import ./canvases { open_studio, show_picture }
+import ./canvases { open_studio }
 import ./names { NoteText }
-
-const print = Strip { width: 540, height: 360, left: 0, columns: 540 }
+import ./print { Print, take_photo }
 
 pub view Photos() {
   var pictures: List<Frozen<Picture>> = []
@@ -18,8 +13,7 @@ pub view Photos() {
   task develop {
     studio = open_studio()
     for outcrop in copy expedition.canyon.outcrops {
-      camera = Camera { ..camera_at(outcrop.wall), tilt: 0.0, zoom: 1.7 }
-      @pictures.push(Frozen.of(studio.vista(camera, print)))
+      @pictures.push(take_photo(studio, outcrop))
       _ = await Window.next_frame()
     }
   }
@@ -36,13 +30,11 @@ view Photo(wall: Size, picture: Frozen<Picture>?) {
     agrees = expedition.notebook.agrees_with(note)
     <li class.clash={not agrees}>
       <button
-        class="plain print"
+        class="plain frame"
         aria-label="Go back to wall {wall + 1}"
         on.click={screens.visit(wall)}
       >
-        if picture is some(developed) {
-          <canvas on.mount={show_picture(element, developed)}></canvas>
-        }
+        <Print outcrop={expedition.canyon.outcrops[wall]} picture={picture}/>
         <span class="pin noted">"{wall + 1}"</span>
       </button>
       <NoteText note={note}/>
