@@ -10,6 +10,7 @@
   --table: radial-gradient(at 50% 40%, #4a3329, #2a1c17);
   --rule: #dfcfae;
   --gold: #ffcf5c;
+  --ink: #24405c;
 }
 
 body { margin: 0; background: var(--night) }
@@ -32,6 +33,10 @@ main { outline: 0; display: grid; grid-template: minmax(0, 1fr) / minmax(0, 1fr)
 
 /* The picture that each screen is built around. */
 .stage { position: relative; overflow: clip; min-width: 0 }
+
+/* The map keeps its size, however long the forecast under it is. */
+.desk { display: grid; grid-template-columns: minmax(0, 1fr); overflow-y: auto }
+.desk:has(.theory) { grid-template-rows: max(59%, min(100%, 22rem)) auto }
 
 .drill-site {
   display: flex;
@@ -91,4 +96,10 @@ main { outline: 0; display: grid; grid-template: minmax(0, 1fr) / minmax(0, 1fr)
   main { grid-template: auto 1fr / minmax(0, 1fr) }
   .stage { height: min(66svh, 135vw, 100svh - 16rem) }
   .drill-site { height: 74vw }
+
+  /* The rig's buttons stay just under the map, and her theory comes after them. */
+  main:has(.desk) { display: flex; flex-direction: column }
+  .desk { display: contents }
+  .theory { order: 1 }
+  .desk ~ .notebook { flex: 1 }
 }

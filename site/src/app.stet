@@ -11,6 +11,7 @@ import ./views/ordering { Ordering }
 import ./views/photos { Photos }
 import ./views/rack { CoreRack }
 import ./views/story { Story }
+import ./views/theory { TheorySheet }
 import ./views/travel { CanyonPicker }
 import ./views/walls { WallNotes }
 
@@ -46,9 +47,15 @@ view CurrentScreen() {
     :walls => { <Cockpit/><WallNotes/> }
     :order => { <Photos/><Ordering/> }
     :drill => {
-      <section class="stage drill-site" aria-label="Drill site">
-        <FieldMap/><CoreRack/>
-      </section>
+      <div class="desk">
+        <section class="stage drill-site" aria-label="Drill site">
+          <FieldMap/><CoreRack/>
+        </section>
+        // The sheet is laid out before the rig is placed, so that the map doesn't move at a click.
+        if rig.missing_events == 0 and (rig.place is not none or not rig.is_finished) {
+          <TheorySheet/>
+        }
+      </div>
       <DrillNotes/>
     }
     :story => <Story/>

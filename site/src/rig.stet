@@ -1,5 +1,6 @@
 // Where the drilling rig stands.
 import ./expedition
+import ./game/forecast { Forecast, events_missing, forecast_at }
 import ./paint/chart { Chart }
 import ./space { Point }
 import ./survey/crown { trail_of }
@@ -21,6 +22,15 @@ pub live guess: Point? = if @trail is some(found) and found.end.map_distance_to(
 }
 
 pub var place: Point? = none
+
+pub live missing_events = events_missing(expedition.canyon, expedition.notebook.order)
+
+// What her present order predicts under the rig.
+pub live forecast: Forecast? = if @place is some(spot) {
+  forecast_at(expedition.canyon, expedition.notebook.order, spot)
+} else {
+  none
+}
 
 pub live can_drill = @place is some(spot)
   and not expedition.drilling.is_over()

@@ -98,9 +98,7 @@ pub fn Notebook.clashes(self) -> List<Note> {
 }
 
 // The history as she believes it went.
-pub fn Notebook.theory(self, canyon: Canyon) -> List<Event> {
-  @order.flat_map(feature => canyon.history.filter(event => event.feature == feature))
-}
+pub fn Notebook.theory(self, canyon: Canyon) -> List<Event> { canyon.events_in(@order) }
 
 // Whether this could have been written in this canyon, which a saved one might not have been.
 pub fn Notebook.fits(self, canyon: Canyon) -> Bool {

@@ -79,6 +79,11 @@ fn has_wall_for(outcrops: [Outcrop], older: Feature, younger: Feature) -> Bool {
   outcrops.any(outcrop => outcrop.older.feature == older and outcrop.younger.feature == younger)
 }
 
+// The events that an order names, in that order, each with its own shape and slip.
+pub fn Canyon.events_in(self, order: [Feature]) -> List<Event> {
+  order.flat_map(feature => @history.filter(event => event.feature == feature))
+}
+
 pub fn Canyon.true_trail(self) -> Trail { trail_of(@history) else panic("every canyon has a pipe") }
 
 // The faults that are older than the pipe, and so can't have moved its crown.

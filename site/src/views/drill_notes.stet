@@ -6,7 +6,9 @@ import ../rock/core { hole_depth }
 import ../screens
 import ../space { Point, compass_point }
 import ../survey/crown { Trail }
+import ./log { Log }
 import ./names { Name }
+import ./theory { ore_expected }
 
 fn course(from: Point, to: Point) -> Text {
   "{to.map_distance_to(from).to_fixed(0)} m {compass_point(to.minus(from).bearing())}"
@@ -74,11 +76,7 @@ view RigControls(holes_left: Int) {
       "Click the map to place the rig, or use the arrow keys."
     }
   </p>
-  if rig.place is some(place) {
-    <p class="depth">
-      "The hole would go {hole_depth(expedition.canyon.terrain.ground_at(place))} m deep."
-    </p>
-  }
+  <Outlook/>
   <div class="row">
     <button class="primary" disabled={not rig.can_drill} on.click={rig.drill()}>
       "Drill here"
@@ -87,6 +85,25 @@ view RigControls(holes_left: Int) {
       <button on.click={rig.move_to(end)}>"Follow my trail"</button>
     }
     <span>"{holes_left.with_noun("hole", "holes")} left"</span>
+  </div>
+}
+
+// What she can know of a hole before it's drilled.
+view Outlook() {
+  <div class="outlook" aria-live="polite">
+    if rig.place is some(place) {
+      <p class="depth">
+        "The hole would go {hole_depth(expedition.canyon.terrain.ground_at(place))} m deep."
+      </p>
+    }
+    if rig.forecast is some(forecast) {
+      <p>"Your order expects {ore_expected(forecast)}."</p>
+    } else if rig.missing_events > 0 {
+      <p>
+        "{rig.missing_events.with_noun("event is", "events are")} missing from your order, so "
+        "there's no forecast."
+      </p>
+    }
   </div>
 }
 
@@ -127,12 +144,6 @@ view Tip(advice: Advice) {
 view CoreLog(number: Int, hole: Hole, is_open: Bool) {
   <details open={is_open}>
     <summary>"Log of core {number}"</summary>
-    <ol class="log">
-      for run in expedition.canyon.core_at(hole.place()).log(expedition.canyon.history) {
-        <li class.ore={run.material == :ore}>
-          <span>"{run.from}–{run.to} m"</span> " "{run.material.title()}
-        </li>
-      }
-    </ol>
+    <Log class="log" runs={expedition.canyon.core_at(hole.place()).log(expedition.canyon.history)}/>
   </details>
 }

@@ -11,7 +11,7 @@ canvas, .field-map > svg { position: absolute; inset: 0; width: 100%; height: 10
 canvas { cursor: crosshair }
 svg, .marker, .caption { pointer-events: none }
 
-text { font-size: 2.6px; font-weight: 700; fill: var(--night); stroke: var(--cream); stroke-width: 0.5; paint-order: stroke }
+text { font-size: 3.1px; font-weight: 700; fill: var(--night); stroke: var(--cream); stroke-width: 0.5; paint-order: stroke }
 .scale { fill: none; stroke: var(--night); stroke-width: 0.35 }
 .arrow { stroke: var(--night); stroke-width: 0.2; filter: drop-shadow(0 0 0.3px white) }
 

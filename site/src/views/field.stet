@@ -75,7 +75,7 @@ view Marker(place: Point, children: view(), ...span) {
 // side away from the other caption, unless that would take it off the map.
 view Caption(place: Point, away_from: Point, children: view()) {
   spot = rig.field.spot_of(place)
-  is_above = if 18.0 < spot.top < 82.0 { place.y > away_from.y } else { spot.top > 50.0 }
+  is_above = if 10.0 < spot.top < 90.0 { place.y > away_from.y } else { spot.top > 50.0 }
 
   <small
     class="caption"

@@ -1,0 +1,32 @@
+import ../survey/crown { trail_of }
+import ./samples { canyon_numbered, raven_too_late, sill_too_early, true_order }
+
+fn at_the_end_of_the_trail(canyon: Canyon, order: [Feature]) -> Forecast {
+  trail = trail_of(canyon.events_in(order)) else panic("the order has the pipe")
+  forecast_at(canyon, order, trail.end) else panic("the order has every event")
+}
+
+fn stretches_of(forecast: Forecast, title: Str) -> List<(Int, Int)> {
+  forecast.log().filter(run => run.material.title() == title).map(run => (run.from, run.to))
+}
+
+test "a forecast is of her order, whether it's right or wrong" {
+  canyon = canyon_numbered(1)
+  sill = "Slate-blue Sill"
+  expect stretches_of(at_the_end_of_the_trail(canyon, true_order), sill) == [(253, 269)]
+  expect stretches_of(at_the_end_of_the_trail(canyon, sill_too_early), sill) == [(278, 294)]
+
+  hopeful = at_the_end_of_the_trail(canyon_numbered(2), raven_too_late)
+  expect hopeful.meters_of_ore() == 96 and stretches_of(hopeful, "Diamond ore") == [(84, 180)]
+}
+
+test "there's no forecast while any one event is missing" {
+  canyon = canyon_numbered(1)
+  for missing in true_order {
+    order = true_order.filter(feature => feature != missing)
+    expect events_missing(canyon, order) == 1
+    expect forecast_at(canyon, order, canyon.true_trail().end) is none
+  }
+
+  expect events_missing(canyon, []) == 7
+}
