@@ -4,6 +4,7 @@ import ./game/forecast { Forecast, events_missing, forecast_at }
 import ./paint/chart { Chart }
 import ./space { Point }
 import ./survey/crown { trail_of }
+import ./survey/section { Section }
 
 // Where the pipe erupted. Faults may have moved all of it since.
 pub live vent = expedition.canyon.true_trail().start
@@ -28,6 +29,12 @@ pub live missing_events = events_missing(expedition.canyon, expedition.notebook.
 // What her present order predicts under the rig.
 pub live forecast: Forecast? = if @place is some(spot) {
   forecast_at(expedition.canyon, expedition.notebook.order, spot)
+} else {
+  none
+}
+
+pub live section: Section? = if @forecast is some(expected) {
+  Section(expedition.canyon.terrain, @vent, expected.core.top)
 } else {
   none
 }

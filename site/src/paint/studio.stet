@@ -6,15 +6,22 @@ import ../land/terrain { Terrain }
 import ../rock/events { Event }
 import ../rock/replay { era_at }
 import ../survey/crown { trail_of }
+import ../survey/section { Section }
 import ./chart { Chart, paint_chart }
 import ./color { Picture }
 import ./cutaway { paint_cutaway }
 import ./scene { Scene }
+import ./section_picture { paint_section }
 import ./vista { Strip, paint_vista }
 
 pub unique type Studio { scene: Scene }
 
 export fn invent_canyon(number: CanyonNumber) -> Invention { invent(number) }
+
+// This needs no Studio, which knows the true history.
+export fn draw_section(theory: [Event], section: Section) -> Picture {
+  paint_section(theory, section)
+}
 
 export fn Studio.new(take history: List<Event>, take terrain: Terrain) -> Studio {
   Studio { scene: Scene(history, terrain) }

@@ -13,6 +13,7 @@ svg, .marker, .caption { pointer-events: none }
 
 text { font-size: 3.1px; font-weight: 700; fill: var(--night); stroke: var(--cream); stroke-width: 0.5; paint-order: stroke }
 .scale { fill: none; stroke: var(--night); stroke-width: 0.35 }
+.cut { stroke: var(--ink); stroke-width: 0.45; stroke-dasharray: 1.4 0.9 }
 .arrow { stroke: var(--night); stroke-width: 0.2; filter: drop-shadow(0 0 0.3px white) }
 
 .marker {

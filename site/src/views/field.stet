@@ -40,6 +40,11 @@ pub view FieldMap() {
       on.pointerup={if event.button == 0 { place_rig(event) }}
     ></canvas>
     <svg viewBox="0 0 100 100" aria-hidden="true">
+      if rig.section is some(section) {
+        from = rig.field.spot_of(section.point_at(0, 0))
+        to = rig.field.spot_of(section.point_at(section.length(), 0))
+        <line class="cut" x1={from.left} y1={from.top} x2={to.left} y2={to.top}/>
+      }
       for leg in rig.trail?.legs else [] {
         if leg.length() > 0.0 { <Arrow leg={leg}/> }
       }

@@ -21,7 +21,7 @@ figcaption { margin: 0; font-size: 0.87rem; font-weight: 700; color: inherit }
 
 .forecast {
   display: grid;
-  flex: 1 1 17.5rem;
+  flex: 1 1 19.5rem;
   grid-template: auto max(12rem, 26dvh) 1fr / 2.2rem 1fr;
   gap: 0 0.9rem;
 }

@@ -2,6 +2,7 @@
 import ../game/forecast { Forecast }
 import ../rig
 import ./log { Log }
+import ./section { SectionFigure }
 import ./stripes { ForecastStripes }
 
 pub fn ore_expected(forecast: Forecast) -> Text {
@@ -10,12 +11,13 @@ pub fn ore_expected(forecast: Forecast) -> Text {
 }
 
 pub view TheorySheet() {
-  <section class="theory light" aria-label="Your theory">
+  <section class="theory light" aria-label="Your theory" tabindex="0">
     <hgroup>
       <h2>"Your theory"</h2>
       <p>"Drawn from your order, and not from the rock. It costs no hole."</p>
     </hgroup>
-    if rig.forecast is some(forecast) {
+    if rig.forecast is some(forecast) and rig.section is some(section) {
+      <SectionFigure theory={forecast.theory} section={section}/>
       <figure class="forecast">
         <figcaption>"Forecast at the rig: {ore_expected(forecast)}"</figcaption>
         <ForecastStripes forecast={forecast} label="The forecast at the rig"/>
