@@ -21,6 +21,10 @@ pub const sill_too_early: List<Feature> = [
   :red_beds, :sill, :fold, :pipe, :turquoise_fault, :raven_fault, :pale_beds,
 ]
 
+pub const pipe_too_early: List<Feature> = [
+  :red_beds, :fold, :pipe, :sill, :turquoise_fault, :raven_fault, :pale_beds,
+]
+
 // In canyon 2, the Raven Fault truly came just after the Red Beds, and so never moved the crown.
 pub const raven_too_late: List<Feature> = [
   :red_beds, :black_dike, :pipe, :raven_fault, :quartz_fault, :sill, :fold, :pale_beds,

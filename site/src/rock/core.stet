@@ -54,6 +54,11 @@ pub fn drill(history: [Event], top: Point) -> Core {
   }
 }
 
+// What each meter is, from the ground down.
+pub fn Core.materials(self, history: [Event]) -> List<Material> {
+  @slices.map(slice => material_of(history, slice))
+}
+
 pub fn Core.meters_of_ore(self, history: [Event]) -> Int {
   claim (result > 0) == any slice in @slices { material_of(history, slice) == :ore }
 
