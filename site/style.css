@@ -34,9 +34,9 @@ main { outline: 0; display: grid; grid-template: minmax(0, 1fr) / minmax(0, 1fr)
 /* The picture that each screen is built around. */
 .stage { position: relative; overflow: clip; min-width: 0 }
 
-/* The map keeps its size, however long the forecast under it is. */
+/* The map keeps its size, however long the forecast is. On a short screen the sheet peeks out. */
 .desk { display: grid; grid-template-columns: minmax(0, 1fr); overflow-y: auto }
-.desk:has(.theory) { grid-template-rows: max(59%, min(100%, 22rem)) auto }
+.desk:has(.theory) { grid-template-rows: max(59%, min(100% - 2.2rem, 22rem)) auto }
 
 .drill-site {
   display: flex;

@@ -17,7 +17,16 @@ const least_spacing = 10.0
 pub type Advice = follow_your_trail | look_again(wall: Size) | read_more_walls | mend_your_order
 Advice is Json
 
-pub data Hole { east: F64, north: F64, meters_of_ore: Int, advice: Advice? }
+// `order` is hers as it stood when the hole was drilled, which gives the hole's forecast. It's
+// empty in a save from before there were forecasts.
+pub data Hole {
+  east: F64,
+  north: F64,
+  meters_of_ore: Int,
+  advice: Advice?,
+  order: List<Feature> = [],
+}
+
 Hole is Json
 
 pub fn Hole.place(self) -> Point { Point { x: @east, y: @north } }
@@ -51,6 +60,9 @@ pub fn Drilling.drill(edit self, canyon: Canyon, notebook: Notebook, place: Poin
       and (hole.advice is none) == @has_struck()
   }
 
+  // It keeps the order that she drilled it by.
+  claim if result { @holes.last()?.order == notebook.order }
+
   // A strike depends on the core alone, and not on what she believes.
   claim if result {
     @has_struck() == (canyon.core_at(place).meters_of_ore(canyon.history) > 0)
@@ -59,7 +71,7 @@ pub fn Drilling.drill(edit self, canyon: Canyon, notebook: Notebook, place: Poin
   if @is_over() or @has_hole_at(place) { return false }
   meters_of_ore = canyon.core_at(place).meters_of_ore(canyon.history)
   advice: Advice? = if meters_of_ore > 0 { none } else { advise(canyon, notebook) }
-  @holes.push(Hole { east: place.x, north: place.y, meters_of_ore, advice })
+  @holes.push(Hole { east: place.x, north: place.y, meters_of_ore, advice, order: notebook.order })
   true
 }
 
@@ -109,6 +121,8 @@ pub fn Drilling.fits(self, canyon: Canyon) -> Bool {
   for hole in @holes {
     if hole.advice is some(:look_again(wall)) and wall >= canyon.outcrops.size { return false }
     if (hole.advice is none) != (hole.meters_of_ore > 0) { return false }
+    if canyon.events_in(hole.order).size != hole.order.size { return false }
+    if Set.of(hole.order).size != hole.order.size { return false }
     if hole.meters_of_ore != canyon.core_at(hole.place()).meters_of_ore(canyon.history) {
       return false
     }

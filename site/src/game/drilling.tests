@@ -1,5 +1,5 @@
 import ../survey/canyon { comes_before }
-import ./samples { canyon_numbered, notebook_with }
+import ./samples { canyon_numbered, notebook_with, true_order }
 
 const far_away = Point { x: 100.0, y: 100.0 }
 
@@ -155,4 +155,14 @@ test "a saved hole doesn't fit if its ore or its advice couldn't be right" {
   expect not Drilling { holes: [Hole { ..dry, advice: :look_again(6) }] }.fits(canyon)
   expect not Drilling { holes: [Hole { ..dry, advice: none }] }.fits(canyon)
   expect not Drilling { holes: [Hole { ..dry, meters_of_ore: 40, advice: none }] }.fits(canyon)
+}
+
+test "a saved hole doesn't fit if its order has an event twice, or one from another canyon" {
+  canyon = canyon_numbered(1)
+  dry = Hole { east: 100.0, north: 100.0, meters_of_ore: 0, advice: :read_more_walls }
+  fits = [true_order, [Feature.pipe, :sill], true_order + [:fold], true_order + [:black_dike]].map(
+    order => Drilling { holes: [Hole { ..dry, order }] }.fits(canyon)
+  )
+
+  expect fits == [true, true, false, false]
 }

@@ -5,4 +5,4 @@
 .strike { color: white; background: linear-gradient(135deg, #1f4f96, #2f74c8) }
 
 details { margin: 0; padding-block: 0 }
-.log { padding-bottom: 0.6rem }
+details > p { padding-block: 0.4rem 0.6rem; font-size: 0.85rem }

@@ -1,11 +1,13 @@
 // The notebook's page for drilling: the crown's trail, the news from the last hole, and the logs.
 import ../expedition
 import ../game/drilling { Advice, Hole, hole_limit }
+import ../game/forecast { forecast_at }
 import ../rig
 import ../rock/core { hole_depth }
 import ../screens
 import ../space { Point, compass_point }
 import ../survey/crown { Trail }
+import ./comparison { SideBySide }
 import ./log { Log }
 import ./names { Name }
 import ./theory { ore_expected }
@@ -38,7 +40,8 @@ pub view DrillNotes() {
       <button class="primary" on.click={screens.enter(:story)}>"See what really happened"</button>
     }
     for index, hole in @holes key index {
-      <CoreLog number={index + 1} hole={hole} is_open={index == @holes.size - 1}/>
+      // A core is painted just once, and another tab may drill this hole anew.
+      <CoreLog key="{hole.east} {hole.north}" number={index + 1} hole={hole} is_open={index == @holes.size - 1}/>
     }
   </aside>
 }
@@ -142,8 +145,17 @@ view Tip(advice: Advice) {
 }
 
 view CoreLog(number: Int, hole: Hole, is_open: Bool) {
+  live core = expedition.canyon.core_at(hole.place())
+  live forecast = forecast_at(expedition.canyon, hole.order, hole.place())
+
   <details open={is_open}>
-    <summary>"Log of core {number}"</summary>
-    <Log class="log" runs={expedition.canyon.core_at(hole.place()).log(expedition.canyon.history)}/>
+    if @forecast is some(kept) {
+      <summary>"Core {number}, and its forecast"</summary>
+      <SideBySide number={number} hole={hole} forecast={kept} core={@core}/>
+    } else {
+      <summary>"Log of core {number}"</summary>
+      <Log class="log" runs={@core.log(expedition.canyon.history)}/>
+      <p class="muted">"This hole has no forecast."</p>
+    }
   </details>
 }

@@ -93,3 +93,9 @@ pub fn follow_her_trail(tab: BrowserTab) {
   tab.click("Drill")
   tab.click("Follow my trail")
 }
+
+pub fn drill_her_trail(tab: BrowserTab) {
+  follow_her_trail(tab)
+  tab.click("Drill here")
+  wait(3s)
+}

@@ -35,6 +35,7 @@ test "an old save loads, and its hole keeps the hint that it got" {
   expect becomes_true(10s, () => tab.is_visible("3 of 9 walls read"))
   tab.click("Drill")
   expect tab.is_visible("Your trail was sound, but this hole was too far from its end.")
+  expect tab.is_visible("This hole has no forecast.")
 }
 
 test "the story leads on to the next canyon, where the rig is packed away" {

@@ -1,0 +1,99 @@
+import test_tabs { BrowserTab, css, role, wait }
+import ../game/samples { pipe_too_early, raven_too_late, sill_too_early, true_order }
+import ./player { drill_her_trail, follow_her_trail, move_event, open_with_order, reload }
+
+with test_tabs
+
+fn findings(tab: BrowserTab) -> List<Text> { tab.texts(css(".findings p")) }
+
+// The depths that the marks stand at, going by the 367 m core beside them.
+fn marks(tab: BrowserTab) -> List<(F64, F64)> {
+  core = tab.bounding_box(role(:img, "The core from hole 1"))
+  tab.bounding_boxes(css(".marks span")).map(mark => {
+    from = (mark.y - core.y) / core.height * 367.0
+    (from.round(), (from + mark.height / core.height * 367.0).round())
+  })
+}
+
+test "when every meter matches, the page says the same of a wrong order as of the true one" {
+  set_time_limit(120s)
+  tab = open_with_order(1, each(true_order, pipe_too_early))
+  follow_her_trail(tab)
+  tab.click("Drill here")
+  expect tab.is_visible("Drilling…") and findings(tab) == []
+  wait(3s)
+  expect tab.is_visible("Diamonds!") and tab.count(css(".marks span")) == 0
+  expect findings(tab) == ["367 of 367 m match.", "A wrong order can match every meter too."]
+  expect tab.texts(css(".expected li")) == tab.texts(css(".log li"))
+}
+
+test "a hole that strikes still shows where her order was wrong" {
+  set_time_limit(120s)
+  tab = open_with_order(1, sill_too_early)
+  drill_her_trail(tab)
+  expect tab.is_visible("The core has 72 m of blue ore from the pipe's crown.")
+  expect tab.texts(css(".expected li")).has("278–294 m Slate-blue Sill")
+  expect marks(tab) == [(253.0, 269.0), (278.0, 294.0)]
+  expect findings(tab) == [
+    "335 of 367 m match.",
+    "The first difference is at 253 m, where you expected Red Beds and found Slate-blue Sill.",
+    "≠ marks where they differ: 253–269 m, 278–294 m.",
+  ]
+}
+
+fn expect_the_dry_hole_in_canyon_2(tab: BrowserTab) {
+  expect tab.is_visible("Your notes were right, but your order went against them.")
+  expect tab.texts(css(".expected .ore")) == ["84–180 m Diamond ore"]
+  expect marks(tab) == [(84.0, 201.0), (217.0, 284.0)]
+  expect findings(tab)[..2] == [
+    "183 of 367 m match.",
+    "The first difference is at 84 m, where you expected Diamond ore and found Red Beds.",
+  ]
+
+  colors = ["The forecast for hole 1", "The core from hole 1"].map(
+    name => tab.color_at(role(:img, name), 16.0, tab.bounding_box(role(:img, name)).height * 0.35)
+  )
+  expect colors.map(color => color.b > color.r) == [true, false]
+}
+
+test "a hole keeps its forecast through a new order and a reload, until she starts over" {
+  set_time_limit(120s)
+  tab = open_with_order(2, raven_too_late)
+  drill_her_trail(tab)
+  expect tab.is_visible("Your order expects 96 m of ore.")
+  expect_the_dry_hole_in_canyon_2(tab)
+  tab.click("Back to your order")
+  move_event(tab, "Raven Fault", "down", 2)
+  tab.click("Drill")
+  expect tab.is_visible("Your order expects no ore.")
+  expect_the_dry_hole_in_canyon_2(tab)
+  reload(tab)
+  tab.click("Drill")
+  expect_the_dry_hole_in_canyon_2(tab)
+
+  tab.click("Canyon 2")
+  tab.click("Start this one over")
+  tab.click("Erase them")
+  tab.click("Drill")
+  expect tab.is_visible("3 holes left") and findings(tab) == []
+}
+
+test "on a phone, the map, the section, the forecast and the comparison all fit across" {
+  set_time_limit(120s)
+  width = each(390, 320)
+  tab = open_with_order(2, raven_too_late)
+  tab.resize(width, 800)
+  drill_her_trail(tab)
+  expect not tab.overflows_horizontally(css("html"))
+    and not tab.overflows_horizontally(css("aside"))
+  for part in [".field-map", ".rack", ".land", ".forecast", ".pair", ".findings", ".logs"] {
+    box = tab.bounding_box(css(part))
+    expect 0.0 <= box.x and box.width > 90.0 and box.x + box.width <= F64(width)
+  }
+
+  forecast = tab.bounding_box(role(:img, "The forecast for hole 1"))
+  core = tab.bounding_box(role(:img, "The core from hole 1"))
+  expect (forecast.y, forecast.height) == (core.y, core.height) and forecast.x < core.x
+  captions = tab.bounding_boxes(css(".caption"))
+  expect not tab.bounding_boxes(css(".marker")).any(it => captions.any(other => other.overlaps(it)))
+}
