@@ -1,5 +1,9 @@
 import test_tabs { BrowserTab, css, wait }
-import ./player { answer, open_without_flights, read_every_wall, sort_events }
+import ../game/samples { raven_too_late, right_answers, true_order }
+import ./player {
+  answer, drill_at, drill_her_trail, move_event, open_with_order, open_without_flights,
+  read_every_wall, sort_events,
+}
 
 with test_tabs
 
@@ -77,4 +81,85 @@ test "a photograph names the rock under each dot, whichever way she read its wal
     expect colors[0].r < 50 and colors[0].g < 50
     expect colors[1].r < 70 and colors[1].g > 110 and colors[1].b > 110
   }
+}
+
+fn evidence(tab: BrowserTab) -> List<Text> { tab.texts(css(".evidence p:not(.caveat)")) }
+
+test "how much of a core her order matches keeps up as she drags, by keys or by the mouse" {
+  set_time_limit(120s)
+  tab = open_with_order(2, raven_too_late)
+  drill_her_trail(tab)
+  tab.click("Order the events")
+  before: List<Text> = ["Your order matches 183 of core 1's 367 m."]
+  after: List<Text> = ["Your order matches 367 of core 1's 367 m."]
+  expect evidence(tab) == before and tab.is_visible("A wrong order can match every meter.")
+
+  tab.press_in(css(".timeline button[aria-label*='Raven Fault']"), "space")
+  for _ in 0..2 { tab.press("down") }
+  expect evidence(tab) == after
+  tab.press("escape")
+  expect evidence(tab) == before
+
+  wait(1s)
+  list = css(".timeline ul")
+  (top, rows) = (tab.bounding_box(list).y, tab.bounding_boxes(css(".timeline li")))
+  tab.point_at(list, 150.0, rows[5].y - top + 20.0)
+  tab.pointer_down()
+  for row in [6, 7] {
+    tab.point_at(list, 150.0, rows[row].y - top + 28.0)
+    wait(500ms)
+  }
+
+  expect evidence(tab) == after
+  tab.pointer_up()
+  wait(1s)
+  expect evidence(tab) == after and events(tab)[7..] == ["Raven Fault", "Red Beds"]
+}
+
+test "a core counts once it's up, and each has its own line" {
+  set_time_limit(120s)
+  tab = open_with_order(1, true_order)
+  drill_at(tab, 0.0, 0.0)
+  tab.click("Follow my trail")
+  tab.click("Drill here")
+  tab.click("Order the events")
+  expect evidence(tab) == ["Your order matches 25 of core 1's 25 m."]
+  wait(3s)
+  move_event(tab, "Slate-blue Sill", "down", 1)
+  expect evidence(tab)
+    == ["Your order matches 25 of core 1's 25 m.", "Your order matches 335 of core 2's 367 m."]
+}
+
+test "a hole that was drilled with events missing is evidence later, but never has a forecast" {
+  set_time_limit(180s)
+  is_from_an_older_save = each(false, true)
+  tab = open_without_flights()
+  for wall in [4, 5] { answer(tab, wall, right_answers[wall - 1].title) }
+  drill_at(tab, 0.0, 0.0)
+  expect tab.texts(css(".log li")) == ["0–25 m Red Beds"]
+  expect tab.is_visible("This hole has no forecast.")
+  tab.click("Order the events")
+  expect tab.count(css(".evidence")) == 0
+
+  tab.click("Read the walls")
+  for wall in [2, 3, 6] { answer(tab, wall, right_answers[wall - 1].title) }
+  tab.click("Order the events")
+  for place, feature in true_order.reversed() {
+    now = events(tab).find(feature.title) else panic("every event is listed")
+    if now > place { move_event(tab, feature.title, "up", now - place) }
+  }
+
+  if is_from_an_older_save {
+    saved = tab.stored(:local, "canyon-walls") else panic("the hole is saved")
+    older = saved.replace(`,"order":["raven_fault","turquoise_fault","pipe"]`, "")
+    expect older != saved
+    tab.store(:local, "canyon-walls", older)
+    player.reload(tab)
+    tab.click("Order the events")
+  }
+
+  expect events(tab).reversed() == true_order.map(feature => copy feature.title)
+  expect evidence(tab) == ["Your order matches 25 of core 1's 25 m."]
+  tab.click("Drill")
+  expect tab.is_visible("This hole has no forecast.") and tab.count(css(".comparison")) == 0
 }
