@@ -16,4 +16,8 @@ canvas { width: 100%; height: 100%; object-fit: contain }
 .chapters button:hover { background: #ecdcba }
 .chapters button[aria-current="true"] { background: var(--gold) }
 
+/* The way on stays in view, however many walls there are to read about. */
+.notebook { padding-bottom: 0; scroll-padding-bottom: 4rem }
+.onward { position: sticky; bottom: 0; display: grid; padding-block: 0.5rem 0.8rem; background: var(--cream) }
+
 @media (max-width: 60rem) and (orientation: portrait) { .replay { max-height: 110vw } }

@@ -5,6 +5,7 @@ import ../expedition
 import ../rock/features { Feature }
 import ./canvases { open_studio, show_picture }
 import ./names { Name }
+import ./reckoning { Reckoning }
 import ./travel { NextCanyon }
 
 const seconds_for_an_event = 2.8
@@ -60,7 +61,8 @@ pub view Story() {
     <p class="outcome">{outcome()}</p>
     <p class="journey">{journey()}</p>
     <Chapters current={@chapter} on.choose={pause_at(F64(value + 1))}/>
-    <NextCanyon/>
+    <Reckoning/>
+    <div class="onward"><NextCanyon/></div>
   </aside>
 }
 
