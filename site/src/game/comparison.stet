@@ -57,6 +57,11 @@ pub fn Comparison.differences(self) -> List<Stretch> {
 
   var stretches = List<Stretch>()
   for depth, meter in @meters {
+    invariant every stretch in stretches { stretch.from <= stretch.to <= depth }
+    invariant every above in 0..depth {
+      is_named_alike(@meters[above]) != any it in stretches { it.from <= above < it.to }
+    }
+
     if meter.expected == meter.found { continue }
     if stretches.last()?.to != depth { stretches.push(Stretch { from: depth, to: depth }) }
     stretches[stretches.size - 1].to += 1

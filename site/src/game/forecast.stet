@@ -3,7 +3,7 @@ import ../rock/core { Core, Run, drill }
 import ../rock/events { Event }
 import ../rock/features { Feature }
 import ../space { Point }
-import ../survey/canyon { Canyon }
+import ../survey/canyon { Canyon, features_differ }
 
 // `theory` is the history as the order has it, which the core's slices refer to.
 pub data Forecast { theory: List<Event>, core: Core }
@@ -18,6 +18,12 @@ pub fn events_missing(canyon: Canyon, order: [Feature]) -> Int {
 pub fn forecast_at(canyon: Canyon, order: [Feature], place: Point) -> Forecast? {
   claim (result is none) == any event in canyon.history { not order.has(event.feature) }
 
+  // It's a hole from today's ground, through the canyon's own events in her order.
+  claim if result is some(forecast) {
+    identical(forecast.theory, canyon.events_in(order))
+      and identical(forecast.core, drill(forecast.theory, canyon.core_at(place).top))
+  }
+
   // It's as long as the core that it predicts.
   claim if result is some(forecast) {
     forecast.core.slices.size == canyon.core_at(place).slices.size
@@ -26,4 +32,96 @@ pub fn forecast_at(canyon: Canyon, order: [Feature], place: Point) -> Forecast? 
   if events_missing(canyon, order) > 0 { return none }
   theory = canyon.events_in(order)
   Forecast { core: drill(theory, canyon.terrain.ground_at(place)), theory }
+}
+
+// With the true order, the forecast is the core, meter for meter.
+pub proof fn the_true_order_forecasts_the_core(canyon: Canyon, place: Point) {
+  claim if forecast_at(canyon, canyon.history.map(event => event.feature), place) returns made {
+    made is some(forecast)
+      and identical(forecast.theory, canyon.history)
+      and identical(forecast.core, canyon.core_at(place))
+  }
+
+  the_true_order_gives_the_history(canyon, canyon.history.size)
+}
+
+// Had the same events truly come in any other order, her forecast would be just the same. A section
+// is painted from its `theory`.
+pub proof fn forecasts_ignore_the_true_order(
+  canyon: Canyon,
+  other: Canyon,
+  order: [Feature],
+  place: Point,
+) {
+  require is_permutation(canyon.history, other.history) and identical(canyon.terrain, other.terrain)
+  claim if forecast_at(canyon, order, place) returns here
+      and forecast_at(other, order, place) returns there {
+    identical(here, there)
+  }
+
+  prove every wanted in order {
+    identical(
+      canyon.history.filter(event => event.feature == wanted),
+      other.history.filter(event => event.feature == wanted),
+    )
+  } by {
+    permutation_filter(canyon.history, other.history, event => event.feature == wanted)
+    if canyon.history.find_where(event => event.feature == wanted) is some(index) {
+      a_feature_names_one_event(canyon, index)
+    }
+  }
+
+  flat_map_same(
+    order,
+    feature => canyon.history.filter(event => event.feature == feature),
+    order,
+    feature => other.history.filter(event => event.feature == feature),
+  )
+
+  prove identical(canyon.events_in(order), other.events_in(order))
+  prove (events_missing(canyon, order) > 0) == (events_missing(other, order) > 0)
+}
+
+proof fn the_true_order_gives_the_history(canyon: Canyon, count: Size) {
+  require count <= canyon.history.size
+  claim identical(
+    canyon.history[..count]
+      .map(event => event.feature)
+      .flat_map(feature => canyon.history.filter(event => event.feature == feature))[..],
+    canyon.history[..count],
+  )
+
+  if count > 0 {
+    the_true_order_gives_the_history(canyon, count - 1)
+    a_feature_names_one_event(canyon, count - 1)
+  }
+}
+
+proof fn a_feature_names_one_event(canyon: Canyon, index: Size) {
+  require index < canyon.history.size
+
+  spec wanted = canyon.history[index].feature
+  claim identical(
+    canyon.history.filter(event => event.feature == wanted)[..],
+    canyon.history[index..index + 1],
+  )
+
+  prove every earlier in 0..index { canyon.history[earlier].feature != wanted } by {
+    features_differ(canyon, earlier, index)
+  }
+
+  prove every later in index + 1..canyon.history.size {
+    canyon.history[later].feature != wanted
+  } by {
+    features_differ(canyon, index, later)
+  }
+
+  filter_none(canyon.history[..index], event => event.feature == wanted)
+  filter_none(canyon.history[index + 1..], event => event.feature == wanted)
+  filter_join(canyon.history[..index], canyon.history[index..], event => event.feature == wanted)
+  filter_join(
+    canyon.history[index..index + 1],
+    canyon.history[index + 1..],
+    event => event.feature == wanted,
+  )
 }

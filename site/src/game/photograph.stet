@@ -26,7 +26,9 @@ fn dot_for(label: Label, wall: Wall) -> Dot {
 }
 
 // How far a line from the middle of the bottom edge leans to the right to reach the dot.
-fn Dot.lean(self) -> F64 { (@pixel.x - F64(photo_width) / 2.0) / (F64(photo_height) - @pixel.y) }
+fn Dot.lean(self) -> F64 {
+  (@pixel.x - F64(photo_width) / 2.0) / (F64(photo_height) - @pixel.y)
+}
 
 // Had the two events come the other way round, the labels would be just the same.
 pub proof fn photos_give_nothing_away(wall: Wall, first: Label, second: Label) {

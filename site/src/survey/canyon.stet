@@ -99,6 +99,14 @@ pub fn Canyon.core_at(self, place: Point) -> Core {
   drill(@history, @terrain.ground_at(place))
 }
 
+// No two events leave the same feature.
+pub proof fn features_differ(canyon: Canyon, first: Size, second: Size) {
+  require first < second < canyon.history.size
+  claim canyon.history[first].feature != canyon.history[second].feature
+
+  walls_keep_events_apart(canyon, canyon.history.map(event => event.feature), first, second)
+}
+
 // Nobody has to guess. If an order of all the events agrees with every wall, it's the true one.
 pub proof fn walls_settle_the_order(canyon: Canyon, order: [Feature], index: Size) {
   require order.size == canyon.history.size and index < order.size

@@ -41,7 +41,12 @@ pub view DrillNotes() {
     }
     for index, hole in @holes key index {
       // A core is painted just once, and another tab may drill this hole anew.
-      <CoreLog key="{hole.east} {hole.north}" number={index + 1} hole={hole} is_open={index == @holes.size - 1}/>
+      <CoreLog
+        key="{hole.east} {hole.north}"
+        number={index + 1}
+        hole={hole}
+        is_open={index == @holes.size - 1}
+      />
     }
   </aside>
 }
