@@ -58,6 +58,8 @@ pub fn Comparison.differences(self) -> List<Stretch> {
   var stretches = List<Stretch>()
   for depth, meter in @meters {
     invariant every stretch in stretches { stretch.from <= stretch.to <= depth }
+
+    // The claim holds of the meters that have been passed.
     invariant every above in 0..depth {
       is_named_alike(@meters[above]) != any it in stretches { it.from <= above < it.to }
     }

@@ -118,10 +118,4 @@ proof fn a_feature_names_one_event(canyon: Canyon, index: Size) {
 
   filter_none(canyon.history[..index], event => event.feature == wanted)
   filter_none(canyon.history[index + 1..], event => event.feature == wanted)
-  filter_join(canyon.history[..index], canyon.history[index..], event => event.feature == wanted)
-  filter_join(
-    canyon.history[index..index + 1],
-    canyon.history[index + 1..],
-    event => event.feature == wanted,
-  )
 }
