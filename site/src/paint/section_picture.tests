@@ -16,7 +16,7 @@ test "down the rig's hole, a section is the forecast, meter for meter" {
     place = vent.plus(Point { x: east, y: north })
     forecast = forecast_at(canyon, order, place) else panic("the order has every event")
     section = Section(canyon.terrain, vent, place)
-    picture = paint_section(forecast.theory, section)
+    picture = paint_section(forecast.theory, section, step: 1)
     expect picture.height == section.rig_row + forecast.core.slices.size
     for row in 0..section.rig_row { expect pixel(picture, section.rig_column, row)[3] == 0 }
     for depth, slice in forecast.core.slices {

@@ -19,8 +19,8 @@ pub unique type Studio { scene: Scene }
 export fn invent_canyon(number: CanyonNumber) -> Invention { invent(number) }
 
 // This needs no Studio, which knows the true history.
-export fn draw_section(theory: [Event], section: Section) -> Picture {
-  paint_section(theory, section)
+export fn draw_section(theory: [Event], section: Section, step: Int) -> Picture {
+  paint_section(theory, section, step)
 }
 
 export fn Studio.new(take history: List<Event>, take terrain: Terrain) -> Studio {

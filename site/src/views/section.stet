@@ -10,13 +10,19 @@ import ./canvases { show_picture }
 pub view SectionFigure(theory: [Event], section: Section) {
   live wanted: (List<Event>, Section) = (theory, section)
 
+  // The picture is rough while the rig is moving, and is painted again in detail when it rests.
   fn keep_painted(canvas: HTMLCanvasElement) {
     loop {
       painted = @wanted
-      show_picture(canvas, draw_section(painted.0, painted.1))
+      show_picture(canvas, draw_section(painted.0, painted.1, step: 4))
+      for _ in 0..8 {
+        if painted == @wanted { _ = await Window.next_frame() }
+      }
 
-      // However fast the rig is moved, there's one picture to a frame.
-      _ = await Window.next_frame()
+      if painted == @wanted {
+        show_picture(canvas, draw_section(painted.0, painted.1, step: 1))
+      }
+
       await until painted != @wanted
     }
   }

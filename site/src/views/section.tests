@@ -19,7 +19,7 @@ test "the section has the vent on the canyon floor, and the ore under the rig" {
   tab = open_with_order(1, true_order)
   tab.resize(each(1280, 390), 800)
   follow_her_trail(tab)
-  wait(500ms)
+  wait(3s)
   expect tab.is_visible("Section: 890 m, northwest to southeast")
   expect tab.texts(css(".section small")) == ["Vent", "Rig", "100 m"]
 
@@ -48,13 +48,13 @@ test "the section follows her order and the rig" {
   tab.click("Order the events")
   move_event(tab, "Turquoise Fault", "down", 1)
   tab.click("Drill")
-  wait(500ms)
+  wait(3s)
   expect color_at(tab, 690.0, 130.0).a == 255 and not is_ore(color_at(tab, 690.0, 130.0))
   place_rig(tab, 0.0, 0.0)
-  wait(500ms)
+  wait(3s)
   expect tab.is_visible("Section: 400 m, west to east")
   expect tab.attribute(land, "width") == "401"
   tab.press("up")
-  wait(500ms)
+  wait(3s)
   expect tab.attribute(land, "width") == "421" and tab.has_text(css(".section"), "south to north")
 }
