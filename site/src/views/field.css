@@ -1,6 +1,7 @@
 .field-map {
   position: relative;
   flex: none;
+  container-type: inline-size;
   width: var(--map-size);
   height: var(--map-size);
   font-size: clamp(0.7rem, var(--map-size) / 26, 1rem);
@@ -48,7 +49,7 @@ text { font-size: 3.1px; font-weight: 700; fill: var(--night); stroke: var(--cre
 .above { transform: translateY(calc(-100% - 1.9em)) }
 
 /* The map's own lettering shrinks with it. */
-@media (max-width: 60rem), (max-height: 36rem) { text { font-size: 5px; stroke-width: 1 } }
+@container (max-width: 20rem) { text { font-size: 5px; stroke-width: 1 } }
 
 @keyframes turn { to { rotate: 1turn } }
 @media (prefers-reduced-motion: reduce) { .turning { animation: none } }

@@ -1,8 +1,8 @@
-.section { flex: 99 1 20rem; min-width: 0; margin: 0 }
+.section { flex: 99 1 17rem; min-width: 0; margin: 0 }
 figcaption { margin: 0; font-size: 0.87rem; font-weight: 700; color: inherit }
 
 /* Its margins are for the flags and the scale. */
-.room { display: grid; place-items: end center; height: clamp(9rem, 26dvh - 1.2rem, 40vw); margin: 1.5rem 0 1.2rem; container-type: size }
+.room { display: grid; place-items: start center; height: clamp(9rem, 26dvh - 1.2rem, 40vw); margin: 1.5rem 0 1.2rem; container-type: size }
 .land { position: relative }
 canvas, svg { position: absolute; inset: 0; width: 100%; height: 100%; overflow: visible }
 
