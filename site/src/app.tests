@@ -1,5 +1,6 @@
 import test_tabs { css, open_tab, role, wait }
-import ./views/player { answer, drill_at, open_without_flights }
+import ./game/samples { sill_too_early }
+import ./views/player { answer, drill_at, follow_her_trail, open_with_order, open_without_flights }
 
 test "the page opens on sky above a canyon" with test_tabs {
   tab = open_tab("/")
@@ -28,4 +29,11 @@ test "every screen fits a phone, and picking a wall brings the view back up" wit
 test "nothing that's done at random breaks the page" with test_tabs {
   set_time_limit(180s)
   open_without_flights().run_random_steps(50)
+}
+
+test "nothing that's done at random breaks the page once she has a forecast" with test_tabs {
+  set_time_limit(180s)
+  tab = open_with_order(1, sill_too_early)
+  follow_her_trail(tab)
+  tab.run_random_steps(40)
 }

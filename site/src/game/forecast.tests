@@ -1,3 +1,4 @@
+import random
 import ../survey/crown { trail_of }
 import ./samples { canyon_numbered, raven_too_late, sill_too_early, true_order }
 
@@ -29,4 +30,18 @@ test "there's no forecast while any one event is missing" {
   }
 
   expect events_missing(canyon, []) == 7
+}
+
+test "any order at all is followed event for event, and gives a log from top to bottom" {
+  set_time_limit(120s)
+  canyon = canyon_numbered(each(1, 8))
+  var rng = random.new(1), events = copy canyon.history
+  for _ in 0..40 {
+    rng.shuffle(edit events)
+    place = Point { x: rng.float() * 3000.0, y: rng.float() * 3000.0 }
+    forecast =
+      forecast_at(canyon, events.map(event => event.feature), place) else panic("it's whole")
+    expect forecast.theory == events
+    expect forecast.log().sum(run => run.to - run.from) == canyon.core_at(place).slices.size
+  }
 }

@@ -97,3 +97,47 @@ test "on a phone, the map, the section, the forecast and the comparison all fit 
   captions = tab.bounding_boxes(css(".caption"))
   expect not tab.bounding_boxes(css(".marker")).any(it => captions.any(other => other.overlaps(it)))
 }
+
+test "she can place the rig, drill and read the comparison by the keyboard alone" {
+  set_time_limit(120s)
+  tab = open_with_order(2, raven_too_late)
+  tab.resize(1280, 800)
+  tab.press_in("Read the walls", "right")
+  tab.press("right")
+  tab.press("enter")
+  for _ in 0..6 {
+    if not tab.is_focused(css(".theory")) { tab.press("tab") }
+  }
+
+  tab.press("down")
+  expect tab.is_visible("The rig is 20 m south of the vent.") and tab.count(css(".land")) == 1
+  tab.press("tab")
+  expect tab.is_focused("Drill here")
+  tab.press("tab")
+  tab.press("enter")
+  tab.press("shift+tab")
+  tab.press("enter")
+  wait(3s)
+  for _ in 0..6 {
+    if not tab.is_focused(css("summary")) { tab.press("tab") }
+  }
+
+  expect findings(tab)[0] == "183 of 367 m match."
+  expect tab.is_focused(css("summary")) and tab.attribute(css("details"), "open") is not none
+  tab.press("enter")
+  expect tab.attribute(css("details"), "open") is none
+}
+
+test "when another tab has drilled the first hole anew, the comparison is of the new one" {
+  set_time_limit(120s)
+  tab = open_with_order(2, raven_too_late)
+  fresh = tab.stored(:local, "canyon-walls")
+  drill_her_trail(tab)
+  dry = tab.stored(:local, "canyon-walls")
+  tab.store(:local, "canyon-walls", fresh)
+  player.drill_at(tab, 0.0, 0.0)
+  expect findings(tab)[0] != "183 of 367 m match."
+  tab.store(:local, "canyon-walls", dry)
+  expect_the_dry_hole_in_canyon_2(tab)
+  expect tab.attribute(role(:img, "The core from hole 1"), "height") == "734"
+}
