@@ -60,10 +60,18 @@ A proof covers the calls that return, and doesn't rule out a panic. "Checked" me
 - Only tested, for all 999: each number does give a canyon, and no ore shows at the surface around the crown. Put any one fault, the red herring too, just on the wrong side of the pipe, and the trail ends in a dry hole. The true story has every fault that's younger than the pipe move the crown, and names every other as older.
 
 **A forecast or a section depends on your order, and never on the true one.** It's the rock that the canyon's events, each with its own shape and slip, would leave in your order. With the true order, the forecast is the core, meter for meter. There's none while an event is missing.
+- Proved: there's a forecast just when your order has every event, and it's as long as the core. Had the same events truly come in any other order, it would be just the same. With the true order, it's the core.
+- Only tested: that a wrong order is followed event for event, the forecast's log and stripes, and that the page passes it your order and the rig's place.
+- Only tested: all of the section. It's painted from the forecast's list of events, and down the rig's hole it's the forecast, meter for meter.
 
 **A hole keeps the forecast that stood when it was drilled,** until you start the canyon over. One that was drilled with events missing, or by an earlier version, has none. A meter matches when both logs give it the same name.
+- Proved: a hole records your order as it stood, and later holes leave it alone. A comparison pairs each meter of an order's forecast with that meter of the core. The count is of just the meters that are named alike, just the others are marked, and the first difference is the shallowest.
+- Only tested: that the page compares a hole by its own order, and by your present one in "Order the events"; that this survives a reload; and that touching marks are joined.
 
 **No wall is marked right or misread until the hunt is over,** but for the one that a hint may point to.
+- Proved: a wall is unread just when you have no note on it. It's called right only for a note that has the true older feature, and misread only for one that doesn't.
+- Proved: a photograph's two labels are the same whichever feature is the older.
+- Only tested: that the list shows only in the true story, and the sentence on how the rock shows it. For all 999, both labels' dots are on each photograph.
 
 **Every hint is true of your notes and your order when the hole was drilled.** A saved hole keeps the hint that it got, even from an earlier version.
 - Proved: your trail is called sound just when a hole at its end would strike, and the faults that move the crown on it are exactly those that truly did, in any order. One that passed above the crown doesn't count. Working out the two trails is only tested.
@@ -80,6 +88,10 @@ Flight and saving are only tested. So is that a tab which takes up another's wor
 - Answers aren't marked as you give them. The drill is the test, and a dry hole earns one hint.
 - The pipe's barren stem shows on a wall, since its age couldn't be read otherwise. Its crown is always buried.
 - You're told where the vent is, and how far each fault slipped. The puzzle is which faults moved the crown.
+- A section has one scale across and down, so a long one is drawn smaller. A dashed line on the map shows where it runs.
+- "Your theory" always follows your present order, even over an old hole. That hole's own forecast is beside its core, in the notebook.
+- A photograph's two names are side by side, since one above the other would suggest an order.
+- The map's captions lie on top, so one may hide part of a rig or a hole that's just beside its marker.
 - Drilling is allowed at any time, and a canyon can be started over.
 - Some walls can be read from few places but the autopilot's. Elsewhere you see the wall's pin, which flies you there.
 - Walls are numbered from west to east, but for a fold's wall that had to be moved to where the fold shows.
@@ -92,9 +104,9 @@ In site/src/, these folders have no vars or views:
 |-|-|
 | rock/ | Events, the rock that they leave, cores and the replay |
 | land/ | Rivers, and the canyons carved along them |
-| survey/ | What a wall shows, where the crown went, and the `Canyon` type |
+| survey/ | What a wall shows, where the crown went, where a section runs, and the `Canyon` type |
 | invent/ | Proposes canyons until one passes the checks |
-| game/ | Notes, questions and holes |
+| game/ | Notes, questions, photographs, holes, forecasts, comparisons and the reckoning |
 | flight/ | The camera, the craft and the autopilot |
 | paint/ | The pictures. Most of them, and the inventor, run as Wasm |
 
@@ -103,6 +115,7 @@ The page's state is in expedition.stet, pilot.stet, rig.stet and screens.stet, a
 It uses Stet's look, icons, tabs, dialog, tooltips, extra/sortable and extra/gestures. It leaves these:
 - widgets/shortcuts runs a command at a press, and flying needs keys that are held.
 - extra/data_table sorts and filters, and a core's log is a short list that makes sense only by depth.
+- extra/diff_view lines up text, and a forecast and its core have to line up by depth.
 - extra/zoomable takes the arrow keys, which move the rig, and the whole map fits anyway.
 - extra/panes would add a divider, and the notebook has no use for more room.
 - widgets/toasts fade, and the news from a hole has to stay beside its core.
