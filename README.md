@@ -4,7 +4,7 @@ A geology puzzle that you fly through. Long ago a volcanic pipe brought up diamo
 
 1. **Read the walls.** Pick a numbered wall and the autopilot flies there. Say which of its two features came first: whatever cuts is younger than what it cuts. To fly yourself, use the arrow keys, A and D to slide, and Q and E to sink and rise, or the buttons on the screen. Drag to look around, and point at any rock for its name. N turns on a sight that names the rock straight ahead.
 2. **Order the events** until the list agrees with your notes. Each wall's photograph has both of its features labeled. Once your order has every event, the page says how many meters of each finished core it matches, and keeps up as you drag.
-3. **Drill.** The map traces the crown from the vent, where the pipe erupted, by *your* order, right or wrong. Place the rig by a click or the arrow keys, and the page says how deep the hole would go. Once your order has every event, you also get a free *forecast* of the core there, and a *section* of the land through the vent and the rig. You have three holes. Each brings up a striped core, which is compared with the forecast that stood when it was drilled.
+3. **Drill.** The map traces the crown from the vent, where the pipe erupted, by *your* order, right or wrong. Place the rig by a click or the arrow keys, and the page says how deep the hole would go: 150 m, or to 20 m below the river if that's deeper. Once your order has every event, you also get a free *forecast* of the core there, and a *section* of the land through the vent and the rig. You have three holes. Each brings up a striped core, which is compared with the forecast that stood when it was drilled.
 4. **Watch the true story** play out on a cutaway block, from the first bed of sand to the carving of the canyons. It says which faults moved the crown, in order, and names any that didn't because it's older than the pipe. It lists each wall as right, misread or unread, and shows how the rock tells the truth at each that you misread.
 
 There are 999 canyons, each invented from its number. From the second on, one fault is a red herring. Your work is kept in the browser.
@@ -29,8 +29,10 @@ The owner has decided to keep these.
 A proof covers the calls that return, and doesn't rule out a panic. "Checked" means that `Canyon.checked` tests it at run time, as each canyon is made, and it's proved that a `Canyon` can't exist otherwise. "For all 999" means by slow/every-canyon.sh, of which the ordinary tests run 13 canyons. Run it after any change to rock/, land/, survey/, invent/ or the camera.
 
 **Every cliff and drill core is colored from the same ordered list of events.** No rock is stored. `rock_at` works out the rock at a point from the list, and `stone_color` colors it. Light, haze, soil on the plateau, and sand and water on the canyon floor are painted over that.
-- Proved: `rock_at` gives what the events would leave, taken in order. A core starts at the ground, and each meter of it is `rock_at` at that depth. From ground that's 0 to 450 m high, it ends 20 m below the river, to about a meter.
-- Only tested: that the ground stays in that range, the shape of each kind of event, a core's log, and the pixels of cliffs, cores, maps and the replay.
+- Proved: `rock_at` gives what the events would leave, taken in order. A core starts at the ground, and each meter of it is `rock_at` at that depth.
+- Only tested: the shape of each kind of event, a core's log, and the pixels of cliffs, cores, maps and the replay.
+
+**A hole goes 150 m down, or to 20 m below the river if that's deeper.** The depth that the page promises at the rig is the length of the forecast there, and of the core that you then get. A hole that was drilled before the rig had a least depth stays as it was, and ends 20 m below the river.
 
 **A feature never cuts anything younger than itself.**
 - Proved: swap the events before any one for any others at all, and the rock of that event and of every later one is still just where it was.
