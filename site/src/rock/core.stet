@@ -5,8 +5,11 @@ import ./events { Event }
 import ./features { Feature }
 import ./history { Rock, rock_at }
 
-// Every hole goes down to this height, which is a little below the river.
+// Every hole goes down at least to this height, which is a little below the river.
 pub const hole_bottom = -20.0
+
+// From low ground, the rig goes on until the hole is this many meters deep.
+pub const rig_least_depth = 150
 
 // What a geologist would call a piece of rock. The pipe's stem is `:part_of(:pipe)`.
 pub type Material = basement | part_of(Feature) | ore
@@ -30,14 +33,21 @@ pub fn Material.title(self) -> Text {
 pub data Core { top: Point, slices: List<Rock?> }
 
 // How many meters down a hole goes from this point on the ground.
-pub fn hole_depth(top: Point) -> Int { (top.z - hole_bottom).to_int_clamped(0, 1000) }
+pub fn hole_depth(top: Point) -> Int {
+  max((top.z - hole_bottom).to_int_clamped(0, 1000), rig_least_depth)
+}
 
 pub fn drill(history: [Event], top: Point) -> Core {
   claim identical(result.top, top) and result.slices.size == hole_depth(top)
 
+  // It's never a stub.
+  claim result.slices.size >= 150
+
   // From any height that the ground can have, it reaches 20 m below the river, to within a meter.
+  // It goes further only to make up 150 m.
   claim if 0.0 <= top.z <= highest_ground {
-    top.z + 18.99 <= F64(result.slices.size) <= top.z + 20.01
+    top.z + 18.99 <= F64(result.slices.size)
+      and (result.slices.size == 150 or F64(result.slices.size) <= top.z + 20.01)
   }
 
   // Each slice is the rock that a cliff would show at that depth.

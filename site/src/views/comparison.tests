@@ -1,17 +1,17 @@
 import test_tabs { BrowserTab, css, role, wait }
 import ../game/samples { pipe_too_early, raven_too_late, sill_too_early, true_order }
-import ./player { drill_her_trail, follow_her_trail, move_event, open_with_order, reload }
+import ./player { drill_her_trail, follow_her_trail, move_event, open_with_order, reload, walk_rig }
 
 with test_tabs
 
 fn findings(tab: BrowserTab) -> List<Text> { tab.texts(css(".findings p")) }
 
-// The depths that the marks stand at, going by the 367 m core beside them.
-fn marks(tab: BrowserTab) -> List<(F64, F64)> {
+// The depths that the marks stand at, going by the core beside them.
+fn marks(tab: BrowserTab, depth: F64 = 367.0) -> List<(F64, F64)> {
   core = tab.bounding_box(role(:img, "The core from hole 1"))
   tab.bounding_boxes(css(".marks span")).map(mark => {
-    from = (mark.y - core.y) / core.height * 367.0
-    (from.round(), (from + mark.height / core.height * 367.0).round())
+    from = (mark.y - core.y) / core.height * depth
+    (from.round(), (from + mark.height / core.height * depth).round())
   })
 }
 
@@ -54,6 +54,34 @@ fn expect_the_dry_hole_in_canyon_2(tab: BrowserTab) {
     name => tab.color_at(role(:img, name), 16.0, tab.bounding_box(role(:img, name)).height * 0.35)
   )
   expect colors.map(color => color.b > color.r) == [true, false]
+}
+
+test "a hole on the canyon floor goes deep enough to show a mistake, and counts in full" {
+  set_time_limit(120s)
+  tab = open_with_order(2, raven_too_late)
+  walk_rig(tab, 40, 20)
+  expected: List<Text> = ["0–26 m Red Beds", "26–78 m Black Dike", "78–150 m Ancient basement"]
+  expect tab.texts(css(".forecast li")) == expected
+  tab.click("Drill here")
+  wait(3s)
+  expect tab.texts(css(".expected li")) == expected
+  expect tab.texts(css(".log li")) == [
+    "0–30 m Red Beds",
+    "30–95 m Ancient basement",
+    "95–148 m Black Dike",
+    "148–150 m Ancient basement",
+  ]
+  expect marks(tab, depth: 150.0) == [(26.0, 78.0), (95.0, 148.0)]
+  expect findings(tab) == [
+    "45 of 150 m match.",
+    "The first difference is at 26 m, where you expected Black Dike and found Red Beds.",
+    "≠ marks where they differ: 26–78 m, 95–148 m.",
+  ]
+
+  tab.click("Order the events")
+  expect tab.has_text(css(".evidence"), "Your order matches 45 of core 1's 150 m.")
+  move_event(tab, "Raven Fault", "down", 2)
+  expect tab.has_text(css(".evidence"), "Your order matches 150 of core 1's 150 m.")
 }
 
 test "a hole keeps its forecast through a new order and a reload, until she starts over" {

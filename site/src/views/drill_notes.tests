@@ -1,6 +1,9 @@
 import test_tabs { BrowserTab, css, role, wait }
-import ../game/samples { right_answers }
-import ./player { answer, drill_at, field_map, move_event, open_without_flights, place_rig }
+import ../game/samples { right_answers, true_order }
+import ./player {
+  answer, drill_at, field_map, move_event, open_with_order, open_without_flights, place_rig,
+  walk_rig,
+}
 
 with test_tabs
 
@@ -109,8 +112,45 @@ test "the vent is where the pipe erupted, and the rig says how deep it would dri
   expect tab.is_visible("The hole would go 367 m deep.")
   place_rig(tab, 0.0, 0.0)
   expect tab.is_visible("The rig is at the vent.")
-  expect tab.is_visible("The hole would go 25 m deep.")
+  expect tab.is_visible("The hole would go 150 m deep.")
+  expect tab.count(css(".theory")) == 0
   tab.click("Drill here")
   wait(3s)
-  expect tab.texts(css(".log li")) == ["0–25 m Red Beds"]
+  expect tab.texts(css(".log li")) == ["0–46 m Red Beds", "46–150 m Ancient basement"]
+
+  // The core hangs down to 150 m on the rack's scale, and its red gives way to gray at 46 m.
+  core = role(:img, "Core 1")
+  (box, ticks) = (tab.bounding_box(core), tab.bounding_boxes(css(".rack .depths small")))
+  meter = (ticks[1].y - ticks[0].y) / 100.0
+  expect box.y.is_near(ticks[0].y + ticks[0].height / 2.0, 1.0)
+  expect (box.height / meter).is_near(150.0, 1.0)
+  colors = [43.0, 49.0, 146.0].map(depth => tab.color_at(core, 20.0, depth * meter))
+  expect colors.map(color => color.a == 255 and color.b > color.r) == [false, true, true]
+}
+
+test "from the canyon floor, the forecast and the core are 150 m long, for one hole and no more time" {
+  set_time_limit(120s)
+  tab = open_with_order(1, true_order)
+  tab.click("Drill")
+  place_rig(tab, 0.0, 0.0)
+  log: List<Text> = ["0–46 m Red Beds", "46–150 m Ancient basement"]
+  expect tab.is_visible("The hole would go 150 m deep.") and tab.texts(css(".forecast li")) == log
+  expect tab.is_visible("Section: 400 m, west to east")
+  tab.click("Drill here")
+  wait(2600ms)
+  expect tab.is_visible("No diamonds") and tab.is_visible("2 holes left")
+  expect tab.is_visible("150 of 150 m match.") and tab.texts(css(".log li")) == log
+  expect tab.is_visible("Your trail was sound, but this hole was too far from its end.")
+}
+
+test "just short of 150 m a hole is deepened, and just past it a hole is as it was" {
+  set_time_limit(120s)
+  (east, north, depth) = each((200, -160, 150), (-360, -260, 153))
+  tab = open_with_order(1, true_order)
+  walk_rig(tab, east, north)
+  expect tab.is_visible("The hole would go {depth} m deep.")
+  expect tab.has_text(css(".forecast li:last-child"), "–{depth} m")
+  tab.click("Drill here")
+  wait(3s)
+  expect tab.is_visible("{depth} of {depth} m match.")
 }

@@ -123,11 +123,11 @@ test "a core counts once it's up, and each has its own line" {
   tab.click("Follow my trail")
   tab.click("Drill here")
   tab.click("Order the events")
-  expect evidence(tab) == ["Your order matches 25 of core 1's 25 m."]
+  expect evidence(tab) == ["Your order matches 150 of core 1's 150 m."]
   wait(3s)
   move_event(tab, "Slate-blue Sill", "down", 1)
   expect evidence(tab)
-    == ["Your order matches 25 of core 1's 25 m.", "Your order matches 335 of core 2's 367 m."]
+    == ["Your order matches 150 of core 1's 150 m.", "Your order matches 335 of core 2's 367 m."]
 }
 
 test "a hole that was drilled with events missing is evidence later, but never has a forecast" {
@@ -136,7 +136,7 @@ test "a hole that was drilled with events missing is evidence later, but never h
   tab = open_without_flights()
   for wall in [4, 5] { answer(tab, wall, right_answers[wall - 1].title) }
   drill_at(tab, 0.0, 0.0)
-  expect tab.texts(css(".log li")) == ["0–25 m Red Beds"]
+  expect tab.texts(css(".log li")) == ["0–46 m Red Beds", "46–150 m Ancient basement"]
   expect tab.is_visible("This hole has no forecast.")
   tab.click("Order the events")
   expect tab.count(css(".evidence")) == 0
@@ -159,7 +159,7 @@ test "a hole that was drilled with events missing is evidence later, but never h
   }
 
   expect events(tab).reversed() == true_order.map(feature => copy feature.title)
-  expect evidence(tab) == ["Your order matches 25 of core 1's 25 m."]
+  expect evidence(tab) == ["Your order matches 150 of core 1's 150 m."]
   tab.click("Drill")
   expect tab.is_visible("This hole has no forecast.") and tab.count(css(".comparison")) == 0
 }

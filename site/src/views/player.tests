@@ -82,6 +82,14 @@ pub fn place_rig(tab: BrowserTab, east: F64, north: F64) {
   tab.pointer_up()
 }
 
+// Opens the map, and takes the rig from the vent by the arrow keys, which move it 20 m a press.
+pub fn walk_rig(tab: BrowserTab, east: Int, north: Int) {
+  tab.click("Drill")
+  wait(250ms)
+  for _ in 0..east.abs() / 20 { tab.press(if east > 0 { "right" } else { "left" }) }
+  for _ in 0..north.abs() / 20 { tab.press(if north > 0 { "up" } else { "down" }) }
+}
+
 pub fn drill_at(tab: BrowserTab, east: F64, north: F64) {
   tab.click("Drill")
   place_rig(tab, east, north)

@@ -1,5 +1,5 @@
 import test_tabs { BrowserTab, TestColor, css, wait }
-import ../game/samples { true_order }
+import ../game/samples { raven_too_late, true_order }
 import ./player { follow_her_trail, move_event, open_with_order, place_rig }
 
 with test_tabs
@@ -57,4 +57,34 @@ test "the section follows her order and the rig" {
   tab.press("up")
   wait(3s)
   expect tab.attribute(land, "width") == "421" and tab.has_text(css(".section"), "south to north")
+}
+
+test "from the canyon floor, the section shows all 150 m of the hole, to one scale" {
+  set_time_limit(120s)
+  width = each(1280, 390)
+  (number, order, east, north, columns) =
+    each((1, true_order, 0, 0, 401.0), (2, raven_too_late, 40, 20, 446.0))
+  tab = open_with_order(number, order)
+  tab.resize(width, 800)
+  tab.click("Drill")
+  place_rig(tab, F64(east), F64(north))
+  wait(3s)
+  (box, bore) = (tab.bounding_box(land), tab.bounding_box(css(".bore")))
+  meter = box.width / columns
+  ground = tab.bounding_box(css(".at-rig"))
+  expect ((box.y + box.height - ground.y - ground.height) / meter).is_near(150.0, 2.0)
+  expect (bore.height / meter).is_near(150.0, 6.0)
+  expect (bore.y + bore.height).is_near(box.y + box.height, 2.0)
+  expect (tab.bounding_box(css(".section .bar")).width / meter).is_near(100.0, 2.0)
+  foot = tab.color_at(land, bore.x - box.x, box.height - 2.0)
+  expect (foot.r, foot.g, foot.b) == (0x90, 0x8e, 0x98)
+
+  expect tab.texts(css(".section small")) == ["Vent", "Rig", "100 m"]
+  sheet = tab.bounding_box(css(".theory"))
+  for part in tab.bounding_boxes(css(".section small, .section canvas")) {
+    expect sheet.x <= part.x and part.x + part.width <= min(sheet.x + sheet.width, F64(width))
+    expect sheet.y <= part.y and part.y + part.height <= sheet.y + sheet.height
+  }
+
+  for part in ["html", ".theory", "aside"] { expect not tab.overflows_horizontally(css(part)) }
 }

@@ -49,8 +49,8 @@ test "the forecast follows her order, and says when it expects no ore" {
   tab.click("Follow my trail")
   expect tab.is_visible("The rig is 256 m southeast of the vent.")
   expect tab.texts(css(".outlook p"))
-    == ["The hole would go 132 m deep.", "Your order expects no ore."]
-  expect forecast_log(tab) == ["0–132 m Diamond Pipe (barren stem)"]
+    == ["The hole would go 150 m deep.", "Your order expects no ore."]
+  expect forecast_log(tab) == ["0–150 m Diamond Pipe (barren stem)"]
   expect tab.is_visible("3 holes left")
 }
 
@@ -62,7 +62,7 @@ test "while events are missing, the page says how many, and she may still drill"
   tab.click("Drill")
   place_rig(tab, 0.0, 0.0)
   expect tab.texts(css(".outlook p")) == [
-    "The hole would go 25 m deep.",
+    "The hole would go 150 m deep.",
     "4 events are missing from your order, so there's no forecast.",
   ]
   expect tab.count(css(".theory")) == 0 and tab.is_enabled("Drill here")
