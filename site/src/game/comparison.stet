@@ -1,9 +1,8 @@
 // A forecast beside the core that it predicted. A meter matches when both logs give it one name.
 import ../rock/core { Material }
 import ../rock/features { Feature }
-import ../space { Point }
 import ../survey/canyon { Canyon }
-import ./forecast { forecast_at }
+import ./drilling { Hole }
 
 pub data Meter { expected: Material, found: Material }
 
@@ -13,17 +12,16 @@ spec fn is_named_alike(meter: Meter) -> Bool { meter.expected.title() == meter.f
 pub data Comparison { meters: List<Meter> }
 
 // Returns none if the order makes no forecast.
-pub fn compare(canyon: Canyon, order: [Feature], place: Point) -> Comparison? {
-  claim (result is none) == (forecast_at(canyon, order, place) is none)
-  claim if result is some(comparison) and forecast_at(canyon, order, place) is some(forecast) {
+pub fn compare(canyon: Canyon, order: [Feature], hole: Hole) -> Comparison? {
+  claim (result is none) == (hole.forecast_by(canyon, order) is none)
+  claim if result is some(comparison) and hole.forecast_by(canyon, order) is some(forecast) {
     comparison.meters.map(meter => meter.expected) == forecast.core.materials(forecast.theory)
-      and comparison.meters.map(meter => meter.found)
-        == canyon.core_at(place).materials(canyon.history)
+      and comparison.meters.map(meter => meter.found) == hole.core(canyon).materials(canyon.history)
   }
 
-  forecast = try forecast_at(canyon, order, place)
+  forecast = try hole.forecast_by(canyon, order)
   expected = forecast.core.materials(forecast.theory)
-  found = canyon.core_at(place).materials(canyon.history)
+  found = hole.core(canyon).materials(canyon.history)
   Comparison {
     meters: List.filled_by(found.size, depth => Meter {
       expected: expected[depth],

@@ -1,9 +1,18 @@
+import ../rock/core { rig_least_depth }
 import ../survey/crown { trail_of }
 import ./samples { canyon_numbered, pipe_too_early, raven_too_late, sill_too_early, true_order }
 
 fn at_the_end_of_the_trail(canyon: Canyon, order: [Feature]) -> Comparison {
   trail = trail_of(canyon.events_in(order)) else panic("the order has the pipe")
-  compare(canyon, order, trail.end) else panic("the order has every event")
+  hole = Hole {
+    east: trail.end.x,
+    north: trail.end.y,
+    meters_of_ore: 0,
+    advice: none,
+    least_depth: rig_least_depth,
+  }
+
+  compare(canyon, order, hole) else panic("the order has every event")
 }
 
 fn marks(comparison: Comparison) -> List<(Int, Int)> {

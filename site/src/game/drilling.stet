@@ -1,10 +1,12 @@
 // The holes that have been drilled, and what was learned from each.
 import json { Json }
+import ../rock/core { Core, rig_least_depth }
 import ../rock/events { Event }
 import ../rock/features { Feature }
 import ../space { Point }
 import ../survey/canyon { Canyon }
 import ../survey/crown { meters_of_ore_under, trail_of }
+import ./forecast { Forecast, forecast_at }
 import ./notebook { Notebook }
 
 pub const hole_limit = 3
@@ -18,18 +20,26 @@ pub type Advice = follow_your_trail | look_again(wall: Size) | read_more_walls |
 Advice is Json
 
 // `order` is hers as it stood when the hole was drilled, which gives the hole's forecast. It's
-// empty in a save from before there were forecasts.
+// empty in a save from before there were forecasts. `least_depth` is the rig's at that time, and is
+// 0 in a save from before it had one.
 pub data Hole {
   east: F64,
   north: F64,
   meters_of_ore: Int,
   advice: Advice?,
   order: List<Feature> = [],
+  least_depth: Int = 0,
 }
 
 Hole is Json
 
 pub fn Hole.place(self) -> Point { Point { x: @east, y: @north } }
+pub fn Hole.core(self, canyon: Canyon) -> Core { canyon.core_at(@place(), @least_depth) }
+
+// What an order predicts of this hole, down to the depth that it was drilled to.
+pub fn Hole.forecast_by(self, canyon: Canyon, order: [Feature]) -> Forecast? {
+  forecast_at(canyon, order, @place(), @least_depth)
+}
 
 pub type Drilling { pub readonly holes: List<Hole> = [] }
   claim @holes.size <= 3
@@ -71,7 +81,15 @@ pub fn Drilling.drill(edit self, canyon: Canyon, notebook: Notebook, place: Poin
   if @is_over() or @has_hole_at(place) { return false }
   meters_of_ore = canyon.core_at(place).meters_of_ore(canyon.history)
   advice: Advice? = if meters_of_ore > 0 { none } else { advise(canyon, notebook) }
-  @holes.push(Hole { east: place.x, north: place.y, meters_of_ore, advice, order: notebook.order })
+  @holes.push(Hole {
+    east: place.x,
+    north: place.y,
+    meters_of_ore,
+    advice,
+    order: notebook.order,
+    least_depth: rig_least_depth,
+  })
+
   true
 }
 
@@ -123,9 +141,8 @@ pub fn Drilling.fits(self, canyon: Canyon) -> Bool {
     if (hole.advice is none) != (hole.meters_of_ore > 0) { return false }
     if canyon.events_in(hole.order).size != hole.order.size { return false }
     if Set.of(hole.order).size != hole.order.size { return false }
-    if hole.meters_of_ore != canyon.core_at(hole.place()).meters_of_ore(canyon.history) {
-      return false
-    }
+    if hole.least_depth != 0 and hole.least_depth != rig_least_depth { return false }
+    if hole.meters_of_ore != hole.core(canyon).meters_of_ore(canyon.history) { return false }
   }
 
   true

@@ -166,3 +166,13 @@ test "a saved hole doesn't fit if its order has an event twice, or one from anot
 
   expect fits == [true, true, false, false]
 }
+
+test "a saved hole fits only with a least depth that the rig has had" {
+  canyon = canyon_numbered(1)
+  dry = Hole { east: 100.0, north: 100.0, meters_of_ore: 0, advice: :read_more_walls }
+  fits = [0, 150, -1, 149, 151, Int.max_value()].map(
+    least_depth => Drilling { holes: [Hole { ..dry, least_depth }] }.fits(canyon)
+  )
+
+  expect fits == [true, true, false, false, false, false]
+}

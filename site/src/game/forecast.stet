@@ -1,5 +1,5 @@
 // The core that an order of events predicts. An order is oldest first.
-import ../rock/core { Core, Run, drill }
+import ../rock/core { Core, Run, drill, rig_least_depth }
 import ../rock/events { Event }
 import ../rock/features { Feature }
 import ../space { Point }
@@ -15,31 +15,41 @@ pub fn events_missing(canyon: Canyon, order: [Feature]) -> Int {
   canyon.history.count(event => not order.has(event.feature))
 }
 
-pub fn forecast_at(canyon: Canyon, order: [Feature], place: Point) -> Forecast? {
+pub fn forecast_at(
+  canyon: Canyon,
+  order: [Feature],
+  place: Point,
+  least_depth: Int = rig_least_depth,
+) -> Forecast? {
   claim (result is none) == any event in canyon.history { not order.has(event.feature) }
 
   // It's a hole from today's ground, through the canyon's own events in her order.
   claim if result is some(forecast) {
     identical(forecast.theory, canyon.events_in(order))
-      and identical(forecast.core, drill(forecast.theory, canyon.core_at(place).top))
+      and identical(forecast.core, drill(forecast.theory, canyon.core_at(place).top, least_depth))
   }
 
   // It's as long as the core that it predicts.
   claim if result is some(forecast) {
-    forecast.core.slices.size == canyon.core_at(place).slices.size
+    forecast.core.slices.size == canyon.core_at(place, least_depth).slices.size
   }
 
   if events_missing(canyon, order) > 0 { return none }
   theory = canyon.events_in(order)
-  Forecast { core: drill(theory, canyon.terrain.ground_at(place)), theory }
+  Forecast { core: drill(theory, canyon.terrain.ground_at(place), least_depth), theory }
 }
 
 // With the true order, the forecast is the core, meter for meter.
-pub proof fn the_true_order_forecasts_the_core(canyon: Canyon, place: Point) {
-  claim if forecast_at(canyon, canyon.history.map(event => event.feature), place) returns made {
+pub proof fn the_true_order_forecasts_the_core(canyon: Canyon, place: Point, least_depth: Int) {
+  claim if forecast_at(
+    canyon,
+    canyon.history.map(event => event.feature),
+    place,
+    least_depth,
+  ) returns made {
     made is some(forecast)
       and identical(forecast.theory, canyon.history)
-      and identical(forecast.core, canyon.core_at(place))
+      and identical(forecast.core, canyon.core_at(place, least_depth))
   }
 
   the_true_order_gives_the_history(canyon, canyon.history.size)
@@ -52,10 +62,11 @@ pub proof fn forecasts_ignore_the_true_order(
   other: Canyon,
   order: [Feature],
   place: Point,
+  least_depth: Int,
 ) {
   require is_permutation(canyon.history, other.history) and identical(canyon.terrain, other.terrain)
-  claim if forecast_at(canyon, order, place) returns here
-      and forecast_at(other, order, place) returns there {
+  claim if forecast_at(canyon, order, place, least_depth) returns here
+      and forecast_at(other, order, place, least_depth) returns there {
     identical(here, there)
   }
 

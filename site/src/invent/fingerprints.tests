@@ -30,11 +30,9 @@ pub fn fingerprint(canyon: Canyon) -> Text {
   crown = trail_of(canyon.history)?.end else panic("every canyon has a pipe")
   for east in [-400.0, -45.0, 0.0, 60.0] {
     for north in [-60.0, 0.0, 45.0, 400.0] {
-      core = canyon.core_at(crown.plus(Point { x: east, y: north }))
-
-      // The checksums were recorded when every hole ended 20 m below the river.
-      slices = core.slices[..(core.top.z + 20.0).to_int_clamped()]
-      facts.append(slices.map(slice => "{slice?.event else canyon.history.size}"))
+      // The checksums were recorded before the rig had a least depth.
+      core = canyon.core_at(crown.plus(Point { x: east, y: north }), least_depth: 0)
+      facts.append(core.slices.map(slice => "{slice?.event else canyon.history.size}"))
     }
   }
 

@@ -32,22 +32,21 @@ pub fn Material.title(self) -> Text {
 
 pub data Core { top: Point, slices: List<Rock?> }
 
-// How many meters down a hole goes from this point on the ground.
-pub fn hole_depth(top: Point) -> Int {
-  max((top.z - hole_bottom).to_int_clamped(0, 1000), rig_least_depth)
+// How many meters down a hole goes from this point on the ground. A saved hole has a least depth of
+// its own, which may not be the rig's.
+pub fn hole_depth(top: Point, least_depth: Int = rig_least_depth) -> Int {
+  max((top.z - hole_bottom).to_int_clamped(0, 1000), least_depth)
 }
 
-pub fn drill(history: [Event], top: Point) -> Core {
-  claim identical(result.top, top) and result.slices.size == hole_depth(top)
-
-  // It's never a stub.
-  claim result.slices.size >= 150
+pub fn drill(history: [Event], top: Point, least_depth: Int = rig_least_depth) -> Core {
+  claim identical(result.top, top) and result.slices.size == hole_depth(top, least_depth)
+  claim result.slices.size >= least_depth
 
   // From any height that the ground can have, it reaches 20 m below the river, to within a meter.
-  // It goes further only to make up 150 m.
+  // It goes further only to make up its least depth.
   claim if 0.0 <= top.z <= highest_ground {
     top.z + 18.99 <= F64(result.slices.size)
-      and (result.slices.size == 150 or F64(result.slices.size) <= top.z + 20.01)
+      and (result.slices.size == least_depth or F64(result.slices.size) <= top.z + 20.01)
   }
 
   // Each slice is the rock that a cliff would show at that depth.
@@ -58,7 +57,7 @@ pub fn drill(history: [Event], top: Point) -> Core {
   Core {
     top,
     slices: List.filled_by(
-      hole_depth(top),
+      hole_depth(top, least_depth),
       depth => rock_at(history, top.at_height(top.z - F64(depth) - 0.5)),
     ),
   }

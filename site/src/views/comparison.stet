@@ -11,7 +11,7 @@ import ./log { Log }
 import ./stripes { ForecastStripes }
 
 pub view SideBySide(number: Int, hole: Hole, forecast: Forecast, core: Core) {
-  comparison = compare(expedition.canyon, hole.order, hole.place()) else return
+  comparison = compare(expedition.canyon, hole.order, hole) else return
   depth = comparison.meters.size
   percent = 100.0 / F64(depth)
 

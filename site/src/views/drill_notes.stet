@@ -1,7 +1,6 @@
 // The notebook's page for drilling: the crown's trail, the news from the last hole, and the logs.
 import ../expedition
 import ../game/drilling { Advice, Hole, hole_limit }
-import ../game/forecast { forecast_at }
 import ../rig
 import ../rock/core { hole_depth }
 import ../screens
@@ -42,7 +41,7 @@ pub view DrillNotes() {
     for index, hole in @holes key index {
       // A core is painted just once, and another tab may drill this hole anew.
       <CoreLog
-        key="{hole.east} {hole.north}"
+        key="{hole.east} {hole.north} {hole.least_depth}"
         number={index + 1}
         hole={hole}
         is_open={index == @holes.size - 1}
@@ -150,8 +149,8 @@ view Tip(advice: Advice) {
 }
 
 view CoreLog(number: Int, hole: Hole, is_open: Bool) {
-  live core = expedition.canyon.core_at(hole.place())
-  live forecast = forecast_at(expedition.canyon, hole.order, hole.place())
+  live core = hole.core(expedition.canyon)
+  live forecast = hole.forecast_by(expedition.canyon, hole.order)
 
   <details open={is_open}>
     if @forecast is some(kept) {

@@ -65,7 +65,7 @@ fn order_as_shown(
 view Evidence(order: [Feature]) {
   <div class="evidence" role="status">
     for index, hole in expedition.drilling.holes[..rig.finished_holes] key index {
-      comparison = compare(expedition.canyon, order, hole.place()) else continue
+      comparison = compare(expedition.canyon, order, hole) else continue
       <p>
         "Your order matches " <strong>"{comparison.matching()}"</strong>
         " of core {index + 1}'s {comparison.meters.size} m."

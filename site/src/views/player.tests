@@ -86,8 +86,13 @@ pub fn place_rig(tab: BrowserTab, east: F64, north: F64) {
 pub fn walk_rig(tab: BrowserTab, east: Int, north: Int) {
   tab.click("Drill")
   wait(250ms)
-  for _ in 0..east.abs() / 20 { tab.press(if east > 0 { "right" } else { "left" }) }
-  for _ in 0..north.abs() / 20 { tab.press(if north > 0 { "up" } else { "down" }) }
+  for _ in 0..east.abs() / 20 {
+    tab.press(if east > 0 { "right" } else { "left" })
+  }
+
+  for _ in 0..north.abs() / 20 {
+    tab.press(if north > 0 { "up" } else { "down" })
+  }
 }
 
 pub fn drill_at(tab: BrowserTab, east: F64, north: F64) {

@@ -22,7 +22,7 @@ pub view CoreRack() {
         <small>"{index + 1}"</small>
         if expedition.drilling.holes.get(index) is some(hole) {
           // A core is painted just once, and another tab may drill this hole anew.
-          <CoreStripes key="{hole.east} {hole.north}" index={index} hole={hole}/>
+          <CoreStripes key="{hole.east} {hole.north} {hole.least_depth}" index={index} hole={hole}/>
         }
       </div>
     }
@@ -30,7 +30,7 @@ pub view CoreRack() {
 }
 
 view CoreStripes(index: Int, hole: Hole) {
-  live sample = expedition.canyon.core_at(hole.place())
+  live sample = hole.core(expedition.canyon)
 
   <canvas
     role="img"

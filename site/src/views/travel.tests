@@ -1,5 +1,5 @@
 import test_tabs { BrowserTab, TestColor, becomes_true, css, role, wait }
-import ./player { answer, drill_at, go, open_without_flights, wall_row }
+import ./player { answer, drill_at, go, open_without_flights, reload, walk_rig, wall_row }
 
 with test_tabs
 
@@ -36,6 +36,73 @@ test "an old save loads, and its hole keeps the hint that it got" {
   tab.click("Drill")
   expect tab.is_visible("Your trail was sound, but this hole was too far from its end.")
   expect tab.is_visible("This hole has no forecast.")
+}
+
+// The version before the rig had a least depth wrote this. The hole is on the canyon floor, 40 m
+// east and 20 m north of the vent.
+const stub_in_canyon_2 = `{"latest":2,"visits":[{"number":2,"notebook":{"notes":[`
+  + `{"wall":0,"older":"sill","younger":"fold"},`
+  + `{"wall":1,"older":"raven_fault","younger":"black_dike"},`
+  + `{"wall":2,"older":"quartz_fault","younger":"sill"},`
+  + `{"wall":3,"older":"red_beds","younger":"raven_fault"},`
+  + `{"wall":4,"older":"pale_beds","younger":"sulfur_fault"},`
+  + `{"wall":5,"older":"fold","younger":"pale_beds"},`
+  + `{"wall":6,"older":"black_dike","younger":"pipe"},`
+  + `{"wall":7,"older":"pipe","younger":"quartz_fault"}],`
+  + `"order":["red_beds","black_dike","pipe","raven_fault","quartz_fault","sill","fold",`
+  + `"pale_beds","sulfur_fault"]},`
+  + `"drilling":{"holes":[{"east":2108.0112782538213,"north":1546.1189321266886,`
+  + `"meters_of_ore":0,"advice":"mend_your_order",`
+  + `"order":["red_beds","black_dike","pipe","raven_fault","quartz_fault","sill","fold",`
+  + `"pale_beds","sulfur_fault"]}]}}]}`
+
+fn open_with_the_stub() -> BrowserTab {
+  tab = open_without_flights()
+  tab.store(:local, "canyon-walls", stub_in_canyon_2)
+  reload(tab)
+  tab
+}
+
+// In meters, going by the picture's two rows for each.
+fn painted_depth(tab: BrowserTab, label: Str) -> Int? {
+  height = try tab.attribute(role(:img, label), "height")
+  (try height.to_int()) / 2
+}
+
+test "an old hole keeps its depth and its forecast, beside a new one that goes 150 m" {
+  set_time_limit(120s)
+  tab = open_with_the_stub()
+  walk_rig(tab, 40, 20)
+  expect tab.is_visible("The hole would go 150 m deep.") and tab.is_disabled("Drill here")
+  expect tab.is_visible("25 of 25 m match.")
+  expect tab.texts(css(".logs li")) == ["0–25 m Red Beds", "0–25 m Red Beds"]
+  expect painted_depth(tab, "The forecast for hole 1") == 25
+
+  tab.press("down")
+  tab.click("Drill here")
+  wait(3s)
+  reload(tab)
+  tab.click("Drill")
+  expect ["Core 1", "Core 2"].map(label => painted_depth(tab, label)) == [25, 150]
+  expect tab.is_visible("1 hole left")
+  tab.click("Order the events")
+  expect tab.has_text(css(".evidence"), "Your order matches 25 of core 1's 25 m.")
+  expect tab.has_text(css(".evidence"), " of core 2's 150 m.")
+}
+
+test "when another tab has drilled an old hole anew at the same spot, its core is painted anew" {
+  set_time_limit(120s)
+  tab = open_with_the_stub()
+  tab.click("Drill")
+  pictures = ["Core 1", "The core from hole 1", "The forecast for hole 1"]
+  expect pictures.all(label => painted_depth(tab, label) == 25)
+  tab.store(
+    :local,
+    "canyon-walls",
+    stub_in_canyon_2.replace(`"advice"`, `"least_depth":150,"advice"`),
+  )
+  expect tab.is_visible("45 of 150 m match.")
+  expect pictures.all(label => painted_depth(tab, label) == 150)
 }
 
 test "the story leads on to the next canyon, where the rig is packed away" {
