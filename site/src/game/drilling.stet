@@ -1,6 +1,7 @@
 // The holes that have been drilled, and what was learned from each.
 import json { Json }
-import ../rock/core { Core, rig_least_depth }
+import ../land/terrain { highest_ground }
+import ../rock/core { Core, hole_depth, rig_least_depth }
 import ../rock/events { Event }
 import ../rock/features { Feature }
 import ../space { Point }
@@ -34,10 +35,22 @@ pub data Hole {
 Hole is Json
 
 pub fn Hole.place(self) -> Point { Point { x: @east, y: @north } }
-pub fn Hole.core(self, canyon: Canyon) -> Core { canyon.core_at(@place(), @least_depth) }
+
+pub fn Hole.core(self, canyon: Canyon) -> Core {
+  claim identical(result, canyon.core_at(Point { x: @east, y: @north }, @least_depth))
+
+  // A hole from before the rig had a least depth is never deepened.
+  claim if @least_depth == 0 and 0.0 <= result.top.z <= highest_ground {
+    result.top.z + 18.99 <= F64(result.slices.size) <= result.top.z + 20.01
+  }
+
+  canyon.core_at(@place(), @least_depth)
+}
 
 // What an order predicts of this hole, down to the depth that it was drilled to.
 pub fn Hole.forecast_by(self, canyon: Canyon, order: [Feature]) -> Forecast? {
+  claim identical(result, forecast_at(canyon, order, Point { x: @east, y: @north }, @least_depth))
+
   forecast_at(canyon, order, @place(), @least_depth)
 }
 
@@ -72,6 +85,18 @@ pub fn Drilling.drill(edit self, canyon: Canyon, notebook: Notebook, place: Poin
 
   // It keeps the order that she drilled it by.
   claim if result { @holes.last()?.order == notebook.order }
+
+  // Its core is as long as the rig promised. That's never a stub.
+  claim if result and @holes.last() is some(hole) {
+    hole.least_depth == 150
+      and hole.core(canyon).slices.size == hole_depth(canyon.terrain.ground_at(place))
+      and hole.core(canyon).slices.size >= 150
+  }
+
+  // Its forecast is the one that she saw at the rig.
+  claim if result and @holes.last() is some(hole) {
+    identical(hole.forecast_by(canyon, hole.order), forecast_at(canyon, notebook.order, place))
+  }
 
   // A strike depends on the core alone, and not on what she believes.
   claim if result {

@@ -1,5 +1,5 @@
 // The core that an order of events predicts. An order is oldest first.
-import ../rock/core { Core, Run, drill, rig_least_depth }
+import ../rock/core { Core, Run, drill, hole_depth, rig_least_depth }
 import ../rock/events { Event }
 import ../rock/features { Feature }
 import ../space { Point }
@@ -21,17 +21,19 @@ pub fn forecast_at(
   place: Point,
   least_depth: Int = rig_least_depth,
 ) -> Forecast? {
+  spec ground = canyon.terrain.ground_at(place)
   claim (result is none) == any event in canyon.history { not order.has(event.feature) }
 
   // It's a hole from today's ground, through the canyon's own events in her order.
   claim if result is some(forecast) {
     identical(forecast.theory, canyon.events_in(order))
-      and identical(forecast.core, drill(forecast.theory, canyon.core_at(place).top, least_depth))
+      and identical(forecast.core, drill(forecast.theory, ground, least_depth))
   }
 
-  // It's as long as the core that it predicts.
-  claim if result is some(forecast) {
-    forecast.core.slices.size == canyon.core_at(place, least_depth).slices.size
+  // It's as long as the hole that the rig promises, and as the core that it predicts.
+  claim if result is some(forecast) { forecast.core.slices.size == hole_depth(ground, least_depth) }
+  claim if result is some(forecast) and canyon.core_at(place, least_depth) returns core {
+    forecast.core.slices.size == core.slices.size
   }
 
   if events_missing(canyon, order) > 0 { return none }
