@@ -33,6 +33,9 @@ A proof covers the calls that return, and doesn't rule out a panic. "Checked" me
 - Only tested: the shape of each kind of event, a core's log, and the pixels of cliffs, cores, maps and the replay.
 
 **A hole goes 150 m down, or to 20 m below the river if that's deeper.** The depth that the page promises at the rig is the length of the forecast there, and of the core that you then get. A hole that was drilled before the rig had a least depth stays as it was, and ends 20 m below the river.
+- Proved: a new hole's core is at least 150 m long. From ground that's 0 to 450 m high, it reaches 20 m below the river, to about a meter, and goes further only to make up 150 m. An older hole's core goes no further.
+- Proved: `hole_depth` at the rig is the length of the forecast there, and of the core of the hole that's then drilled.
+- Only tested: that the ground stays in that range, that the page shows that depth, that the section and the rack show the whole hole, and that a hole's depth survives a reload, from an older save too.
 
 **A feature never cuts anything younger than itself.**
 - Proved: swap the events before any one for any others at all, and the rock of that event and of every later one is still just where it was.
@@ -67,7 +70,7 @@ A proof covers the calls that return, and doesn't rule out a panic. "Checked" me
 - Only tested: all of the section. It's painted from the forecast's list of events, and down the rig's hole it's the forecast, meter for meter.
 
 **A hole keeps the forecast that stood when it was drilled,** until you start the canyon over. One that was drilled with events missing, or by an earlier version, has none. A meter matches when both logs give it the same name.
-- Proved: a hole records your order as it stood, and later holes leave it alone. A comparison pairs each meter of an order's forecast with that meter of the core. The count is of just the meters that are named alike, just the others are marked, and the first difference is the shallowest.
+- Proved: a hole records your order and the rig's least depth as they stood, which give just the forecast at the rig, and later holes leave it alone. A comparison pairs each meter of an order's forecast with that meter of the core, down to that hole's own depth. The count is of just the meters that are named alike, just the others are marked, and the first difference is the shallowest.
 - Only tested: that the page compares a hole by its own order, and by your present one in "Order the events"; that this survives a reload; and that touching marks are joined.
 
 **No wall is marked right or misread until the hunt is over,** but for the one that a hint may point to.
@@ -81,7 +84,7 @@ A proof covers the calls that return, and doesn't rule out a panic. "Checked" me
 - Only tested: that no wall has two notes, and that an order which is blamed does go against a note. Each hint is held to its words in three canyons, with any one wall unread, any one misread and any two events swapped.
 
 **A number always gives the same canyon,** since a save holds the number and not the rock.
-- Only tested, for all 999: the order of events, each wall's place, hovering place and question, and 16 cores match a checksum in site/src/invent/fingerprints.txt.
+- Only tested, for all 999: the order of events, each wall's place, hovering place and question, and 16 cores, down to 20 m below the river, match a checksum in site/src/invent/fingerprints.txt.
 
 Flight and saving are only tested. So is that a tab which takes up another's work shows what it would after a reload.
 
@@ -91,7 +94,7 @@ Flight and saving are only tested. So is that a tab which takes up another's wor
 - The pipe's barren stem shows on a wall, since its age couldn't be read otherwise. Its crown is always buried.
 - You're told where the vent is, and how far each fault slipped. The puzzle is which faults moved the crown.
 - A section has one scale across and down, so a long one is drawn smaller. A dashed line on the map shows where it runs.
-- "Your theory" always follows your present order, even over an old hole. That hole's own forecast is beside its core, in the notebook.
+- "Your theory" always follows your present order, and the rig's present depth, even over an old hole. That hole's own forecast is beside its core, in the notebook.
 - A photograph's two names are side by side, since one above the other would suggest an order.
 - The map's captions lie on top, so one may hide part of a rig or a hole that's just beside its marker.
 - Drilling is allowed at any time, and a canyon can be started over.
