@@ -1,16 +1,19 @@
 import test_tabs { BoundingBox, BrowserTab, css }
-import ../game/samples { raven_too_late, true_order }
+import ../game/samples { canyon_numbered, raven_too_late, true_order }
 import ./player {
   answer, drill_at, field_map, follow_her_trail, open_with_order, open_without_flights,
 }
 
 with test_tabs
 
-test "where the map shows the river, a core is only 20 m long" {
+test "where the map shows the river, a hole starts at the river's level and goes 150 m" {
   set_time_limit(120s)
   tab = open_without_flights()
   drill_at(tab, -118.0, -156.0)
-  expect tab.texts(css(".log li")).last()?.contains("–20 m") == true
+  expect tab.texts(css(".log li")) == ["0–18 m Red Beds", "18–150 m Ancient basement"]
+  canyon = canyon_numbered(1)
+  vent = canyon.true_trail().start
+  expect canyon.terrain.height_at(vent.x - 118.0, vent.y - 156.0) < 1.0
   size = tab.bounding_box(field_map).width
   river = tab.color_at(field_map, size * (0.5 - 118.0 / 1680.0), size * (0.5 + 156.0 / 1680.0))
   expect river.b > river.r + 40
