@@ -26,27 +26,33 @@ The owner has decided to keep these.
 
 ## The rules that it keeps
 
-A proof covers the calls that return, and doesn't rule out a panic. "Checked" means that `Canyon.checked` tests it at run time, as each canyon is made, and it's proved that a `Canyon` can't exist otherwise. "For all 999" means by slow/every-canyon.sh, of which the ordinary tests run 13 canyons. Run it after any change to rock/, land/, survey/, invent/ or the camera.
+- "Proved" holds for every input, but doesn't rule out a panic or a call that never ends.
+- "Checked" is tested as each canyon is made, and it's proved that no canyon gets into the game without passing.
+- "For all 999" is tested by slow/every-canyon.sh. The ordinary tests run 13 of those canyons, so run it after any change to rock/, land/, survey/, invent/ or the camera.
+
+All of the rules share two gaps, which are only tested:
+- **The page itself.** That's passing your answers, your order and the rig's place to the proved code, and all that's then written or painted. It's also flying, saving, reloading, and taking up another tab's work.
+- **The geology that the proofs and checks take on trust.** That's the shape of each event and of the ground, the crown's trail, lines of sight, and the name that each meter of rock gets, ore included.
 
 **Every cliff and drill core is colored from the same ordered list of events.** No rock is stored. `rock_at` works out the rock at a point from the list, and `stone_color` colors it. Light, haze, soil on the plateau, and sand and water on the canyon floor are painted over that.
-- Proved: `rock_at` gives what the events would leave, taken in order. A core starts at the ground, and each meter of it is `rock_at` at that depth.
-- Only tested: the shape of each kind of event, a core's log, and the pixels of cliffs, cores, maps and the replay.
+- Proved: the rock at any point is what the events would leave there, taken in order. A core starts at the ground, and each meter of it is the rock at that depth.
+- Only tested: the colors, and a core's log.
 
-**A hole goes 150 m down, or to 20 m below the river if that's deeper.** The depth that the page promises at the rig is the length of the forecast there, and of the core that you then get. A hole that was drilled before the rig had a least depth stays as it was, and ends 20 m below the river.
-- Proved: a new hole's core is at least 150 m long. From ground that's 0 to 450 m high, it reaches 20 m below the river, to about a meter, and goes further only to make up 150 m. An older hole's core goes no further.
-- Proved: `hole_depth` at the rig is the length of the forecast there, and of the core of the hole that's then drilled.
-- Only tested: that the ground stays in that range, that the page shows that depth, that the section and the rack show the whole hole, and that a hole's depth survives a reload, from an older save too.
+**A hole goes 150 m down, or to 20 m below the river if that's deeper.** A hole that was drilled before the 150 m rule stays as it was, and ends 20 m below the river.
+- Proved: the depth that's worked out for the rig is the length of the forecast there, and of the core that you then get. It's never under 150 m.
+- Proved, for ground that's 0 to 450 m high: every hole reaches 20 m below the river, to about a meter. Only a new hole goes further, and only to make up 150 m.
+- Only tested: that the ground stays in that range.
 
 **A feature never cuts anything younger than itself.**
-- Proved: swap the events before any one for any others at all, and the rock of that event and of every later one is still just where it was.
+- Proved: older events have no effect on where a younger feature's rock lies. Replace them with any others, and it's just where it was.
 
-**The player is asked to order two events only when some exposed wall shows their relationship.** `read_wall` looks along lines of sight, and judges only by what they meet. It wants the younger feature to run unbroken across the view while the older one stops against it. For a fold, it wants a layer that's plainly bent, or one that lies flat across bent beds. The place where two features touch, or 40 m of one layer's rise, has to be on the wall's own bare rock. The rest of what it sees may be under the scree, or on a cliff beyond the wall's end.
-- Checked: from each wall's hovering place, `read_wall` gives just the question and labels that the canyon holds, and that's the true order. Each label is on its own feature, or for a fold on the Red Beds, between the scree and the rim and within 200 m of the wall's center. Each event shares a wall with the next.
-- Checked whenever the view changes, and it's proved that no wall is picked for a question otherwise: `read_wall` accepts it from where you are, and both labels' points are on your screen and in sight.
-- Proved: an order of all the events that agrees with every wall is the true one, so nobody has to guess.
-- Only tested, for all 999: a second, slower look from each hovering place finds that touch or bend too, on bare rock.
-- Only tested: the rest of how `read_wall` judges walls, that lines of sight and the camera's projection are right, that all of the piece that's judged is on the screen, and that the page asks nothing else. That the autopilot always leads to a question is tested on four shapes of screen, for all 999.
-- Only tested, on five sizes of screen: neither the question's card nor the small map covers the piece that's judged. The card is outside the picture, and the map hides when it's in the way. The height gauge and the see-through flight buttons can still lie over a corner of that piece. The labels' two tags can lie over it too, but are tested to keep off each other, and off their dots and the wall's center unless those are at the picture's top or bottom.
+**You're asked to order two events only when some exposed wall shows their relationship.** `read_wall` judges that by what can be seen. The younger feature has to run unbroken across the view, while the older one stops against it. For a fold, a layer has to rise by 40 m, or lie flat across beds that do. The touch or the bend has to be on the wall's own bare rock, though it may be only a sliver. The rest may be under the scree, or on a cliff beyond the wall's end.
+- Checked: `read_wall` accepts each wall from where the autopilot stops, and the wall's answer is the true one. Each event shares a wall with the next.
+- Checked: each label is on its own feature, or for a fold on the Red Beds. It's between the scree and the rim, and within 200 m of the wall's center.
+- Checked whenever the view changes, and it's proved that no wall is picked for a question otherwise: `read_wall` accepts it from where you are, and both labels' dots are on your screen and in sight.
+- Proved: only the true order of all the events agrees with every wall's right answer.
+- Only tested: that `read_wall` judges rightly, and that all of the piece of wall that it judges is on your screen. For all 999, a second, slower look finds the same touch or bend, and the autopilot leads to every question on four shapes of screen.
+- Only tested, on five sizes of screen: neither the question's card nor the small map covers that piece. The two name tags keep off each other. They keep off their dots and the wall's center too, unless those are at the picture's top or bottom.
 
 **Any two kinds of rock look different,** to red-green color-blind players too. This is only tested, on each rock's average color in deep shade, half light, full sun and a core, without haze. Color blindness is simulated at full strength (Machado, 2009).
 - Any two differ plainly to ordinary vision, and without red or green cones. One bed of a stack may be closer than that. Without blue cones, only the Pale Beds and the Sulfur Fault look alike.
@@ -54,43 +60,42 @@ A proof covers the calls that return, and doesn't rule out a panic. "Checked" me
 - Each rock and its swatch are the color that its name says, in any of those lights. In a core, the rock that's most like a swatch is its own, without red or green cones too.
 
 **The notebook holds just what you wrote.**
-- Proved: an answer writes one note, of that wall's two features in the order that you chose, and keeps every other wall's note. Your order gains just those events, and keeps the rest as they were. A move shifts one event, and changes no note. The clashes that are counted are just those of your own notes that your order goes against.
-- Proved: a question's tip, and the order of its two choices, are the same whichever feature is the older.
-- Only tested: that no event is listed twice, and how the page shows all this.
+- Proved: an answer writes one note, with that wall's two features in the order that you chose, and keeps every other wall's note. Your order gains just those events, and keeps the rest as they were.
+- Proved: a move shifts one event, and changes no note. A note counts as a clash just when your order goes against it.
+- Only tested: that no event is listed twice, and that no wall has two notes.
 
-**The hunt is fair.**
+**The hunt is fair.** You have three holes, at least 10 m apart, and a strike ends the hunt.
 - Checked: at least two faults have moved the crown. A hole at the end of its trail finds at least 30 m of ore, and one at the vent finds none. Its ore is buried, going by points 12 m apart.
-- Proved: there are at most three holes and none after a strike. Each is drilled where it was asked for, leaves the earlier ones alone, and strikes just when its core has ore.
-- Only tested: the crown's trail, and which rock counts as ore.
-- Only tested, for all 999: each number does give a canyon, and no ore shows at the surface around the crown. Put any one fault, the red herring too, just on the wrong side of the pipe, and the trail ends in a dry hole. The true story has every fault that's younger than the pipe move the crown, and names every other as older.
+- Proved: there are never more than three holes, and none after a strike. Each is drilled where it was asked for, leaves the earlier ones alone, and strikes just when its core has ore.
+- Only tested: that you do get all three holes, that they're 10 m apart, and how many meters of ore a core is said to have.
+- Only tested, for all 999: each number does give a canyon, and no ore shows at the surface around the crown. Put any one fault just on the wrong side of the pipe, and the trail ends in a dry hole. The true story says rightly which faults moved the crown, and which is older than the pipe.
 
-**A forecast or a section depends on your order, and never on the true one.** It's the rock that the canyon's events, each with its own shape and slip, would leave in your order. With the true order, the forecast is the core, meter for meter. There's none while an event is missing.
-- Proved: there's a forecast just when your order has every event, and it's as long as the core. Had the same events truly come in any other order, it would be just the same. With the true order, it's the core.
-- Only tested: that a wrong order is followed event for event, the forecast's log and stripes, and that the page passes it your order and the rig's place.
-- Only tested: all of the section. It's painted from the forecast's list of events, and down the rig's hole it's the forecast, meter for meter.
+**A forecast or a section depends on your order, and never on the true one.** It's the rock that the canyon's events, each with its own shape and slip, would leave in your order.
+- Proved: there's a forecast just when your order has every event. With the true order, it's the core, meter for meter.
+- Proved: any two canyons with the same ground and the same events give you the same forecast, whatever their true orders.
+- Only tested: that a wrong order is followed event for event, and all of the section. Down the rig's hole, the section is the forecast.
 
-**A hole keeps the forecast that stood when it was drilled,** until you start the canyon over. One that was drilled with events missing, or by an earlier version, has none. A meter matches when both logs give it the same name.
-- Proved: a hole records your order and the rig's least depth as they stood, which give just the forecast at the rig, and later holes leave it alone. A comparison pairs each meter of an order's forecast with that meter of the core, down to that hole's own depth. The count is of just the meters that are named alike, just the others are marked, and the first difference is the shallowest.
-- Only tested: that the page compares a hole by its own order, and by your present one in "Order the events"; that this survives a reload; and that touching marks are joined.
+**A hole keeps its depth and the forecast that stood when it was drilled,** until you start the canyon over. One that was drilled with events missing, or before there were forecasts, has none. A tab that's still running an earlier version can break this rule: when it saves, holes in any canyon may lose their extra depth or their forecast.
+- Proved: a hole records what's needed to give just the forecast that stood at the rig, and later holes leave it alone.
+- Proved: a forecast and its core are compared meter by meter, down to that hole's own depth. The meters that have the same name in both are counted as matches, just the others are marked, and the first difference is the shallowest.
+- Only tested: that marks which touch are joined.
 
-**No wall is marked right or misread until the hunt is over,** but for the one that a hint may point to.
-- Proved: a wall is unread just when you have no note on it. It's called right only for a note that has the true older feature, and misread only for one that doesn't.
-- Proved: a photograph's two labels are the same whichever feature is the older.
-- Only tested: that the list shows only in the true story, and the sentence on how the rock shows it. For all 999, both labels' dots are on each photograph.
+**Only a hint tells you whether a note is right before the hunt is over.** Then the true story marks each wall, by your notes as they now stand.
+- Proved: a wall is called unread just when you have no note on it. It's called right only if your note has the true older feature, and misread only if it doesn't.
+- Proved: a question's tip, the order of its two choices, and the side that each name takes on a photograph don't depend on which feature is the older.
+- Only tested: that the marks show only once the hunt is over, and the sentence on how the rock shows a misread wall's answer. For all 999, both labels' dots are on each photograph.
 
-**Every hint is true of your notes and your order when the hole was drilled.** A saved hole keeps the hint that it got, even from an earlier version.
-- Proved: your trail is called sound just when a hole at its end would strike, and the faults that move the crown on it are exactly those that truly did, in any order. One that passed above the crown doesn't count. Working out the two trails is only tested.
-- Proved: any other trail is blamed on a wall that you misread, if there is one. If not, it's blamed on unread walls if you have fewer notes than there are walls, and otherwise on your order.
-- Only tested: that no wall has two notes, and that an order which is blamed does go against a note. Each hint is held to its words in three canyons, with any one wall unread, any one misread and any two events swapped.
+**Every hint is true of your notes and your order when the hole was drilled.** A saved hole keeps the hint that it got, even from an earlier version. What's proved is how a hint is chosen.
+- Proved: your trail is called sound just when a hole at its end would strike, and the faults that move the crown on it are exactly those that truly did, in any order.
+- Proved: otherwise the hint points to a wall that you misread, if there is one. If not, it blames unread walls when you have fewer notes than there are walls, and your order when you don't.
+- Only tested: that a dry hole gets the hint that was chosen, and that an order which is blamed does go against a note. Hints are tried in three canyons, with any one wall unread, any one misread and any two events swapped.
 
 **A number always gives the same canyon,** since a save holds the number and not the rock.
-- Only tested, for all 999: the order of events, each wall's place, hovering place and question, and 16 cores, down to 20 m below the river, match a checksum in site/src/invent/fingerprints.txt.
-
-Flight and saving are only tested. So is that a tab which takes up another's work shows what it would after a reload.
+- Only tested, for all 999: each canyon matches its checksum in site/src/invent/fingerprints.txt. That covers the order of events, each wall's place and question, where the autopilot stops, and 16 cores down to 20 m below the river.
 
 ## Choices that the brief left open
 
-- Answers aren't marked as you give them. The drill is the test, and a dry hole earns one hint.
+- Answers aren't marked as you give them. The drill is the test, and a dry hole earns one hint, unless it's your last.
 - The pipe's barren stem shows on a wall, since its age couldn't be read otherwise. Its crown is always buried.
 - You're told where the vent is, and how far each fault slipped. The puzzle is which faults moved the crown.
 - A section has one scale across and down, so a long one is drawn smaller. A dashed line on the map shows where it runs.
