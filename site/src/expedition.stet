@@ -1,8 +1,8 @@
 // The canyon that's being explored, and what has been found out about it. Each change is saved.
-import json { Json }
 import storage
 import worker
 import ./game/drilling { Drilling }
+import ./game/journal { Journal, Visit, read_journal }
 import ./game/notebook { Notebook }
 import ./invent/invent { CanyonNumber, Invention }
 import ./paint/studio { invent_canyon }
@@ -10,13 +10,8 @@ import ./rock/features { Feature }
 import ./space { Point }
 import ./survey/canyon { Canyon }
 
-data Visit { number: CanyonNumber, notebook: Notebook, drilling: Drilling }
-Visit is Json
-
-data Journal { latest: CanyonNumber = 1, visits: List<Visit> = [] }
-Journal is Json
-
-live journal = storage.slot("canyon-walls", Journal {}, on.outside_change: recall())
+live journal =
+  storage.slot("canyon-walls", Journal {}, from_text: read_journal, on.outside_change: recall())
 
 pub var number: CanyonNumber = 1
 pub var canyon = accept(invent_canyon(1))
@@ -44,10 +39,8 @@ pub fn open(wanted: CanyonNumber) {
 // Takes up the saved work on this canyon, unless it doesn't fit.
 fn recall() {
   (@notebook, @drilling) = (Notebook(), Drilling())
-  visit = @journal.value.visits.first_where(saved => saved.number == @number) else return
-  if visit.notebook.fits(@canyon) and visit.drilling.fits(@canyon) {
-    (@notebook, @drilling) = (visit.notebook, visit.drilling)
-  }
+  visit = @journal.value.work_in(@number, @canyon) else return
+  (@notebook, @drilling) = (visit.notebook, visit.drilling)
 }
 
 // A tab that the browser had frozen missed the others' saves, and would write over them.
@@ -60,11 +53,7 @@ task catch_up {
 
 fn save() {
   visit = Visit { number: @number, notebook: @notebook, drilling: @drilling }
-  @journal.change(it => {
-    it.visits.retain(other => other.number != visit.number)
-    it.visits.push(visit)
-    it.latest = visit.number
-  })
+  @journal.change(it => it.keep(visit))
 }
 
 pub fn forget() {
