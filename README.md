@@ -80,6 +80,11 @@ All of the rules share two gaps, which are only tested:
 - Proved: a forecast and its core are compared meter by meter, down to that hole's own depth. The meters that have the same name in both are counted as matches, just the others are marked, and the first difference is the shallowest.
 - Only tested: that marks which touch are joined.
 
+**Damage to one canyon's saved entry never costs another canyon's notes or holes.** A bad record of which canyon you were in opens canyon 1. A save that's cut short starts afresh, unless its text could also come of damage to the last entry alone. Whenever work couldn't be read, the page says so until you dismiss that, through reloads and in every tab. The next save drops that work, and copies the damaged text to the key `canyon-walls.unread`.
+- Proved: a save that can be read whole is taken just as it is, and saving in one canyon leaves every other canyon's entry alone.
+- Proved: if any entry has a canyon's number, and work that fits it, then such an entry is taken up. Where damage has left two of them, nothing tells which is yours, and the first is taken.
+- Only tested: finding the whole entries in a damaged save, with junk in place of any part of one, and when you're told.
+
 **Only a hint tells you whether a note is right before the hunt is over.** Then the true story marks each wall, by your notes as they now stand.
 - Proved: a wall is called unread just when you have no note on it. It's called right only if your note has the true older feature, and misread only if it doesn't.
 - Proved: a question's tip, the order of its two choices, and the side that each name takes on a photograph don't depend on which feature is the older.
@@ -116,7 +121,7 @@ In site/src/, these folders have no vars or views:
 | land/ | Rivers, and the canyons carved along them |
 | survey/ | What a wall shows, where the crown went, where a section runs, and the `Canyon` type |
 | invent/ | Proposes canyons until one passes the checks |
-| game/ | Notes, questions, photographs, holes, forecasts, comparisons and the reckoning |
+| game/ | Notes, questions, photographs, holes, forecasts, comparisons, the reckoning and the saved journal |
 | flight/ | The camera, the craft and the autopilot |
 | paint/ | The pictures. Most of them, and the inventor, run as Wasm |
 
@@ -128,4 +133,4 @@ It uses Stet's look, icons, tabs, dialog, tooltips, extra/sortable and extra/ges
 - extra/diff_view lines up text, and a forecast and its core have to line up by depth.
 - extra/zoomable takes the arrow keys, which move the rig, and the whole map fits anyway.
 - extra/panes would add a divider, and the notebook has no use for more room.
-- widgets/toasts fade, and the news from a hole has to stay beside its core.
+- widgets/toasts lie over the page. The news from a hole has to stay beside its core, and that of lost work mustn't hide a wall or a question.

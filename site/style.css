@@ -17,7 +17,7 @@ body { margin: 0; background: var(--night) }
 h1, h2, h3, p { margin: 0 }
 h1, h2, h3 { font-family: var(--font-heading); letter-spacing: 0 }
 
-.page { display: grid; grid-template: auto minmax(0, 1fr) / minmax(0, 1fr); height: 100dvh; color: var(--cream); background: var(--night) }
+.page { display: grid; grid-template: auto auto minmax(0, 1fr) / minmax(0, 1fr); height: 100dvh; color: var(--cream); background: var(--night) }
 .page > header { display: flex; align-items: center; gap: 0 2rem; padding: 0.4rem 1.1rem }
 .page > header h1 { font-size: 1.35rem; white-space: nowrap }
 

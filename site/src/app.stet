@@ -7,6 +7,7 @@ import ./views/cockpit { Cockpit }
 import ./views/controls { press_key, release_key }
 import ./views/drill_notes { DrillNotes }
 import ./views/field { FieldMap, nudge_rig }
+import ./views/lost_work { LostWork }
 import ./views/ordering { Ordering }
 import ./views/photos { Photos }
 import ./views/rack { CoreRack }
@@ -29,6 +30,7 @@ view Page() {
       <Steps/>
       <CanyonPicker/>
     </header>
+    <LostWork/>
     <tabs.Panel id="steps">
       <main id="screen" tabindex="-1">
         if travel.has_arrived {

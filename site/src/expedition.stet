@@ -1,4 +1,5 @@
 // The canyon that's being explored, and what has been found out about it. Each change is saved.
+import json
 import storage
 import worker
 import ./game/drilling { Drilling }
@@ -10,8 +11,14 @@ import ./rock/features { Feature }
 import ./space { Point }
 import ./survey/canyon { Canyon }
 
-live journal =
-  storage.slot("canyon-walls", Journal {}, from_text: read_journal, on.outside_change: recall())
+const save_key = "canyon-walls"
+
+live journal = storage.slot(
+  save_key,
+  Journal {},
+  from_text: text => read_journal(text),
+  on.outside_change: recall(),
+)
 
 pub var number: CanyonNumber = 1
 pub var canyon = accept(invent_canyon(1))
@@ -19,6 +26,7 @@ pub var notebook = Notebook()
 pub var drilling = Drilling()
 
 pub live last_visited = @journal.value.latest
+pub live has_lost_work = @journal.value.has_lost_work
 
 fn accept(take invention: Invention) -> Canyon {
   Invention { history, terrain, outcrops } = take invention
@@ -30,7 +38,7 @@ pub fn open(wanted: CanyonNumber) {
   if wanted != @number {
     @canyon = accept(await worker.run(() => invent_canyon(wanted)) else invent_canyon(wanted))
     @number = wanted
-    @journal.change(it => it.latest = wanted)
+    change_journal(it => it.latest = wanted)
   }
 
   recall()
@@ -51,10 +59,23 @@ task catch_up {
   }
 }
 
+// This writes over any work that couldn't be read, so that text is copied first.
+fn change_journal(make_change: pure fn(edit Journal)) {
+  if @has_lost_work
+      and Storage.get(:local, save_key) is some(text)
+      and json.try_decode<Journal>(text) is none {
+    _ = Storage.set(:local, "{save_key}.unread", text)
+  }
+
+  @journal.change(make_change)
+}
+
 fn save() {
   visit = Visit { number: @number, notebook: @notebook, drilling: @drilling }
-  @journal.change(it => it.keep(visit))
+  change_journal(it => it.keep(visit))
 }
+
+pub fn dismiss_lost_work() { change_journal(it => it.has_lost_work = false) }
 
 pub fn forget() {
   (@notebook, @drilling) = (Notebook(), Drilling())

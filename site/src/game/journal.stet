@@ -8,17 +8,52 @@ import ./notebook { Notebook }
 pub data Visit { number: CanyonNumber, notebook: Notebook, drilling: Drilling }
 Visit is Json
 
-pub data Journal { latest: CanyonNumber = 1, visits: List<Visit> = [] }
+// `has_lost_work` is saved, so that she's told until she dismisses that. `visits` has to come last,
+// since `read_journal` cuts a damaged save in two at that name.
+pub data Journal { latest: CanyonNumber = 1, has_lost_work: Bool = false, visits: List<Visit> = [] }
 Journal is Json
 
-// Gives none if nothing can be read.
-pub fn read_journal(text: Str) -> Journal? {
+const afresh = Journal { has_lost_work: true }
+
+// Reads all that can be read of a save. Its two halves are tried apart, so that damage to one
+// doesn't cost the other.
+pub fn read_journal(text: Str) -> Journal {
   // A save that can be read whole is taken just as it is.
   claim every whole: Journal {
-    if json.means(text, whole) { result is some(found) and json.is_copy(found, whole) }
+    if json.means(text, whole) { json.is_copy(result, whole) }
   }
 
-  json.try_decode<Journal>(text)
+  if json.try_decode<Journal>(text) is some(whole) { return whole }
+  if is_cut_short(text) { return afresh }
+  (head, some(tail)) = text.cut_text(`"visits"`) else return afresh
+  var journal = json.try_decode<Journal>(head + `"visits":[]}`) else Journal {}
+  if json.try_decode<Journal>(`{"visits"` + tail) is some(undamaged) {
+    journal.visits = undamaged.visits
+  } else {
+    journal.visits = readable_visits(tail)
+    journal.has_lost_work = true
+  }
+
+  journal
+}
+
+// Damage to an entry leaves the brackets that close the save.
+fn is_cut_short(text: Str) -> Bool {
+  json.RawJson.read_json(text) is none and not text.words().list().join("").ends_with("]}")
+}
+
+// The text may no longer be JSON, so each pair of braces is tried by itself. A whole entry's braces
+// pair up whatever is around it.
+fn readable_visits(text: Str) -> List<Visit> {
+  var visits = List<Visit>(), openings = List<Size>()
+  for at, byte in text.bytes {
+    if byte == '{' { openings.push(at) }
+    if byte != '}' { continue }
+    start = openings.pop() else continue
+    if json.try_decode<Visit>(text[start..at + 1]) is some(visit) { visits.push(visit) }
+  }
+
+  visits
 }
 
 // Whether it has any work, and all of that could have been done in this canyon.
@@ -28,6 +63,7 @@ fn Visit.is_work_in(self, canyon: Canyon) -> Bool {
     and @drilling.fits(canyon)
 }
 
+// Damage may have given another canyon's entry this one's number.
 pub fn Journal.work_in(self, number: CanyonNumber, canyon: Canyon) -> Visit? {
   claim if result is some(visit) {
     visit.number == number
@@ -43,8 +79,7 @@ pub fn Journal.work_in(self, number: CanyonNumber, canyon: Canyon) -> Visit? {
     }
   }
 
-  visit = try @visits.first_where(saved => saved.number == number)
-  if visit.notebook.fits(canyon) and visit.drilling.fits(canyon) { visit } else { none }
+  @visits.first_where(visit => visit.number == number and visit.is_work_in(canyon))
 }
 
 pub fn Journal.keep(edit self, visit: Visit) {

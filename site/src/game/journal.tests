@@ -26,10 +26,14 @@ fn expect_others_kept(damaged: Size, from: Size, to: Size, junk: Str) {
   var texts = copy entries
   texts[damaged] = "{entries[damaged][..from]}{junk}{entries[damaged][to..]}"
   journal = read_journal(save_of(texts))
-  expect journal?.latest == 20
+  expect journal.latest == 20
   for index, visit in visits_in(entries) {
-    if index != damaged { expect journal is some(found) and found.visits.has(visit) }
+    if index != damaged { expect journal.visits.has(visit) }
   }
+
+  // She's told if the entry is gone, and not if it can still be read.
+  if journal.visits.size < entries.size { expect journal.has_lost_work }
+  if json.try_decode<Visit>(texts[damaged]) is not none { expect not journal.has_lost_work }
 }
 
 test "whatever takes the place of any part of one entry, the others are kept" (
@@ -61,6 +65,30 @@ test "an entry that has a character wrong or missing, or has lost either end, co
 test "whatever is in place of the canyon that she was in, canyon 1 opens and all else is kept" {
   for latest in ["", "0", "-1", "1000", "2.5", "null", `"2"`, "two", "[2]", "\{", `"`, "2}"] {
     expect read_journal(save_of(entries, latest: latest)) == Journal { visits: visits_in(entries) }
+  }
+}
+
+test "a save that's cut short is lost work, and starts afresh unless an entry could be to blame" {
+  whole = save_of(entries)
+  for size in 0..whole.size {
+    journal = read_journal(whole[..size])
+    expect journal.has_lost_work
+
+    // The last entry's losing its end could leave just the same text.
+    if not whole[..size].ends_with("]}") { expect journal == Journal { has_lost_work: true } }
+  }
+}
+
+test "a save that an editor has spaced out or rearranged still loses just the one entry" {
+  texts: List<Text> = [entries[0], entries[1].replace("20", "1000"), entries[2]]
+  saves: List<Text> = [
+    json.pretty(save_of(texts)),
+    json.pretty(save_of(texts)).replace("1000", "two"),
+    `{"visits":[` + texts.join(",") + `],"latest":1}`,
+  ]
+
+  for journal in saves.map(text => read_journal(text)) {
+    expect journal.visits == visits_in([entries[0], entries[2]]) and journal.has_lost_work
   }
 }
 

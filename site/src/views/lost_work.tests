@@ -1,4 +1,4 @@
-import test_tabs { BrowserTab }
+import test_tabs { BrowserTab, becomes_true }
 import ./player { answer, drill_at, go, open_without_flights, reload, wall_row }
 
 with test_tabs
@@ -68,4 +68,28 @@ test "an entry that has taken another canyon's number doesn't hide that canyon's
   expect_work(tab, "0 of 6", "3")
   go(tab, 1, 2)
   expect_work(tab, "1 of 8", "3")
+}
+
+test "she's told until she dismisses it, whatever is saved meanwhile, and in every tab" {
+  set_time_limit(120s)
+  damaged = each(`{"latest":1,"visits":[{"number":1000}]}`, `{"latest":1,"vis`)
+  (tab, other) = (open_without_flights(), open_without_flights())
+  tab.store(:local, "canyon-walls", damaged)
+  answer(other, 1, "Great Fold")
+  expect tab.stored(:local, "canyon-walls.unread") == damaged
+  reload(tab)
+  expect tab.is_visible(message) and other.is_visible(message)
+  tab.click("Dismiss")
+  expect becomes_true(2s, () => not other.is_visible(message))
+  reload(tab)
+  expect not tab.is_visible(message) and tab.is_visible("1 of 6 walls read")
+}
+
+test "once it's dismissed, a reload doesn't bring it back, though she has done nothing else" {
+  set_time_limit(120s)
+  tab = open_without_flights()
+  tab.store(:local, "canyon-walls", "nonsense")
+  tab.click("Dismiss")
+  reload(tab)
+  expect not tab.is_visible(message)
 }

@@ -36,6 +36,7 @@ test "an old save loads, and its hole keeps the hint that it got" {
   tab.click("Drill")
   expect tab.is_visible("Your trail was sound, but this hole was too far from its end.")
   expect tab.is_visible("This hole has no forecast.")
+  expect not tab.has_text(css("body"), "couldn't be read")
 }
 
 // The version before the rig had a least depth wrote this. The hole is on the canyon floor, 40 m
