@@ -4,7 +4,7 @@ import ../flight/trip { camera_at }
 import ../game/samples { canyon_numbered }
 import ../space { Point }
 import ../survey/outcrop { extent_to_read }
-import ./player { answer, open_game, open_without_flights, sky_view, wall_row }
+import ./player { answer, go, open_game, open_without_flights, sky_view, wall_row }
 
 with test_tabs
 
@@ -69,6 +69,28 @@ test "a label points at rock of its own feature's color" {
     .map(dot => tab.color_at(sky_view, dot.x + dot.width / 2.0, dot.y + dot.height / 2.0 - top))
   expect colors[0].r < 50 and colors[0].g < 50
   expect colors[1].r < 70 and colors[1].g > 110 and colors[1].b > 110
+}
+
+// Here the pipe's tag covers one place where the dike meets it, and the dike's dot the other.
+test "she can take the labels off a wall and answer, and the next wall has its own" {
+  set_time_limit(180s)
+  tab = open_without_flights()
+  tab.resize(390, 800)
+  go(tab, 1, 452)
+  tab.click(wall_row(3))
+  expect tab.texts(css(".tag")) == ["Black Dike", "Diamond Pipe"]
+  tab.click("Hide labels")
+  expect tab.count(css(".tag, .leader")) == 0 and tab.is_visible("Show labels")
+  tab.click(css(".choice", text: "Black Dike"))
+  expect tab.texts(wall_row(3)) == ["3 Black Dike before Diamond Pipe You're here"]
+  expect tab.count(css(".tag, .leader")) == 0
+
+  tab.click(wall_row(4))
+  expect tab.count(css(".tag")) == 2 and tab.count(css(".leader")) == 2
+  tab.press_in("Hide labels", "enter")
+  expect tab.count(css(".tag, .leader")) == 0 and tab.is_focused("Show labels")
+  tab.press("space")
+  expect tab.count(css(".tag")) == 2 and tab.is_focused("Hide labels")
 }
 
 test "on a phone that's held sideways, the card doesn't hide what it asks about" {
