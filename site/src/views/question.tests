@@ -1,4 +1,4 @@
-import test_tabs { BoundingBox, BrowserTab, css, wait }
+import test_tabs { BoundingBox, BrowserTab, becomes_true, css, wait }
 import ../flight/camera { Camera }
 import ../flight/trip { camera_at }
 import ../game/samples { canyon_numbered }
@@ -143,6 +143,46 @@ test "on any screen and from any angle, she sees the card and all of the wall th
       expect not tab.bounding_boxes(css(".question, .minimap")).any(box => box.overlaps(piece))
     }
   }
+}
+
+// All that may lie over the picture, but for the gauge, the flight buttons and the small map.
+const overlays = css(".stage > :not(.windshield, .gauges, .dashboard, .minimap)")
+
+test "at every wall, on any screen, one press leaves the rock bare and the question as it was" {
+  set_time_limit(180s)
+  (width, height) = each((1280, 800), (667, 320), (320, 500))
+  tab = open_without_flights()
+  tab.resize(width, height)
+
+  // The last is a wall whose labels she has hidden before.
+  for wall in [1, 2, 3, 4, 5, 6, 1] {
+    tab.click(wall_row(wall))
+    expect tab.count(overlays) == 4
+    choices = tab.bounding_boxes(css(".choice"))
+    button = tab.bounding_box("Hide labels")
+    expect not button.overlaps(tab.bounding_box(sky_view))
+    expect button.x + button.width <= F64(width) and button.y + button.height <= F64(height)
+    tab.click("Hide labels")
+    expect tab.count(overlays) == 0 and tab.bounding_boxes(css(".choice")) == choices
+  }
+}
+
+test "hidden labels stay so while she looks around, but not on a photograph or in a new canyon" {
+  set_time_limit(120s)
+  tab = open_without_flights()
+  answer(tab, 3, "Slate-blue Sill")
+  tab.click("Hide labels")
+  tab.key_down("left")
+  wait(1s)
+  tab.key_up("left")
+  expect tab.count(css(".question")) == 0
+  tab.click(wall_row(3))
+  expect tab.is_visible("Show labels") and tab.count(css(".tag")) == 0
+  tab.click("Order the events")
+  expect becomes_true(5s, () => tab.count(css(".print .tag")) == 2)
+  go(tab, 1, 2)
+  tab.click(wall_row(3))
+  expect tab.is_visible("Hide labels") and tab.count(css(".tag")) == 2
 }
 
 test "where a wall's two dots are close together, both names can still be read" {
