@@ -2,7 +2,7 @@
 
 A geology puzzle that you fly through. Long ago a volcanic pipe brought up diamonds, and then faults sliced off its rich crown and carried it away. The canyon walls show what happened when, and so where to drill.
 
-1. **Read the walls.** Pick a numbered wall and the autopilot flies there. Say which of its two features came first: whatever cuts is younger than what it cuts. To fly yourself, use the arrow keys, A and D to slide, and Q and E to sink and rise, or the buttons on the screen. Drag to look around, and point at any rock for its name. N turns on a sight that names the rock straight ahead.
+1. **Read the walls.** Pick a numbered wall and the autopilot flies there. Say which of its two features came first: whatever cuts is younger than what it cuts. "Hide labels" takes their tags, lines and dots off the view, until you show them again or are asked about another wall. To fly yourself, use the arrow keys, A and D to slide, and Q and E to sink and rise, or the buttons on the screen. Drag to look around, and point at any rock for its name. N turns on a sight that names the rock straight ahead.
 2. **Order the events** until the list agrees with your notes. Each wall's photograph has both of its features labeled. Once your order has every event, the page says how many meters of each finished core it matches, and keeps up as you drag.
 3. **Drill.** The map traces the crown from the vent, where the pipe erupted, by *your* order, right or wrong. Place the rig by a click or the arrow keys, and the page says how deep the hole would go: 150 m, or to 20 m below the river if that's deeper. Once your order has every event, you also get a free *forecast* of the core there, and a *section* of the land through the vent and the rig. You have three holes. Each brings up a striped core, which is compared with the forecast that stood when it was drilled.
 4. **Watch the true story** play out on a cutaway block, from the first bed of sand to the carving of the canyons. It says which faults moved the crown, in order, and names any that didn't because it's older than the pipe. It lists each wall as right, misread or unread, and shows how the rock tells the truth at each that you misread.
@@ -21,7 +21,7 @@ It's written in Stet, whose pages are experimental, and has been tried only in C
 The owner has decided to keep these.
 - All 999 canyons stay as they are, with their lucky strikes. In 522 of them, some order that has the red herring follow the pipe still ends over ore.
 - A save that doesn't fit its canyon is ignored, notes and holes together, and the next save in that canyon writes over it.
-- The labels' tags, the height gauge and the flight buttons may lie over part of a wall.
+- The height gauge and the flight buttons may lie over part of a wall, and so may the labels until you hide them.
 - A match isn't proof. A wrong order can match every meter of a core, as in canyon 1 with the pipe before the sill.
 
 ## The rules that it keeps
@@ -53,6 +53,7 @@ All of the rules share two gaps, which are only tested:
 - Proved: only the true order of all the events agrees with every wall's right answer.
 - Only tested: that `read_wall` judges rightly, and that all of the piece of wall that it judges is on your screen. For all 999, a second, slower look finds the same touch or bend, and the autopilot leads to every question on four shapes of screen.
 - Only tested, on five sizes of screen: neither the question's card nor the small map covers that piece. The two name tags keep off each other. They keep off their dots and the wall's center too, unless those are at the picture's top or bottom.
+- Only tested, on three sizes of screen: "Hide labels" is on the card, and leaves no tag, line or dot over the view.
 
 **Any two kinds of rock look different,** to red-green color-blind players too. This is only tested, on each rock's average color in deep shade, half light, full sun and a core, without haze. Color blindness is simulated at full strength (Machado, 2009).
 - Any two differ plainly to ordinary vision, and without red or green cones. One bed of a stack may be closer than that. Without blue cones, only the Pale Beds and the Sulfur Fault look alike.

@@ -52,7 +52,9 @@ pub view Cockpit() {
       on.wheel.prevent={follow(gestures.wheel(event, always_zooms: true))}
     />
     if pilot.wall_at_hand is some(wall) {
-      <Labels outcrop={expedition.canyon.outcrops[wall]} lens={pilot.lens}/>
+      if not pilot.hides_labels {
+        <Labels outcrop={expedition.canyon.outcrops[wall]} lens={pilot.lens}/>
+      }
     } else {
       <PinsInSight lens={pilot.lens}/>
     }

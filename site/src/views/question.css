@@ -11,10 +11,8 @@ h2 { font-size: 1.25rem }
 .choice:hover { background: white }
 .choice[aria-pressed="true"] { background: var(--gold); box-shadow: 0 0 0 2px white }
 
-/* Its line is kept free, or the card would grow at an answer and move the choices. */
-.onward { display: flex; flex: 1 0 100%; justify-content: end; height: 2.25rem }
-
-@media (max-width: 60rem) and (orientation: portrait) { .onward { flex-basis: auto; height: auto } }
+/* They keep to one line, or the card would grow at an answer and move the choices. */
+.actions { display: flex; justify-content: space-between; gap: 0.35rem }
 
 .invitation {
   margin-left: auto;
@@ -44,7 +42,7 @@ h2 { font-size: 1.25rem }
 @media (max-width: 60rem), (max-height: 36rem) {
   .question { gap: 0.2rem; padding: 0.5rem 0.6rem; font-size: 0.8rem }
   h2 { font-size: 1rem }
-  .row { --gap: 0.35rem }
+  .row { --gap: 0.35rem; margin-bottom: 0.15rem }
   button { padding-inline: 0.45rem; font-size: 0.78rem }
 }
 

@@ -25,9 +25,12 @@ pub view Question(wall: Size, outcrop: Outcrop) {
           <Name feature={feature}/>
         </button>
       }
-      <div class="onward">
-        if @answer is not none { <Onward wall={wall}/> }
-      </div>
+    </div>
+    <div class="actions">
+      <button on.click={pilot.toggle_labels()}>
+        if pilot.hides_labels { "Show labels" } else { "Hide labels" }
+      </button>
+      if @answer is not none { <Onward wall={wall}/> }
     </div>
   </section>
 }

@@ -81,6 +81,14 @@ test "she can take the labels off a wall and answer, and the next wall has its o
   expect tab.texts(css(".tag")) == ["Black Dike", "Diamond Pipe"]
   tab.click("Hide labels")
   expect tab.count(css(".tag, .leader")) == 0 and tab.is_visible("Show labels")
+
+  // The dike is at the pipe's left above the sill, and at its right by the scree.
+  wait(3s)
+  for (x, y) in [(152.0, 145.0), (223.0, 282.0)] {
+    rock = tab.color_at(sky_view, x, y)
+    expect max(rock.r, rock.g) < 90 and rock.b < 70
+  }
+
   tab.click(css(".choice", text: "Black Dike"))
   expect tab.texts(wall_row(3)) == ["3 Black Dike before Diamond Pipe You're here"]
   expect tab.count(css(".tag, .leader")) == 0
