@@ -25,6 +25,7 @@ async function startServer() {
   return {
     address: `http://127.0.0.1:${server.address().port}/`,
     behave: (wanted) => { behave = wanted; count = 0 },
+    count: () => count,
     stop: () => server.close().closeAllConnections(),
   }
 }
@@ -116,13 +117,19 @@ async function withPage(play) {
   }
 }
 
-// `stall` is given a list, to which it adds whatever would finish each reply that it holds up.
-async function expectToRideOut(name, stall, offlineSeconds) {
+// From its `first` request on, the server sends only a share of each file, until she has a note.
+async function expectToRideOut(first, share, offlineSeconds) {
   await withPage(async ({ server, run, text, click, sees, go }) => {
     const held = []
-    server.behave(stall(held))
+    server.behave((response, bytes, number) => {
+      if (number < first) return answer(response, bytes)
+      const sent = Math.floor(bytes.length * share)
+      if (sent > 0) response.write(bytes.subarray(0, sent))
+      held.push(() => response.end(bytes.subarray(sent)))
+    })
+
     const seconds = await go(3, 9)
-    console.log(`${name}: ${seconds} s`)
+    console.log(`stalled ${share * 100}% into download ${first + 1}: ${seconds} s`)
     assert(held.length > 0, "nothing was held up")
     assert(seconds <= offlineSeconds + 5, "it opened over 5 s later than with no connection")
 
@@ -146,8 +153,19 @@ try {
   })
   console.log(`no connection: ${offlineSeconds} s`)
 
-  const silence = (held) => (response, bytes) => held.push(() => response.end(bytes))
-  await expectToRideOut("no answer", silence, offlineSeconds)
+  const downloads = await withPage(async ({ server, go }) => {
+    server.behave(answer)
+    await go(3, 9)
+    return server.count()
+  })
+  assert(downloads > 0, "the trip downloads nothing, so there's nothing to stall")
+
+  // Whatever the trip downloads, the connection may stall before each file, or halfway through it.
+  for (let first = 0; first < downloads; first++) {
+    for (const share of [0, 0.5]) {
+      await expectToRideOut(first, share, offlineSeconds)
+    }
+  }
 } finally {
   await stop()
 }
