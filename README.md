@@ -99,6 +99,9 @@ All of the rules share two gaps, which are only tested:
 **A number always gives the same canyon,** since a save holds the number and not the rock.
 - Only tested, for all 999: each canyon matches its checksum in site/src/invent/fingerprints.txt. That covers the order of events, each wall's place and question, where the autopilot stops, and 16 cores down to 20 m below the river.
 
+**A stalled connection delays a canyon by at most 5 s.** A canyon is invented in a worker, whose script has to be downloaded. If no worker is ready within 3 s, the page invents it by itself, as it does with no connection, and stops the worker.
+- Only tested, by test/stalled-connection.mjs: each download is stalled at its start and halfway, and its late end changes nothing on the page.
+
 ## Choices that the brief left open
 
 - Answers aren't marked as you give them. The drill is the test, and a dry hole earns one hint, unless it's your last.

@@ -34,9 +34,26 @@ fn accept(take invention: Invention) -> Canyon {
 }
 
 // Inventing a canyon can take a few seconds, so it's done in a worker if there is one.
+fn invent(wanted: CanyonNumber) -> Invention {
+  if not await has_worker() { return invent_canyon(wanted) }
+  await worker.run(() => invent_canyon(wanted)) else invent_canyon(wanted)
+}
+
+// A worker's script has to be downloaded, and the connection may stall. The time limit is on an
+// empty job, since a worker that's only slow at inventing shouldn't be given up on.
+fn has_worker() -> Bool {
+  await race(
+    () => await worker.run(() => true) else false,
+    () => {
+      await sleep(3s)
+      false
+    },
+  )
+}
+
 pub fn open(wanted: CanyonNumber) {
   if wanted != @number {
-    @canyon = accept(await worker.run(() => invent_canyon(wanted)) else invent_canyon(wanted))
+    @canyon = accept(await invent(wanted))
     @number = wanted
     change_journal(it => it.latest = wanted)
   }
