@@ -5,6 +5,7 @@ import ../space { Point }
 import ../survey/canyon { Canyon }
 import ../survey/outcrop { Outcrop, extent_to_read, read_wall }
 import ../survey/sketch { Wall }
+import ./notebook { Notebook }
 
 // A wall is asked about only within this many meters of its hovering place.
 const asking_range = 120.0
@@ -76,6 +77,42 @@ fn is_facing(camera: Camera, wall: Wall) -> Bool {
   off_center = wall.center.minus(camera.eye).bearing() - camera.heading
   slope = (wall.center.z - camera.eye.z) / wall.center.map_distance_to(camera.eye)
   off_center.cos() > 0.92 and (slope - camera.tilt).abs() < 0.42
+}
+
+// The wall to offer to fly her to, while none is being asked about.
+pub fn wall_to_offer(canyon: Canyon, notebook: Notebook, eye: Point) -> Size? {
+  // She's offered an unread wall for as long as there is one.
+  claim if result is some(offered) { is_unread(canyon, notebook, offered) }
+  claim every wall in 0..canyon.outcrops.size {
+    if is_unread(canyon, notebook, wall) { result is not none }
+  }
+
+  // She's never sent further than an unread wall that's within 120 m.
+  claim every wall in 0..canyon.outcrops.size {
+    if is_unread(canyon, notebook, wall) and distance_to_stop(canyon, wall, eye) <= 120.0 {
+      result is some(offered)
+        and distance_to_stop(canyon, offered, eye) <= distance_to_stop(canyon, wall, eye)
+    }
+  }
+
+  // Elsewhere it's the first that's unread.
+  claim if result is some(offered) and not (distance_to_stop(canyon, offered, eye) <= 120.0) {
+    every wall in 0..offered { not is_unread(canyon, notebook, wall) }
+  }
+
+  for wall in 0..canyon.outcrops.size {
+    if notebook.note_on(wall) is none { return wall }
+  }
+
+  none
+}
+
+spec fn is_unread(canyon: Canyon, notebook: Notebook, wall: Size) -> Bool {
+  wall < canyon.outcrops.size and every note in notebook.notes { note.wall != wall }
+}
+
+fn distance_to_stop(canyon: Canyon, wall: Size, eye: Point) -> F64 {
+  eye.distance_to(canyon.outcrops[wall].wall.eye)
 }
 
 // Advice on telling two features' ages apart. It's the same whichever of them is the older.

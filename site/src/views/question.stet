@@ -1,7 +1,7 @@
 // The question that's asked in front of a wall, and the labels on its two features.
 import ../expedition
 import ../flight/camera { Lens, Pixel }
-import ../game/questions { reading_tip }
+import ../game/questions { reading_tip, wall_to_offer }
 import ../pilot
 import ../screens
 import ../survey/outcrop { Outcrop }
@@ -37,7 +37,7 @@ pub view Question(wall: Size, outcrop: Outcrop) {
 
 // What to do next, for someone who isn't at a wall.
 pub view Invitation() {
-  wall = expedition.next_unread_after(expedition.canyon.outcrops.size - 1) else return
+  wall = wall_to_offer(expedition.canyon, expedition.notebook, pilot.camera.eye) else return
 
   <button class="primary invitation" on.click={pilot.fly_to(wall)}>
     "Take me to wall {wall + 1}"
