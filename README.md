@@ -55,6 +55,9 @@ All of the rules share two gaps, which are only tested:
 - Only tested, on five sizes of screen: neither the question's card nor the small map covers that piece. The two name tags keep off each other. They keep off their dots and the wall's center too, unless those are at the picture's top or bottom.
 - Only tested, on three sizes of screen: "Hide labels" is on the card, and leaves no tag, line or dot over the view.
 
+**Away from a question, the large button offers an unread wall.** That's the nearest whose autopilot stop is within 120 m of you, height included, or else the first.
+- Proved: the wall is chosen so, and there's one for as long as any is unread. Measuring the distance is only tested.
+
 **Any two kinds of rock look different,** to red-green color-blind players too. This is only tested, on each rock's average color in deep shade, half light, full sun and a core, without haze. Color blindness is simulated at full strength (Machado, 2009).
 - Any two differ plainly to ordinary vision, and without red or green cones. One bed of a stack may be closer than that. Without blue cones, only the Pale Beds and the Sulfur Fault look alike.
 - To ordinary vision, no two are closer than site/src/paint/ordinary_gaps.txt records.

@@ -100,11 +100,11 @@ pub fn wall_to_offer(canyon: Canyon, notebook: Notebook, eye: Point) -> Size? {
     every wall in 0..offered { not is_unread(canyon, notebook, wall) }
   }
 
-  for wall in 0..canyon.outcrops.size {
-    if notebook.note_on(wall) is none { return wall }
-  }
-
-  none
+  unread = List
+    .filled_by(canyon.outcrops.size, wall => wall)
+    .filter(wall => notebook.note_on(wall) is none)
+  near = unread.filter(wall => distance_to_stop(canyon, wall, eye) <= asking_range)
+  near.min_by(wall => distance_to_stop(canyon, wall, eye)) else unread.first()
 }
 
 spec fn is_unread(canyon: Canyon, notebook: Notebook, wall: Size) -> Bool {
