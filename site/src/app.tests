@@ -1,6 +1,8 @@
-import test_tabs { css, open_tab, role, wait }
+import test_tabs { BrowserTab, css, open_tab, role, wait }
 import ./game/samples { sill_too_early }
-import ./views/player { answer, drill_at, follow_her_trail, open_with_order, open_without_flights }
+import ./views/player {
+  answer, drill_at, follow_her_trail, open_on_touch_screen, open_with_order, open_without_flights,
+}
 
 test "the page opens on sky above a canyon" with test_tabs {
   tab = open_tab("/")
@@ -23,6 +25,34 @@ test "every screen fits a phone, and picking a wall brings the view back up" wit
   for screen in ["Read the walls", "Order the events", "Drill", "The true story"] {
     tab.click(screen)
     expect not tab.overflows_horizontally(css("html"))
+  }
+}
+
+const tab_names: List<Text> = ["Read the walls", "Order the events", "Drill", "The true story"]
+
+fn expect_whole_tabs(tab: BrowserTab, width: Int) {
+  expect tab.texts(role(:tab)) == tab_names
+  for scroller in ["html", "[role=tablist]"] {
+    expect not tab.overflows_horizontally(css(scroller))
+  }
+
+  for name in tab_names {
+    box = tab.bounding_box(role(:tab, name))
+    expect 0.0 <= box.x and box.x + box.width <= F64(width)
+    expect not tab.overflows_horizontally(role(:tab, name))
+  }
+}
+
+test "on a phone, all four tabs show whole, whichever is selected" with test_tabs {
+  set_time_limit(180s)
+  tab = open_on_touch_screen()
+  drill_at(tab, 346.0, -347.0)
+  for (width, height) in [(390, 800), (360, 740), (320, 568)] {
+    tab.resize(width, height)
+    for name in tab_names {
+      tab.tap(name)
+      expect_whole_tabs(tab, width)
+    }
   }
 }
 

@@ -1,6 +1,6 @@
 // Steps that the page tests share.
 import json
-import test_tabs { BrowserTab, becomes_true, css, open_tab, role, wait }
+import test_tabs { BrowserTab, becomes_true, css, open_blank_tab, open_tab, role, wait }
 import ../game/samples { canyon_numbered, read_rightly, right_answers }
 import ../invent/invent { CanyonNumber }
 import ../rock/features { Feature }
@@ -21,6 +21,18 @@ pub fn wall_row(number: Int) -> Text { css(".walls li:nth-child({number}) button
 pub fn open_without_flights() -> BrowserTab {
   tab = open_game()
   tab.set_reduced_motion(true)
+  tab
+}
+
+// A touch screen gets larger lettering and buttons.
+pub fn open_on_touch_screen() -> BrowserTab {
+  tab = open_blank_tab()
+  tab.add_touch_screen()
+  tab.resize(320, 568)
+  tab.visit("/")
+  tab.set_frame_rate(4)
+  tab.set_reduced_motion(true)
+  wait(500ms)
   tab
 }
 
