@@ -1,7 +1,8 @@
 import test_tabs { BrowserTab, css, open_tab, role, wait }
 import ./game/samples { sill_too_early }
 import ./views/player {
-  answer, drill_at, follow_her_trail, open_on_touch_screen, open_with_order, open_without_flights,
+  answer, drill_at, follow_her_trail, go, open_on_touch_screen, open_with_order,
+  open_without_flights,
 }
 
 test "the page opens on sky above a canyon" with test_tabs {
@@ -51,6 +52,22 @@ test "on a phone, all four tabs show whole, whichever is selected" with test_tab
     tab.resize(width, height)
     for name in tab_names {
       tab.tap(name)
+      expect_whole_tabs(tab, width)
+    }
+  }
+}
+
+// The layout changes at 960 wide, and between upright and sideways. Canyon 999's button is as wide
+// as any.
+test "all four tabs show whole at any width from 320, upright or sideways" with test_tabs {
+  set_time_limit(180s)
+  has_touch = each(true, false)
+  tab = if has_touch { open_on_touch_screen() } else { open_without_flights() }
+  go(tab, 1, 999)
+  tab.click("Order the events")
+  for width in List.filled_by(18, step => 320 + 40 * step) + [961] {
+    for height in [300, 1100] {
+      tab.resize(width, height)
       expect_whole_tabs(tab, width)
     }
   }
