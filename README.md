@@ -105,6 +105,9 @@ All of the rules share two gaps, which are only tested:
 **A stalled connection delays a canyon by at most 5 s.** A canyon is invented in a worker, whose script has to be downloaded. If no worker is ready within 3 s, the page invents it by itself, as it does with no connection, and stops the worker.
 - Only tested, by test/stalled-connection.mjs: each download is stalled at its start and halfway, and its late end changes nothing on the page.
 
+**All four tabs show whole on any screen that's at least 320 wide.** On a narrow one their names get smaller, and wrap if they have to.
+- Only tested, at every 40 px up to 1000 wide, upright and sideways, with and without touch.
+
 ## Choices that the brief left open
 
 - Answers aren't marked as you give them. The drill is the test, and a dry hole earns one hint, unless it's your last.

@@ -22,6 +22,10 @@ h1, h2, h3 { font-family: var(--font-heading); letter-spacing: 0 }
 .page > header h1 { font-size: 1.35rem; white-space: nowrap }
 
 .page [role="tablist"] { border: 0; box-shadow: none }
+
+/* On a narrow screen the names get smaller, and in a wide typeface they wrap. */
+.page [role="tab"] { flex: 0 1 auto; font-size: min(1em, 3.8vw); line-height: 1.1; white-space: normal }
+
 .page [role="tabpanel"] { display: grid; grid-template: minmax(0, 1fr) / minmax(0, 1fr); margin: 0; padding: 0 }
 
 main { outline: 0; display: grid; grid-template: minmax(0, 1fr) / minmax(0, 1fr) 23rem }
@@ -102,4 +106,13 @@ main { outline: 0; display: grid; grid-template: minmax(0, 1fr) / minmax(0, 1fr)
   .desk { display: contents }
   .theory { order: 1 }
   .desk ~ .notebook { flex: 1 }
+}
+
+/* A touch screen's buttons are taller, so the header gives up room for the question's last line. */
+@media (max-width: 60rem) and (orientation: portrait) and (pointer: coarse) {
+  .page > header { column-gap: 0; padding-block: 0 }
+  .page > header h1 { font-size: min(1.1rem, 4.9vw) }
+  .page > header > button { padding-inline: 0.4rem; font-size: min(1em, 3.8vw) }
+  .page [role="tab"] { min-height: var(--control-height) }
+  .stage[aria-label="Flight"] { max-height: calc(100svh - 17rem) }
 }

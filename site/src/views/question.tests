@@ -4,7 +4,9 @@ import ../flight/trip { camera_at }
 import ../game/samples { canyon_numbered }
 import ../space { Point }
 import ../survey/outcrop { extent_to_read }
-import ./player { answer, go, open_game, open_without_flights, sky_view, wall_row }
+import ./player {
+  answer, go, open_game, open_on_touch_screen, open_without_flights, sky_view, wall_row,
+}
 
 with test_tabs
 
@@ -175,6 +177,19 @@ test "on any screen and from any angle, she sees the card and all of the wall th
       piece = box_of(outcrop, camera, tab.bounding_box(sky_view))
       expect not tab.bounding_boxes(css(".question, .minimap")).any(box => box.overlaps(piece))
     }
+  }
+}
+
+test "on a phone's touch screen, the card keeps off the wall, and its buttons need no scrolling" {
+  set_time_limit(180s)
+  (width, height) = each((390, 800), (360, 740), (320, 568))
+  tab = open_on_touch_screen()
+  tab.resize(width, height)
+  for wall, outcrop in canyon_numbered(1).outcrops {
+    answer(tab, wall + 1, outcrop.older.feature.title)
+    piece = box_of(outcrop, camera_at(outcrop.wall), tab.bounding_box(sky_view))
+    expect piece.y >= 0.0 and not tab.bounding_box(css(".question")).overlaps(piece)
+    expect tab.bounding_boxes(css(".question button")).all(box => box.y + box.height <= F64(height))
   }
 }
 
