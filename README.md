@@ -20,9 +20,13 @@ It's written in Stet, whose pages are experimental, and has been tried only in C
 
 The owner has decided to keep these.
 - All 999 canyons stay as they are, with their lucky strikes. In 522 of them, some order that has the red herring follow the pipe still ends over ore.
-- A save that doesn't fit its canyon is ignored, notes and holes together, and the next save in that canyon writes over it.
+- A saved entry that can be read but doesn't fit its canyon is ignored without a word, notes and holes together, and the next save in that canyon writes over it.
 - The height gauge and the flight buttons may lie over part of a wall, and so may the labels until you hide them.
 - A match isn't proof. A wrong order can match every meter of a core, as in canyon 1 with the pipe before the sill.
+- A hole from before the 150 m rule keeps its depth, and a tab that's still running an earlier version may shorten a newer hole.
+- A fault may leave a piece of the crown behind, as in canyon 561. Finding it is a lucky strike, and the true story doesn't mention the piece.
+- A label's dot may sit right on a contact.
+- The keyboard's focus leaves "Drill here" after a hole, and forced colors hide the swatches and the section's poles.
 
 ## The rules that it keeps
 
