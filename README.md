@@ -90,8 +90,9 @@ All of the rules share two gaps, which are only tested:
 
 **Damage to one canyon's saved entry never costs another canyon's notes or holes.** A bad record of which canyon you were in opens canyon 1. A save that's cut short starts afresh, unless its text could also come of damage to the last entry alone. Whenever work couldn't be read, the page says so until you dismiss that, through reloads and in every tab. The next save drops that work, and copies the damaged text to the key `canyon-walls.unread`.
 - Proved: a save that can be read whole is taken just as it is, and saving in one canyon leaves every other canyon's entry alone.
-- Proved: if any entry has a canyon's number, and work that fits it, then such an entry is taken up. Where damage has left two of them, nothing tells which is yours, and the first is taken.
-- Only tested: finding the whole entries in a damaged save, with junk in place of any part of one, and when you're told.
+- Proved: if any entry has a canyon's number, and work that fits it, then such an entry is taken up.
+- Only tested: finding the whole entries in a damaged save, with junk in place of any part of one, when you're told, and whether an entry's work fits.
+- There's one exception. If damage gives an entry another canyon's number, and its work happens to fit there too, nothing tells which entry is yours, and the first is taken.
 
 **Only a hint tells you whether a note is right before the hunt is over.** Then the true story marks each wall, by your notes as they now stand.
 - Proved: a wall is called unread just when you have no note on it. It's called right only if your note has the true older feature, and misread only if it doesn't.

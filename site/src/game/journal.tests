@@ -101,6 +101,12 @@ test "an entry with no work, or with another canyon's, never hides this one's" {
   }
 }
 
+test "of two entries that both fit, the first is taken" {
+  canyon = canyon_numbered(1)
+  visits = visits_in([entries[0], entries[0].replace("1.5", "50.5")])
+  expect Journal { visits }.work_in(1, canyon) == visits[0]
+}
+
 // A panic would keep her in that canyon, and so from her work in the others.
 test "a hole may be saved anywhere at all without a panic" {
   canyon = canyon_numbered(1)
