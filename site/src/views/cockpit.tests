@@ -1,4 +1,5 @@
 import test_tabs { BrowserTab, css, wait }
+import ../space { Point }
 import ./player { open_game, open_without_flights, sky_view, wall_row }
 
 with test_tabs
@@ -99,4 +100,27 @@ test "the keyboard alone finds the same name for a rock as the pointer does" {
   }
 
   expect names.size == 6 and Set.of(names).size > 1
+}
+
+// Where the small map shows the craft, in meters east and north of the map's top left corner.
+fn craft_on_map(tab: BrowserTab) -> Point {
+  (map, craft) = (tab.bounding_box(css(".minimap")), tab.bounding_box(css(".minimap path")))
+  Point { x: craft.x - map.x, y: map.y - craft.y }.times(3000.0 / map.width)
+}
+
+test "the wheel takes the craft ahead and back, and a key that's held with Ctrl doesn't fly it" {
+  set_time_limit(120s)
+  tab = open_game()
+  tab.resize(1280, 800)
+  start = craft_on_map(tab)
+  for _ in 0..10 { tab.scroll_by(sky_view, 0.0, -100.0) }
+  flown = craft_on_map(tab).minus(start)
+  expect flown.length().is_near(350.0, 5.0) and compass_point(flown.bearing()) == "east"
+  for _ in 0..10 { tab.scroll_by(sky_view, 0.0, 100.0) }
+  expect craft_on_map(tab).distance_to(start) < 1.0 and gauges(tab) == "400 m up, facing east"
+
+  tab.key_down("ctrl")
+  tab.key_down("e")
+  wait(2s)
+  expect craft_on_map(tab).distance_to(start) < 1.0 and gauges(tab) == "400 m up, facing east"
 }

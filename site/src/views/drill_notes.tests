@@ -154,3 +154,43 @@ test "just short of 150 m a hole is deepened, and just past it a hole is as it w
   wait(3s)
   expect tab.is_visible("{depth} of {depth} m match.")
 }
+
+test "a fault that passes above the crown is listed, but has no arrow" {
+  set_time_limit(120s)
+  tab = open_with_order(4, [
+    :red_beds, :black_dike, :quartz_fault, :pipe, :turquoise_fault, :raven_fault, :sill, :fold,
+    :pale_beds, :violet_dike,
+  ])
+  tab.click("Drill")
+  expect tab.texts(css(".legs li"))
+    == ["Turquoise Fault moved it 243 m west.", "Raven Fault passed above it."]
+  expect tab.count(css(".arrow")) == 1
+  tab.click("Follow my trail")
+  expect tab.is_visible("The rig is 243 m west of the vent.")
+  expect tab.is_visible("Your order expects no ore.")
+  tab.click("Drill here")
+  wait(3s)
+  expect tab.is_visible("No diamonds") and tab.is_visible("150 of 150 m match.")
+  expect tab.is_visible("Your notes were right, but your order went against them.")
+}
+
+test "there's no trail to follow until her order has a fault after the pipe" {
+  set_time_limit(120s)
+  tab = open_without_flights()
+  tab.click("Drill")
+  expect tab.has_text(css("aside"), "To trace its crown, find the pipe on a wall.")
+  tab.click("Read the walls")
+  answer(tab, 3, "Slate-blue Sill")
+  tab.click("Drill")
+  expect tab.has_text(css("aside"), "By your order, none is.")
+  expect not tab.is_visible("Follow my trail") and tab.texts(css(".caption")) == ["Vent"]
+}
+
+test "the arrow keys take the rig no further than the map's edge" {
+  set_time_limit(120s)
+  tab = open_without_flights()
+  walk_rig(tab, -45 * 20, 0)
+  expect tab.is_visible("The rig is 840 m west of the vent.")
+  tab.press("right")
+  expect tab.is_visible("The rig is 820 m west of the vent.")
+}

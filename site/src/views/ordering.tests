@@ -2,7 +2,7 @@ import test_tabs { BrowserTab, css, wait }
 import ../game/samples { raven_too_late, right_answers, true_order }
 import ./player {
   answer, drill_at, drill_her_trail, move_event, open_with_order, open_without_flights,
-  read_every_wall, sort_events,
+  read_every_wall, sort_events, wall_row,
 }
 
 with test_tabs
@@ -162,4 +162,17 @@ test "a hole that was drilled with events missing is evidence later, but never h
   expect evidence(tab) == ["Your order matches 150 of core 1's 150 m."]
   tab.click("Drill")
   expect tab.is_visible("This hole has no forecast.") and tab.count(css(".comparison")) == 0
+}
+
+test "a photograph leads back to its wall, where her answer is still chosen" {
+  set_time_limit(120s)
+  tab = open_without_flights()
+  answer(tab, 3, "Slate-blue Sill")
+
+  // She leaves the wall, so that the photograph has to fly her back.
+  tab.click(wall_row(6))
+  tab.click("Order the events")
+  tab.click("Go back to wall 3")
+  expect tab.is_visible("Wall 3: which came first?")
+  expect tab.texts(css(".choice[aria-pressed=true]")) == ["Slate-blue Sill"]
 }

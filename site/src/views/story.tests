@@ -97,3 +97,35 @@ test "the replay shows the crown sliding, and plays on from where it was paused"
   wait(9s)
   expect tab.value("Time") == "8" and tab.is_visible("Play")
 }
+
+test "the last canyon's story is told like any other, but leads nowhere" {
+  set_time_limit(180s)
+  tab = open_without_flights()
+  go(tab, 1, 999)
+  for east in [0.0, 100.0, 200.0] { drill_at(tab, east, 0.0) }
+  tab.click("The true story")
+  expect tab.texts(css(".outcome"))
+    == ["You missed the diamonds, and your notes are right about 0 of the 9 walls."]
+  expect tab.texts(css(".journey")) == [
+    "The Turquoise Fault and then the Raven Fault moved the crown. "
+      + "The Quartz Fault didn't, because it's older than the pipe.",
+  ]
+  expect tab.texts(css(".onward")) == [""] and not tab.screen().contains("On to canyon")
+}
+
+test "each stack of beds has its own caption, and so do the canyons" {
+  set_time_limit(120s)
+  tab = open_without_flights()
+  drill_at(tab, 346.0, -347.0)
+  tab.click("The true story")
+  expect tab.texts(css(".outcome"))
+    == ["You found the diamonds with 1 hole, and your notes are right about 0 of the 6 walls."]
+  for (chapter, told) in [
+    ("Red Beds", "Sand and mud settle, layer on layer, into the Red Beds."),
+    ("Pale Beds", "The land is worn flat, and a sea buries it under the Pale Beds."),
+    ("The canyons", "Rivers carve the canyons, and lay the story bare."),
+  ] {
+    tab.click(chapter)
+    expect tab.texts(css(".caption")) == [told]
+  }
+}

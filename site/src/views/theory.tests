@@ -1,7 +1,8 @@
 import test_tabs { BrowserTab, css, role, wait }
-import ../game/samples { true_order }
+import ../game/samples { right_answers, true_order }
 import ./player {
   answer, field_map, follow_her_trail, move_event, open_with_order, open_without_flights, place_rig,
+  wall_row,
 }
 
 with test_tabs
@@ -66,4 +67,19 @@ test "while events are missing, the page says how many, and she may still drill"
     "4 events are missing from your order, so there's no forecast.",
   ]
   expect tab.count(css(".theory")) == 0 and tab.is_enabled("Drill here")
+}
+
+test "her theory shows once her order has every event, though a wall is still unread" {
+  set_time_limit(120s)
+  tab = open_without_flights()
+  for wall in 2..=5 { answer(tab, wall, right_answers[wall - 1].title) }
+  tab.click("Drill")
+  expect tab.texts(css(".outlook p"))
+    == ["1 event is missing from your order, so there's no forecast."]
+  expect not tab.is_visible("Your theory")
+  tab.click("Read the walls")
+  answer(tab, 6, "Raven Fault")
+  expect tab.texts(wall_row(1)) == ["1 Fly there and read it"]
+  tab.click("Drill")
+  expect tab.texts(css(".outlook p")) == [] and tab.is_visible("Your theory")
 }
