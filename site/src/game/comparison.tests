@@ -1,18 +1,13 @@
-import ../rock/core { rig_least_depth }
-import ../survey/crown { trail_of }
-import ./samples { canyon_numbered, pipe_too_early, raven_too_late, sill_too_early, true_order }
+import ./drilling { Drilling }
+import ./notebook { Notebook }
+import ./samples {
+  canyon_numbered, end_of_trail, pipe_too_early, raven_too_late, sill_too_early, true_order,
+}
 
-fn at_the_end_of_the_trail(canyon: Canyon, order: [Feature]) -> Comparison {
-  trail = trail_of(canyon.events_in(order)) else panic("the order has the pipe")
-  hole = Hole {
-    east: trail.end.x,
-    north: trail.end.y,
-    meters_of_ore: 0,
-    advice: none,
-    least_depth: rig_least_depth,
-  }
-
-  compare(canyon, order, hole) else panic("the order has every event")
+fn drill_and_compare(canyon: Canyon, order: [Feature]) -> Comparison {
+  var drilling = Drilling()
+  expect drilling.drill(canyon, Notebook(), end_of_trail(canyon, order))
+  compare(canyon, order, drilling.holes[0]) else panic("the order has every event")
 }
 
 fn marks(comparison: Comparison) -> List<(Int, Int)> {
@@ -20,19 +15,19 @@ fn marks(comparison: Comparison) -> List<(Int, Int)> {
 }
 
 test "a sill that's folded by mistake differs both where it is and where it was expected" {
-  comparison = at_the_end_of_the_trail(canyon_numbered(1), sill_too_early)
+  comparison = drill_and_compare(canyon_numbered(1), sill_too_early)
   expect (comparison.matching(), comparison.meters.size) == (335, 367)
   expect marks(comparison) == [(253, 269), (278, 294)] and comparison.first_difference() == 253
   expect comparison.meters[253] == Meter { expected: :part_of(:red_beds), found: :part_of(:sill) }
 }
 
 test "a stretch runs on for as long as the logs differ, though the forecast's rock changes" {
-  comparison = at_the_end_of_the_trail(canyon_numbered(2), raven_too_late)
+  comparison = drill_and_compare(canyon_numbered(2), raven_too_late)
   expect comparison.matching() == 183 and marks(comparison) == [(84, 201), (217, 284)]
 }
 
 test "the true order matches every meter, and so can a wrong one" {
-  comparison = at_the_end_of_the_trail(canyon_numbered(1), each(true_order, pipe_too_early))
+  comparison = drill_and_compare(canyon_numbered(1), each(true_order, pipe_too_early))
   expect comparison.matching() == 367
   expect marks(comparison) == [] and comparison.first_difference() is none
 }

@@ -1,10 +1,8 @@
 import random
-import ../survey/crown { trail_of }
-import ./samples { canyon_numbered, raven_too_late, sill_too_early, true_order }
+import ./samples { canyon_numbered, end_of_trail, raven_too_late, sill_too_early, true_order }
 
-fn at_the_end_of_the_trail(canyon: Canyon, order: [Feature]) -> Forecast {
-  trail = trail_of(canyon.events_in(order)) else panic("the order has the pipe")
-  forecast_at(canyon, order, trail.end) else panic("the order has every event")
+fn forecast_by(canyon: Canyon, order: [Feature]) -> Forecast {
+  forecast_at(canyon, order, end_of_trail(canyon, order)) else panic("the order has every event")
 }
 
 fn stretches_of(forecast: Forecast, title: Str) -> List<(Int, Int)> {
@@ -14,10 +12,10 @@ fn stretches_of(forecast: Forecast, title: Str) -> List<(Int, Int)> {
 test "a forecast is of her order, whether it's right or wrong" {
   canyon = canyon_numbered(1)
   sill = "Slate-blue Sill"
-  expect stretches_of(at_the_end_of_the_trail(canyon, true_order), sill) == [(253, 269)]
-  expect stretches_of(at_the_end_of_the_trail(canyon, sill_too_early), sill) == [(278, 294)]
+  expect stretches_of(forecast_by(canyon, true_order), sill) == [(253, 269)]
+  expect stretches_of(forecast_by(canyon, sill_too_early), sill) == [(278, 294)]
 
-  hopeful = at_the_end_of_the_trail(canyon_numbered(2), raven_too_late)
+  hopeful = forecast_by(canyon_numbered(2), raven_too_late)
   expect hopeful.meters_of_ore() == 96 and stretches_of(hopeful, "Diamond ore") == [(84, 180)]
 }
 

@@ -1,6 +1,8 @@
 import ../invent/invent { CanyonNumber, Invention, invent }
 import ../rock/features { Feature }
+import ../space { Point }
 import ../survey/canyon { Canyon }
+import ../survey/crown { trail_of }
 import ./notebook { Notebook }
 
 pub fn canyon_numbered(number: CanyonNumber) -> Canyon {
@@ -46,4 +48,8 @@ pub fn notebook_with(canyon: Canyon, answers: [(Size, Feature)], order: [Feature
 pub fn read_rightly(canyon: Canyon, order: [Feature]) -> Notebook {
   walls = canyon.outcrops
   notebook_with(canyon, List.filled_by(walls.size, at => (at + 1, walls[at].older.feature)), order)
+}
+
+pub fn end_of_trail(canyon: Canyon, order: [Feature]) -> Point {
+  trail_of(canyon.events_in(order))?.end else panic("the order has the pipe")
 }

@@ -1,6 +1,9 @@
 import test_tabs { BrowserTab, css, role, wait }
 import ../game/samples { pipe_too_early, raven_too_late, sill_too_early, true_order }
-import ./player { drill_her_trail, follow_her_trail, move_event, open_with_order, reload, walk_rig }
+import ./player {
+  drill_her_trail, drill_here, follow_her_trail, move_event, open_with_order, reload, store_save,
+  stored_save, walk_rig,
+}
 
 with test_tabs
 
@@ -62,8 +65,7 @@ test "a hole on the canyon floor goes deep enough to show a mistake, and counts 
   walk_rig(tab, 40, 20)
   expected: List<Text> = ["0–26 m Red Beds", "26–78 m Black Dike", "78–150 m Ancient basement"]
   expect tab.texts(css(".forecast li")) == expected
-  tab.click("Drill here")
-  wait(3s)
+  drill_here(tab)
   expect tab.texts(css(".expected li")) == expected
   expect tab.texts(css(".log li")) == [
     "0–30 m Red Beds",
@@ -159,13 +161,13 @@ test "she can place the rig, drill and read the comparison by the keyboard alone
 test "when another tab has drilled the first hole anew, the comparison is of the new one" {
   set_time_limit(120s)
   tab = open_with_order(2, raven_too_late)
-  fresh = tab.stored(:local, "canyon-walls")
+  fresh = stored_save(tab)
   drill_her_trail(tab)
-  dry = tab.stored(:local, "canyon-walls")
-  tab.store(:local, "canyon-walls", fresh)
+  dry = stored_save(tab)
+  store_save(tab, fresh)
   player.drill_at(tab, 0.0, 0.0)
   expect findings(tab)[0] != "183 of 367 m match."
-  tab.store(:local, "canyon-walls", dry)
+  store_save(tab, dry)
   expect_the_dry_hole_in_canyon_2(tab)
   expect tab.attribute(role(:img, "The core from hole 1"), "height") == "734"
 }

@@ -1,8 +1,8 @@
 import test_tabs { BrowserTab, css, role, wait }
 import ../game/samples { right_answers, true_order }
 import ./player {
-  answer, drill_at, field_map, move_event, open_with_order, open_without_flights, place_rig,
-  walk_rig,
+  answer, drill_at, drill_here, field_map, move_event, open_with_order, open_without_flights,
+  place_rig, walk_rig,
 }
 
 with test_tabs
@@ -114,8 +114,7 @@ test "the vent is where the pipe erupted, and the rig says how deep it would dri
   expect tab.is_visible("The rig is at the vent.")
   expect tab.is_visible("The hole would go 150 m deep.")
   expect tab.count(css(".theory")) == 0
-  tab.click("Drill here")
-  wait(3s)
+  drill_here(tab)
   expect tab.texts(css(".log li")) == ["0–46 m Red Beds", "46–150 m Ancient basement"]
 
   // The core hangs down to 150 m on the rack's scale, and its red gives way to gray at 46 m.
@@ -150,8 +149,7 @@ test "just short of 150 m a hole is deepened, and just past it a hole is as it w
   walk_rig(tab, east, north)
   expect tab.is_visible("The hole would go {depth} m deep.")
   expect tab.has_text(css(".forecast li:last-child"), "–{depth} m")
-  tab.click("Drill here")
-  wait(3s)
+  drill_here(tab)
   expect tab.is_visible("{depth} of {depth} m match.")
 }
 
@@ -168,8 +166,7 @@ test "a fault that passes above the crown is listed, but has no arrow" {
   tab.click("Follow my trail")
   expect tab.is_visible("The rig is 243 m west of the vent.")
   expect tab.is_visible("Your order expects no ore.")
-  tab.click("Drill here")
-  wait(3s)
+  drill_here(tab)
   expect tab.is_visible("No diamonds") and tab.is_visible("150 of 150 m match.")
   expect tab.is_visible("Your notes were right, but your order went against them.")
 }

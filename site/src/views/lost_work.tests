@@ -1,5 +1,8 @@
 import test_tabs { BrowserTab, becomes_true }
-import ./player { answer, drill_at, go, open_without_flights, reload, wall_row }
+import ./player {
+  answer, drill_at, go, open_without_flights, reload, store_save, stored_save, unread_copy,
+  wall_row,
+}
 
 with test_tabs
 
@@ -15,9 +18,9 @@ fn come_back_after(damage: fn(Text) -> Text) -> BrowserTab {
   answer(tab, 4, "Red Beds")
   go(tab, 2, 1)
   expect not tab.is_visible(message)
-  saved = tab.stored(:local, "canyon-walls") else panic("her work is saved")
+  saved = stored_save(tab) else panic("her work is saved")
   expect damage(saved) != saved
-  tab.store(:local, "canyon-walls", damage(saved), is_heard: false)
+  store_save(tab, damage(saved), is_heard: false)
   reload(tab)
   expect tab.is_visible("Canyon 1")
   tab
@@ -74,9 +77,9 @@ test "she's told until she dismisses it, whatever is saved meanwhile, and in eve
   set_time_limit(120s)
   damaged = each(`{"latest":1,"visits":[{"number":1000}]}`, `{"latest":1,"vis`)
   (tab, other) = (open_without_flights(), open_without_flights())
-  tab.store(:local, "canyon-walls", damaged)
+  store_save(tab, damaged)
   answer(other, 1, "Great Fold")
-  expect tab.stored(:local, "canyon-walls.unread") == damaged
+  expect unread_copy(tab) == damaged
   reload(tab)
   expect tab.is_visible(message) and other.is_visible(message)
   tab.click("Dismiss")
@@ -88,7 +91,7 @@ test "she's told until she dismisses it, whatever is saved meanwhile, and in eve
 test "once it's dismissed, a reload doesn't bring it back, though she has done nothing else" {
   set_time_limit(120s)
   tab = open_without_flights()
-  tab.store(:local, "canyon-walls", "nonsense")
+  store_save(tab, "nonsense")
   tab.click("Dismiss")
   reload(tab)
   expect not tab.is_visible(message)

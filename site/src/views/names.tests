@@ -2,7 +2,7 @@ import colors
 import test_tabs { BrowserTab, css, wait }
 import ../paint/color { Color }
 import ../paint/eyes { Vision, as_seen, average, chroma, noticeable, plain }
-import ./player { go, open_without_flights, sky_view, wall_row }
+import ./player { color_under, go, open_without_flights, sky_view, wall_row }
 
 with test_tabs
 
@@ -16,11 +16,9 @@ fn open_at(canyon: Int, wall: Int) -> BrowserTab {
 
 // The rock under each of the question's two dots, averaged over its grain.
 fn labeled_rocks(tab: BrowserTab) -> List<Color> {
-  top = tab.bounding_box(sky_view).y
   tab.bounding_boxes(css(".leader circle")).map(dot => {
-    pixels = [0.0, 0.25, 0.5, 0.75, 1.0].map(
-      share => tab.color_at(sky_view, dot.x + dot.width * share, dot.y + dot.height / 2.0 - top)
-    )
+    pixels =
+      [0.0, 0.25, 0.5, 0.75, 1.0].map(share => color_under(tab, sky_view, dot, across: share))
     average(pixels.map(pixel => Color {
       red: F64(pixel.r),
       green: F64(pixel.g),

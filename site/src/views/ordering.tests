@@ -1,8 +1,8 @@
 import test_tabs { BrowserTab, css, wait }
 import ../game/samples { raven_too_late, right_answers, true_order }
 import ./player {
-  answer, drill_at, drill_her_trail, move_event, open_with_order, open_without_flights,
-  read_every_wall, sort_events, wall_row,
+  answer, color_under, drill_at, drill_her_trail, move_event, open_with_order, open_without_flights,
+  read_every_wall, sort_events, store_save, stored_save, wall_row,
 }
 
 with test_tabs
@@ -70,14 +70,11 @@ test "a photograph names the rock under each dot, whichever way she read its wal
     tab.click("Order the events")
     wait(2s)
     expect tab.texts(css(".print .tag")) == ["Raven Fault", "Turquoise Fault"]
-    photo = css(".print canvas")
-    (box, dots) = (tab.bounding_box(photo), tab.bounding_boxes(css(".print circle")))
+    dots = tab.bounding_boxes(css(".print circle"))
     tags = tab.bounding_boxes(css(".print .tag"))
     expect tags[0].x + tags[0].width < tags[1].x
     expect not dots.any(dot => tags.any(tag => tag.overlaps(dot)))
-    colors = dots.map(
-      dot => tab.color_at(photo, dot.x + dot.width / 2.0 - box.x, dot.y + dot.height / 2.0 - box.y)
-    )
+    colors = dots.map(dot => color_under(tab, css(".print canvas"), dot))
     expect colors[0].r < 50 and colors[0].g < 50
     expect colors[1].r < 70 and colors[1].g > 110 and colors[1].b > 110
   }
@@ -150,10 +147,10 @@ test "a hole that was drilled with events missing is evidence later, but never h
   }
 
   if is_from_an_older_save {
-    saved = tab.stored(:local, "canyon-walls") else panic("the hole is saved")
+    saved = stored_save(tab) else panic("the hole is saved")
     older = saved.replace(`,"order":["raven_fault","turquoise_fault","pipe"]`, "")
     expect older != saved
-    tab.store(:local, "canyon-walls", older)
+    store_save(tab, older)
     player.reload(tab)
     tab.click("Order the events")
   }

@@ -1,6 +1,8 @@
 // Steps that the page tests share.
 import json
-import test_tabs { BrowserTab, becomes_true, css, open_blank_tab, open_tab, role, wait }
+import test_tabs {
+  BoundingBox, BrowserTab, TestColor, becomes_true, css, open_blank_tab, open_tab, role, wait,
+}
 import ../game/samples { canyon_numbered, read_rightly, right_answers }
 import ../invent/invent { CanyonNumber }
 import ../rock/features { Feature }
@@ -36,12 +38,25 @@ pub fn open_on_touch_screen() -> BrowserTab {
   tab
 }
 
+// This isn't taken from the page's code, so that a change to it there would fail the tests.
+const save_key = "canyon-walls"
+
+pub fn stored_save(tab: BrowserTab) -> Text? { tab.stored(:local, save_key) }
+
+// The copy that the page keeps of a damaged save.
+pub fn unread_copy(tab: BrowserTab) -> Text? { tab.stored(:local, "{save_key}.unread") }
+
+// Writes or erases the save, as another tab would.
+pub fn store_save(tab: BrowserTab, text: Str?, is_heard: Bool = true) {
+  tab.store(:local, save_key, text, is_heard: is_heard)
+}
+
 // Takes up a save in which every wall has been read rightly, and the events are in this order.
 pub fn open_with_order(number: CanyonNumber, order: [Feature]) -> BrowserTab {
   notebook = json.encode(read_rightly(canyon_numbered(number), order))
   visit = "\{\"number\":{number},\"notebook\":{notebook},\"drilling\":\{\"holes\":[]}}"
   tab = open_without_flights()
-  tab.store(:local, "canyon-walls", "\{\"latest\":{number},\"visits\":[{visit}]}")
+  store_save(tab, "\{\"latest\":{number},\"visits\":[{visit}]}")
   reload(tab)
   tab
 }
@@ -84,6 +99,19 @@ pub fn sort_events(tab: BrowserTab) {
   move_event(tab, "Great Fold", "down", 1)
 }
 
+// In canyon 8 she misreads walls 5 and 6, and her trail by the wrong faults still ends over ore.
+pub fn open_with_a_lucky_trail() -> BrowserTab {
+  tab = open_without_flights()
+  go(tab, 1, 8)
+  answer(tab, 1, "Raven Fault")
+  answer(tab, 5, "Diamond Pipe")
+  answer(tab, 6, "Raven Fault")
+  tab.click("Order the events")
+  move_event(tab, "Raven Fault", "down", 3)
+  move_event(tab, "Quartz Fault", "up", 1)
+  tab
+}
+
 pub const field_map = css(".field-map canvas")
 
 // Clicks the map at so many meters east and north of the vent.
@@ -107,11 +135,16 @@ pub fn walk_rig(tab: BrowserTab, east: Int, north: Int) {
   }
 }
 
+// Drills where the rig stands, and waits for the core.
+pub fn drill_here(tab: BrowserTab) {
+  tab.click("Drill here")
+  wait(3s)
+}
+
 pub fn drill_at(tab: BrowserTab, east: F64, north: F64) {
   tab.click("Drill")
   place_rig(tab, east, north)
-  tab.click("Drill here")
-  wait(3s)
+  drill_here(tab)
 }
 
 pub fn follow_her_trail(tab: BrowserTab) {
@@ -121,6 +154,16 @@ pub fn follow_her_trail(tab: BrowserTab) {
 
 pub fn drill_her_trail(tab: BrowserTab) {
   follow_her_trail(tab)
-  tab.click("Drill here")
-  wait(3s)
+  drill_here(tab)
+}
+
+// A picture's color under a label's dot, at a share of the way across the dot.
+pub fn color_under(
+  tab: BrowserTab,
+  picture: Str,
+  dot: BoundingBox,
+  across: F64 = 0.5,
+) -> TestColor {
+  box = tab.bounding_box(picture)
+  tab.color_at(picture, dot.x + dot.width * across - box.x, dot.y + dot.height / 2.0 - box.y)
 }

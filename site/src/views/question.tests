@@ -5,7 +5,8 @@ import ../game/samples { canyon_numbered }
 import ../space { Point }
 import ../survey/outcrop { extent_to_read }
 import ./player {
-  answer, go, open_game, open_on_touch_screen, open_without_flights, sky_view, wall_row,
+  answer, color_under, go, open_game, open_on_touch_screen, open_without_flights, sky_view,
+  wall_row,
 }
 
 with test_tabs
@@ -91,9 +92,7 @@ test "a label points at rock of its own feature's color" {
   tab.click(wall_row(5))
   wait(5s)
   expect tab.texts(css(".tag")) == ["Raven Fault", "Turquoise Fault"]
-  top = tab.bounding_box(sky_view).y
-  colors = tab.bounding_boxes(css(".leader circle"))
-    .map(dot => tab.color_at(sky_view, dot.x + dot.width / 2.0, dot.y + dot.height / 2.0 - top))
+  colors = tab.bounding_boxes(css(".leader circle")).map(dot => color_under(tab, sky_view, dot))
   expect colors[0].r < 50 and colors[0].g < 50
   expect colors[1].r < 70 and colors[1].g > 110 and colors[1].b > 110
 }

@@ -1,5 +1,7 @@
 import test_tabs { BrowserTab, css, wait }
-import ./player { answer, drill_at, drill_her_trail, go, move_event, open_without_flights }
+import ./player {
+  answer, color_under, drill_at, drill_her_trail, open_with_a_lucky_trail, open_without_flights,
+}
 
 with test_tabs
 
@@ -7,14 +9,7 @@ fn verdicts(tab: BrowserTab) -> List<Text> { tab.texts(css(".reckoning h4")) }
 
 test "after a lucky strike, each misread wall has its photograph, her note and the truth" {
   set_time_limit(180s)
-  tab = open_without_flights()
-  go(tab, 1, 8)
-  answer(tab, 1, "Raven Fault")
-  answer(tab, 5, "Diamond Pipe")
-  answer(tab, 6, "Raven Fault")
-  tab.click("Order the events")
-  move_event(tab, "Raven Fault", "down", 3)
-  move_event(tab, "Quartz Fault", "up", 1)
+  tab = open_with_a_lucky_trail()
   drill_her_trail(tab)
   expect tab.is_visible("The core has 23 m of blue ore from the pipe's crown.")
   tab.click("See what really happened")
@@ -35,12 +30,8 @@ test "after a lucky strike, each misread wall has its photograph, her note and t
     row = ".reckoning li:nth-child({wall})"
     tags = tab.texts(css("{row} .tag"))
     expect tags.sorted() == ["Diamond Pipe", fault]
-    photo = tab.bounding_box(css("{row} canvas"))
-    dot = tab.bounding_boxes(css("{row} circle"))[
-      tags.find("Diamond Pipe") else panic("it's there")
-    ]
-    (x, y) = (dot.x + dot.width / 2.0 - photo.x, dot.y + dot.height / 2.0 - photo.y)
-    color = tab.color_at(css("{row} canvas"), x, y)
+    pipe = tags.find("Diamond Pipe") else panic("it's there")
+    color = color_under(tab, css("{row} canvas"), tab.bounding_boxes(css("{row} circle"))[pipe])
     expect color.g > color.r + 15 and color.g > color.b + 10
   }
 

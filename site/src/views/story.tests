@@ -1,5 +1,7 @@
 import test_tabs { BrowserTab, css, wait }
-import ./player { answer, drill_at, go, move_event, open_without_flights }
+import ./player {
+  answer, drill_at, drill_her_trail, go, move_event, open_with_a_lucky_trail, open_without_flights,
+}
 
 with test_tabs
 
@@ -26,25 +28,12 @@ test "the true story is told only once the hunt is over" {
     == "Red Beds, Great Fold, Slate-blue Sill, Diamond Pipe, Turquoise Fault, Raven Fault, Pale Beds, The canyons"
 }
 
-fn drill_at_the_end_of_her_trail(tab: BrowserTab) {
-  tab.click("Follow my trail")
-  tab.click("Drill here")
-  wait(3s)
-}
-
 test "after a lucky strike, the story says which faults truly moved the crown" {
   set_time_limit(120s)
-  tab = open_without_flights()
-  go(tab, 1, 8)
-  answer(tab, 1, "Raven Fault")
-  answer(tab, 5, "Diamond Pipe")
-  answer(tab, 6, "Raven Fault")
-  tab.click("Order the events")
-  move_event(tab, "Raven Fault", "down", 3)
-  move_event(tab, "Quartz Fault", "up", 1)
+  tab = open_with_a_lucky_trail()
   drill_at(tab, 0.0, 0.0)
   expect tab.is_visible("The driller leafs through your notes, and frowns at wall 5.")
-  drill_at_the_end_of_her_trail(tab)
+  drill_her_trail(tab)
   expect tab.is_visible("The core has 23 m of blue ore from the pipe's crown.")
   tab.click("See what really happened")
   expect tab.texts(css(".journey")) == [
@@ -63,7 +52,7 @@ test "the story has the faults in their true order, and not in hers" {
   drill_at(tab, 0.0, 0.0)
   expect tab.texts(css(".legs .name")) == ["Raven Fault", "Turquoise Fault"]
   expect tab.is_visible("Your trail was sound, but this hole was too far from its end.")
-  drill_at_the_end_of_her_trail(tab)
+  drill_her_trail(tab)
   tab.click("See what really happened")
   expect tab.texts(css(".journey"))
     == ["The Turquoise Fault and then the Raven Fault moved the crown."]

@@ -1,5 +1,8 @@
 import test_tabs { BrowserTab, TestColor, becomes_true, css, role, wait }
-import ./player { answer, drill_at, go, open_without_flights, reload, walk_rig, wall_row }
+import ./player {
+  answer, drill_at, drill_here, go, open_without_flights, reload, store_save, stored_save, walk_rig,
+  wall_row,
+}
 
 with test_tabs
 
@@ -30,7 +33,7 @@ const praised_in_canyon_8 = `{"latest":8,"visits":[{"number":8,"notebook":{"note
 test "an old save loads, and its hole keeps the hint that it got" {
   set_time_limit(120s)
   tab = open_without_flights()
-  tab.store(:local, "canyon-walls", praised_in_canyon_8)
+  store_save(tab, praised_in_canyon_8)
   tab.reload()
   expect becomes_true(10s, () => tab.is_visible("3 of 9 walls read"))
   tab.click("Drill")
@@ -59,7 +62,7 @@ const stub_in_canyon_2 = `{"latest":2,"visits":[{"number":2,"notebook":{"notes":
 
 fn open_with_the_stub() -> BrowserTab {
   tab = open_without_flights()
-  tab.store(:local, "canyon-walls", stub_in_canyon_2)
+  store_save(tab, stub_in_canyon_2)
   reload(tab)
   tab
 }
@@ -80,8 +83,7 @@ test "an old hole keeps its depth and its forecast, beside a new one that goes 1
   expect painted_depth(tab, "The forecast for hole 1") == 25
 
   tab.press("down")
-  tab.click("Drill here")
-  wait(3s)
+  drill_here(tab)
   reload(tab)
   tab.click("Drill")
   expect ["Core 1", "Core 2"].map(label => painted_depth(tab, label)) == [25, 150]
@@ -97,11 +99,7 @@ test "when another tab has drilled an old hole anew at the same spot, its core i
   tab.click("Drill")
   pictures = ["Core 1", "The core from hole 1", "The forecast for hole 1"]
   expect pictures.all(label => painted_depth(tab, label) == 25)
-  tab.store(
-    :local,
-    "canyon-walls",
-    stub_in_canyon_2.replace(`"advice"`, `"least_depth":150,"advice"`),
-  )
+  store_save(tab, stub_in_canyon_2.replace(`"advice"`, `"least_depth":150,"advice"`))
   expect tab.is_visible("45 of 150 m match.")
   expect pictures.all(label => painted_depth(tab, label) == 150)
 }
@@ -141,10 +139,10 @@ test "starting over asks first" {
 test "another tab's notes are taken up, unless they don't fit the canyon" {
   tab = open_without_flights()
   answer(tab, 4, "Diamond Pipe")
-  saved = tab.stored(:local, "canyon-walls") else panic("a note is saved")
-  tab.store(:local, "canyon-walls", saved.replace(`"wall":3`, `"wall":33`))
+  saved = stored_save(tab) else panic("a note is saved")
+  store_save(tab, saved.replace(`"wall":3`, `"wall":33`))
   expect tab.is_visible("0 of 6 walls read")
-  tab.store(:local, "canyon-walls", saved)
+  store_save(tab, saved)
   expect tab.is_visible("1 of 6 walls read")
 }
 
@@ -153,7 +151,7 @@ test "another tab can start over while a core is being drawn up" {
   tab.click("Drill")
   player.place_rig(tab, 0.0, 0.0)
   tab.click("Drill here")
-  tab.store(:local, "canyon-walls", none)
+  store_save(tab, none)
   expect tab.is_visible("3 holes left")
 }
 
@@ -182,10 +180,10 @@ test "two tabs that are open at once share their notes and their three holes" {
 test "a tab that slept through another's notes takes them up when it's shown again" {
   tab = open_without_flights()
   answer(tab, 4, "Diamond Pipe")
-  saved = tab.stored(:local, "canyon-walls") else panic("a note is saved")
-  tab.store(:local, "canyon-walls", none)
+  saved = stored_save(tab) else panic("a note is saved")
+  store_save(tab, none)
   tab.hide()
-  tab.store(:local, "canyon-walls", saved, is_heard: false)
+  store_save(tab, saved, is_heard: false)
   tab.show()
   answer(tab, 3, "Slate-blue Sill")
   expect tab.is_visible("2 of 6 walls read")
@@ -205,10 +203,10 @@ test "when another tab has drilled the first hole anew, its core is painted anew
   set_time_limit(120s)
   tab = open_without_flights()
   drill_at(tab, 346.0, -347.0)
-  strike = tab.stored(:local, "canyon-walls")
-  tab.store(:local, "canyon-walls", none)
+  strike = stored_save(tab)
+  store_save(tab, none)
   drill_at(tab, 0.0, 0.0)
-  tab.store(:local, "canyon-walls", strike)
+  store_save(tab, strike)
   expect tab.is_visible("Diamonds!")
   core = role(:img, "Core 1")
   ore = tab.color_at(core, 20.0, tab.bounding_box(core).height * 130.0 / 367.0)
@@ -221,7 +219,7 @@ test "the true story closes when another tab starts the hunt over" {
   drill_at(tab, 346.0, -347.0)
   tab.click("The true story")
   expect tab.count(css(".outcome")) == 1
-  tab.store(:local, "canyon-walls", none)
+  store_save(tab, none)
   expect tab.count(css(".outcome")) == 0 and tab.is_visible("0 of 6 walls read")
 }
 
@@ -248,16 +246,16 @@ test "a tab that takes up another's work shows just what it would after a reload
   other = open_without_flights()
   answer(other, 4, "Diamond Pipe")
   drill_at(other, 346.0, -347.0)
-  won = other.stored(:local, "canyon-walls")
-  other.store(:local, "canyon-walls", none)
+  won = stored_save(other)
+  store_save(other, none)
   drill_at(other, 0.0, 0.0)
-  begun = other.stored(:local, "canyon-walls")
+  begun = stored_save(other)
   other.close()
 
   tab = open_without_flights()
   show_if_allowed(tab, screen)
   for saved in [won, begun, none] {
-    tab.store(:local, "canyon-walls", saved)
+    store_save(tab, saved)
     show_if_allowed(tab, screen)
     taken_up = snapshot(tab)
     tab.reload()
