@@ -5,7 +5,7 @@
 // point where it shows on a wall.
 import random { Rng }
 import ../chance { between }
-import ../land/rivers { is_on_land, land_size }
+import ../land/rivers { is_on_land }
 import ../land/terrain { Terrain, cliff_foot, rim_height }
 import ../rock/events { Event }
 import ../rock/features { Feature }
@@ -13,7 +13,7 @@ import ../rock/history { restore, rock_at }
 import ../space { Point, along }
 import ../survey/canyon { Canyon }
 import ../survey/crown { can_be_struck, is_well_hidden, trail_of }
-import ../survey/outcrop { Outcrop, glance_at_wall, read_wall }
+import ../survey/outcrop { Outcrop, read_wall, read_wall_for_drafting }
 import ../survey/sketch { Wall }
 import ./plot { choose_plot }
 import ./shapes { meeting_heights, propose_shape }
@@ -123,14 +123,14 @@ fn Draft.try_to_place(
   if not @keeps_the_hunt_good(terrain, index) { return false }
 
   younger = next?.feature else return true
-  outcrop = glance_at_wall(@history, terrain, wall, feature, younger) else return false
+  outcrop = read_wall_for_drafting(@history, terrain, wall, feature, younger) else return false
 
   // The new feature may have spoiled another wall, or be where one of its labels pointed.
   var outcrops = List<Outcrop>()
   for other in @outcrops {
-    again =
-      glance_at_wall(@history, terrain, other.wall, other.older.feature, other.younger.feature)
-    outcrops.push(again else return false)
+    (first, second) = (other.older.feature, other.younger.feature)
+    again = read_wall_for_drafting(@history, terrain, other.wall, first, second) else return false
+    outcrops.push(again)
   }
 
   @outcrops = outcrops + [outcrop]
@@ -144,7 +144,7 @@ fn wall_at(terrain: Terrain, spot: Point) -> Wall? {
   if is_in_open_air and terrain.is_in_sight(eye, spot) { Wall { eye, center: spot } } else { none }
 }
 
-// A cliff that runs along the fold shows flat layers, though at a glance they may seem bent. Its
+// A cliff that runs along the fold shows flat layers, though to the draft they may seem bent. Its
 // question goes to the wall that cuts most squarely across the fold, of those that can be read.
 fn Draft.move_unclear_walls(edit self, terrain: Terrain, cliffs: [Point]) {
   :fold(wave) = copy @history[@position_of(:fold)].shape else panic("a fold is a wave")

@@ -53,23 +53,32 @@ pub fn read_wall(
   older: Feature,
   younger: Feature,
 ) -> Outcrop? {
-  (width, height) = extent_to_read(older, younger)
-  sketch = Sketch(history, terrain, wall, width, height)
+  sketch = sketch_to_read(history, terrain, wall, older, younger)
   outcrop = try read_sketch(sketch, older, younger)
   if is_on_the_wall_itself(sketch, older, younger) { outcrop } else { none }
 }
 
-// What a wall seems to show, if all that's in the view is counted, even rock under the scree or on
-// a distant cliff. Canyons are drafted by this, so a change to it would replace them.
-pub fn glance_at_wall(
+// The inventor's looser reading, which counts all that's in the view, even rock under the scree or
+// on a distant cliff. Every canyon was drafted by this, so a change to it would replace them.
+pub fn read_wall_for_drafting(
   history: [Event],
   terrain: Terrain,
   wall: Wall,
   older: Feature,
   younger: Feature,
 ) -> Outcrop? {
-  (width, height) = extent_to_read(older, younger)
-  read_sketch(Sketch(history, terrain, wall, width, height), older, younger)
+  read_sketch(sketch_to_read(history, terrain, wall, older, younger), older, younger)
+}
+
+fn sketch_to_read(
+  history: [Event],
+  terrain: Terrain,
+  wall: Wall,
+  first: Feature,
+  second: Feature,
+) -> Sketch {
+  (width, height) = extent_to_read(first, second)
+  Sketch(history, terrain, wall, width, height)
 }
 
 fn read_sketch(sketch: Sketch, older: Feature, younger: Feature) -> Outcrop? {
