@@ -2,6 +2,7 @@
 import ./expedition
 import ./game/forecast { Forecast, events_missing, forecast_at }
 import ./paint/chart { Chart }
+import ./rock/bore { Bore }
 import ./space { Point }
 import ./survey/crown { trail_of }
 import ./survey/section { Section }
@@ -24,11 +25,14 @@ pub live guess: Point? = if @trail is some(found) and found.end.map_distance_to(
 
 pub var place: Point? = none
 
+// The hole that it would drill there.
+pub live bore: Bore? = @place.map(spot => Bore(expedition.canyon.terrain, spot))
+
 pub live missing_events = events_missing(expedition.canyon, expedition.notebook.order)
 
 // What her present order predicts under the rig.
-pub live forecast: Forecast? = if @place is some(spot) {
-  forecast_at(expedition.canyon, expedition.notebook.order, spot)
+pub live forecast: Forecast? = if @bore is some(planned) {
+  forecast_at(expedition.canyon, expedition.notebook.order, planned)
 } else {
   none
 }

@@ -1,7 +1,8 @@
 // The holes that have been drilled, and what was learned from each.
 import json { Json }
-import ../land/terrain { highest_ground }
-import ../rock/core { Core, hole_depth, rig_least_depth }
+import ../land/terrain { Terrain }
+import ../rock/bore { Bore, rig_least_depth }
+import ../rock/core { Core, drill }
 import ../rock/events { Event }
 import ../rock/features { Feature }
 import ../space { Point }
@@ -36,22 +37,26 @@ Hole is Json
 
 pub fn Hole.place(self) -> Point { Point { x: @east, y: @north } }
 
+// A hole from before the rig had a least depth is never deepened.
+pub fn Hole.bore(self, terrain: Terrain) -> Bore {
+  spec place = Point { x: @east, y: @north }
+  claim if @least_depth == 0 { identical(result, Bore.past_the_river(terrain, place)) }
+  claim if @least_depth == 150 { identical(result, Bore(terrain, place)) }
+
+  if @least_depth == 0 { Bore.past_the_river(terrain, @place()) } else { Bore(terrain, @place()) }
+}
+
 pub fn Hole.core(self, canyon: Canyon) -> Core {
-  claim identical(result, canyon.core_at(Point { x: @east, y: @north }, @least_depth))
+  claim identical(result, drill(canyon.history, @bore(canyon.terrain)))
 
-  // A hole from before the rig had a least depth is never deepened.
-  claim if @least_depth == 0 and 0.0 <= result.top.z <= highest_ground {
-    result.top.z + 18.99 <= F64(result.slices.size) <= result.top.z + 20.01
-  }
-
-  canyon.core_at(@place(), @least_depth)
+  drill(canyon.history, @bore(canyon.terrain))
 }
 
 // What an order predicts of this hole, down to the depth that it was drilled to.
 pub fn Hole.forecast_by(self, canyon: Canyon, order: [Feature]) -> Forecast? {
-  claim identical(result, forecast_at(canyon, order, Point { x: @east, y: @north }, @least_depth))
+  claim identical(result, forecast_at(canyon, order, @bore(canyon.terrain)))
 
-  forecast_at(canyon, order, @place(), @least_depth)
+  forecast_at(canyon, order, @bore(canyon.terrain))
 }
 
 pub type Drilling { pub readonly holes: List<Hole> = [] }
@@ -74,37 +79,34 @@ pub fn Drilling.drill(edit self, canyon: Canyon, notebook: Notebook, place: Poin
   claim result == not ((old self).is_over() or (old self).has_hole_at(place))
   claim if not result { identical(self, old self) }
 
-  // It uses up one hole, which is where she chose. The page takes a lack of advice for a strike.
+  // It uses up one hole, which is where she chose and keeps the order that she drilled it by.
   claim if result {
     @holes.last() is some(hole)
       and identical(@holes[..@holes.size - 1], (old @holes)[..])
       and identical((hole.east, hole.north), (place.x, place.y))
-      and hole.meters_of_ore == canyon.core_at(place).meters_of_ore(canyon.history)
+      and hole.order == notebook.order
+  }
+
+  // Its core is as long as the rig promised, and its forecast is the one that she saw there.
+  spec promised = Bore(canyon.terrain, place)
+  claim if result and @holes.last() is some(hole) {
+    hole.least_depth == 150
+      and identical(hole.core(canyon), drill(canyon.history, promised))
+      and hole.core(canyon).slices.size == promised.depth >= 150
+      and identical(
+        hole.forecast_by(canyon, hole.order),
+        forecast_at(canyon, notebook.order, promised),
+      )
+  }
+
+  // A strike depends on the core alone, and not on what she believes. Only a dry hole gets advice.
+  claim if result and @holes.last() is some(hole) {
+    hole.meters_of_ore == hole.core(canyon).meters_of_ore(canyon.history)
       and (hole.advice is none) == @has_struck()
   }
 
-  // It keeps the order that she drilled it by.
-  claim if result { @holes.last()?.order == notebook.order }
-
-  // Its core is as long as the rig promised. That's never a stub.
-  claim if result and @holes.last() is some(hole) {
-    hole.least_depth == 150
-      and hole.core(canyon).slices.size == hole_depth(canyon.terrain.ground_at(place))
-      and hole.core(canyon).slices.size >= 150
-  }
-
-  // Its forecast is the one that she saw at the rig.
-  claim if result and @holes.last() is some(hole) {
-    identical(hole.forecast_by(canyon, hole.order), forecast_at(canyon, notebook.order, place))
-  }
-
-  // A strike depends on the core alone, and not on what she believes.
-  claim if result {
-    @has_struck() == (canyon.core_at(place).meters_of_ore(canyon.history) > 0)
-  }
-
   if @is_over() or @has_hole_at(place) { return false }
-  meters_of_ore = canyon.core_at(place).meters_of_ore(canyon.history)
+  meters_of_ore = meters_of_ore_under(canyon.history, canyon.terrain, place)
   advice: Advice? = if meters_of_ore > 0 { none } else { advise(canyon, notebook) }
   @holes.push(Hole {
     east: place.x,
@@ -134,7 +136,7 @@ fn advise(canyon: Canyon, notebook: Notebook) -> Advice {
   // faults moved the crown.
   claim (result is :follow_your_trail)
     == (trail_of(notebook.theory(canyon)) is some(trail)
-      and canyon.core_at(trail.end).meters_of_ore(canyon.history) > 0
+      and meters_of_ore_under(canyon.history, canyon.terrain, trail.end) > 0
       and every fault: Feature {
         moves_crown(notebook.theory(canyon), fault) == moves_crown(canyon.history, fault)
       })

@@ -1,8 +1,8 @@
 // The core that an order of events predicts. An order is oldest first.
-import ../rock/core { Core, Run, drill, hole_depth, rig_least_depth }
+import ../rock/bore { Bore }
+import ../rock/core { Core, Run, drill }
 import ../rock/events { Event }
 import ../rock/features { Feature }
-import ../space { Point }
 import ../survey/canyon { Canyon, features_differ }
 
 // `theory` is the history as the order has it, which the core's slices refer to.
@@ -15,43 +15,27 @@ pub fn events_missing(canyon: Canyon, order: [Feature]) -> Int {
   canyon.history.count(event => not order.has(event.feature))
 }
 
-pub fn forecast_at(
-  canyon: Canyon,
-  order: [Feature],
-  place: Point,
-  least_depth: Int = rig_least_depth,
-) -> Forecast? {
-  spec ground = canyon.terrain.ground_at(place)
+pub fn forecast_at(canyon: Canyon, order: [Feature], bore: Bore) -> Forecast? {
   claim (result is none) == any event in canyon.history { not order.has(event.feature) }
 
-  // It's a hole from today's ground, through the canyon's own events in her order.
+  // It's that hole, drilled through the canyon's own events in her order.
   claim if result is some(forecast) {
     identical(forecast.theory, canyon.events_in(order))
-      and identical(forecast.core, drill(forecast.theory, ground, least_depth))
-  }
-
-  // It's as long as the hole that the rig promises, and as the core that it predicts.
-  claim if result is some(forecast) { forecast.core.slices.size == hole_depth(ground, least_depth) }
-  claim if result is some(forecast) and canyon.core_at(place, least_depth) returns core {
-    forecast.core.slices.size == core.slices.size
+      and identical(forecast.core, drill(forecast.theory, bore))
+      and forecast.core.slices.size == bore.depth
   }
 
   if events_missing(canyon, order) > 0 { return none }
   theory = canyon.events_in(order)
-  Forecast { core: drill(theory, canyon.terrain.ground_at(place), least_depth), theory }
+  Forecast { core: drill(theory, bore), theory }
 }
 
 // With the true order, the forecast is the core, meter for meter.
-pub proof fn the_true_order_forecasts_the_core(canyon: Canyon, place: Point, least_depth: Int) {
-  claim if forecast_at(
-    canyon,
-    canyon.history.map(event => event.feature),
-    place,
-    least_depth,
-  ) returns made {
+pub proof fn the_true_order_forecasts_the_core(canyon: Canyon, bore: Bore) {
+  claim if forecast_at(canyon, canyon.history.map(event => event.feature), bore) returns made {
     made is some(forecast)
       and identical(forecast.theory, canyon.history)
-      and identical(forecast.core, canyon.core_at(place, least_depth))
+      and identical(forecast.core, drill(canyon.history, bore))
   }
 
   the_true_order_gives_the_history(canyon, canyon.history.size)
@@ -63,12 +47,11 @@ pub proof fn forecasts_ignore_the_true_order(
   canyon: Canyon,
   other: Canyon,
   order: [Feature],
-  place: Point,
-  least_depth: Int,
+  bore: Bore,
 ) {
-  require is_permutation(canyon.history, other.history) and identical(canyon.terrain, other.terrain)
-  claim if forecast_at(canyon, order, place, least_depth) returns here
-      and forecast_at(other, order, place, least_depth) returns there {
+  require is_permutation(canyon.history, other.history)
+  claim if forecast_at(canyon, order, bore) returns here
+      and forecast_at(other, order, bore) returns there {
     identical(here, there)
   }
 

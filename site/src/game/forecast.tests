@@ -1,8 +1,10 @@
 import random
+import ../space { Point }
 import ./samples { canyon_numbered, end_of_trail, raven_too_late, sill_too_early, true_order }
 
 fn forecast_by(canyon: Canyon, order: [Feature]) -> Forecast {
-  forecast_at(canyon, order, end_of_trail(canyon, order)) else panic("the order has every event")
+  bore = Bore(canyon.terrain, end_of_trail(canyon, order))
+  forecast_at(canyon, order, bore) else panic("the order has every event")
 }
 
 fn stretches_of(forecast: Forecast, title: Str) -> List<(Int, Int)> {
@@ -24,7 +26,7 @@ test "there's no forecast while any one event is missing" {
   for missing in true_order {
     order = true_order.filter(feature => feature != missing)
     expect events_missing(canyon, order) == 1
-    expect forecast_at(canyon, order, canyon.true_trail().end) is none
+    expect forecast_at(canyon, order, Bore(canyon.terrain, canyon.true_trail().end)) is none
   }
 
   expect events_missing(canyon, []) == 7
@@ -36,10 +38,10 @@ test "any order at all is followed event for event, and gives a log from top to 
   var rng = random.new(1), events = copy canyon.history
   for _ in 0..40 {
     rng.shuffle(edit events)
-    place = Point { x: rng.float() * 3000.0, y: rng.float() * 3000.0 }
+    bore = Bore(canyon.terrain, Point { x: rng.float() * 3000.0, y: rng.float() * 3000.0 })
     forecast =
-      forecast_at(canyon, events.map(event => event.feature), place) else panic("it's whole")
+      forecast_at(canyon, events.map(event => event.feature), bore) else panic("it's whole")
     expect forecast.theory == events
-    expect forecast.log().sum(run => run.to - run.from) == canyon.core_at(place).slices.size
+    expect forecast.log().sum(run => run.to - run.from) == drill(canyon.history, bore).slices.size
   }
 }

@@ -2,6 +2,8 @@
 // notes and holes. fingerprints.txt has a checksum of each canyon, ten to a line. If one no longer
 // matches, mend the code, unless those saves are meant to be lost.
 import crc { crc32 }
+import ../rock/bore { Bore }
+import ../rock/core { drill }
 import ../space { Point }
 import ../survey/canyon { Canyon }
 import ../survey/crown { trail_of }
@@ -31,7 +33,8 @@ pub fn fingerprint(canyon: Canyon) -> Text {
   for east in [-400.0, -45.0, 0.0, 60.0] {
     for north in [-60.0, 0.0, 45.0, 400.0] {
       // The checksums were recorded before the rig had a least depth.
-      core = canyon.core_at(crown.plus(Point { x: east, y: north }), least_depth: 0)
+      bore = Bore.past_the_river(canyon.terrain, crown.plus(Point { x: east, y: north }))
+      core = drill(canyon.history, bore)
       facts.append(core.slices.map(slice => "{slice?.event else canyon.history.size}"))
     }
   }

@@ -3,6 +3,7 @@ import ../game/photograph { dots_on_photo }
 import ../game/questions { wall_in_view }
 import ../game/samples { canyon_numbered }
 import ../rock/core { material_of }
+import ../survey/crown { meters_of_ore_under }
 import ./eyewitness { expect_to_be_plain }
 import ./fingerprints { fingerprint, recorded_fingerprint }
 
@@ -76,7 +77,7 @@ fn expect_every_fault_to_matter(canyon: Canyon, red_herrings: Int) {
     misplaced = theory.remove(index)
     theory.insert(pipe, misplaced)
     guess = trail_of(theory)?.end else panic("the pipe is still there")
-    expect canyon.core_at(guess).meters_of_ore(history) == 0
+    expect meters_of_ore_under(history, canyon.terrain, guess) == 0
   }
 }
 

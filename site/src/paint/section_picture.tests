@@ -1,5 +1,6 @@
 import ../game/forecast { forecast_at }
 import ../game/samples { canyon_numbered, raven_too_late, sill_too_early }
+import ../rock/bore { Bore }
 import ../space { Point }
 
 fn pixel(picture: Picture, column: Int, row: Int) -> List<u8> {
@@ -14,7 +15,8 @@ test "down the rig's hole, a section is the forecast, meter for meter" {
   vent = canyon.true_trail().start
   for (east, north) in [(346.0, -347.0), (335.0, -575.0), (3.0, -4.0), (-150.0, 20.0)] {
     place = vent.plus(Point { x: east, y: north })
-    forecast = forecast_at(canyon, order, place) else panic("the order has every event")
+    bore = Bore(canyon.terrain, place)
+    forecast = forecast_at(canyon, order, bore) else panic("the order has every event")
     section = Section(canyon.terrain, vent, place)
     picture = paint_section(forecast.theory, section, step: 1)
     expect picture.height == section.rig_row + forecast.core.slices.size

@@ -1,8 +1,11 @@
 // Events with round numbers, whose effects can be worked out by hand.
 import ../space { Point }
+import ./bore { Bore, hole_depth }
 import ./events { Event, Slab, Wave }
 
 pub fn at(x: F64, y: F64, z: F64) -> Point { Point { x, y, z } }
+
+pub fn bore_from(top: Point) -> Bore { Bore { top, depth: hole_depth(top) } }
 
 pub const red_beds = Event { feature: :red_beds, shape: :beds(0.0) }
 pub const pale_beds = Event { feature: :pale_beds, shape: :beds(270.0) }

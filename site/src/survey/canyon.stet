@@ -1,11 +1,9 @@
 // One whole puzzle. Only `Canyon.checked` can make one, so however a canyon was invented, the rest
 // of the page can rely on the claims below.
 import ../land/terrain { Terrain }
-import ../rock/core { Core, drill, rig_least_depth }
 import ../rock/events { Event }
 import ../rock/features { Feature }
 import ../rock/history { rock_at }
-import ../space { Point }
 import ./crown { Trail, can_be_struck, is_buried, is_well_hidden, meters_of_ore_under, trail_of }
 import ./outcrop { Label, Outcrop }
 import ./sketch { Wall }
@@ -90,13 +88,6 @@ pub fn Canyon.true_trail(self) -> Trail { trail_of(@history) else panic("every c
 pub fn Canyon.red_herrings(self) -> List<Feature> {
   order = @history.map(event => event.feature)
   order.filter(feature => feature.kind == :fault and comes_before(order, feature, :pipe))
-}
-
-pub fn Canyon.core_at(self, place: Point, least_depth: Int = rig_least_depth) -> Core {
-  spec ground = Point { x: place.x, y: place.y, z: @terrain.height_at(place.x, place.y) }
-  claim identical(result, drill(@history, ground, least_depth))
-
-  drill(@history, @terrain.ground_at(place), least_depth)
 }
 
 // No two events leave the same feature.

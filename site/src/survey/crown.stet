@@ -1,5 +1,6 @@
 // Where the pipe's crown has gone, and whether that makes a fair treasure hunt.
 import ../land/terrain { Terrain, height_at_setback }
+import ../rock/bore { Bore }
 import ../rock/core { drill, material_of }
 import ../rock/events { Event }
 import ../rock/features { Feature }
@@ -58,8 +59,9 @@ pub fn trail_of(history: [Event]) -> Trail? {
   trail
 }
 
+// What the rig would find at a place.
 pub fn meters_of_ore_under(history: [Event], terrain: Terrain, place: Point) -> Int {
-  drill(history, terrain.ground_at(place)).meters_of_ore(history)
+  drill(history, Bore(terrain, place)).meters_of_ore(history)
 }
 
 // Whether a hole at the end of the crown's trail finds diamonds.

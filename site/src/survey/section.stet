@@ -1,7 +1,7 @@
 // An upright slice of the land through the vent and the rig, in cells of one meter. It has the
 // shape of the ground and no rock, which comes from whichever history it's drawn by.
 import ../land/terrain { Terrain }
-import ../rock/core { hole_depth }
+import ../rock/bore { hole_depth }
 import ../space { Point }
 
 // It goes on for this many meters at each end.

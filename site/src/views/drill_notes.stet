@@ -2,7 +2,6 @@
 import ../expedition
 import ../game/drilling { Advice, Hole, hole_limit }
 import ../rig
-import ../rock/core { hole_depth }
 import ../screens
 import ../space { Point, compass_point }
 import ../survey/crown { Trail }
@@ -98,10 +97,8 @@ view RigControls(holes_left: Int) {
 // What she can know of a hole before it's drilled.
 view Outlook() {
   <div class="outlook" aria-live="polite">
-    if rig.place is some(place) {
-      <p class="depth">
-        "The hole would go {hole_depth(expedition.canyon.terrain.ground_at(place))} m deep."
-      </p>
+    if rig.bore is some(bore) {
+      <p class="depth">"The hole would go {bore.depth} m deep."</p>
     }
     if rig.forecast is some(forecast) {
       <p>"Your order expects {ore_expected(forecast)}."</p>

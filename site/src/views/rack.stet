@@ -5,7 +5,7 @@ import ../game/drilling { Hole, hole_limit }
 import ../land/terrain { highest_ground }
 import ../paint/core_picture { paint_core }
 import ../rig
-import ../rock/core { hole_bottom }
+import ../rock/bore { hole_bottom }
 import ./canvases { show_picture }
 
 fn percent_of_rack(meters: Int) -> F64 { F64(meters) / (highest_ground - hole_bottom) * 100.0 }
