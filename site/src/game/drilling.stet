@@ -21,21 +21,23 @@ const least_spacing = 10.0
 pub type Advice = follow_your_trail | look_again(wall: Size) | read_more_walls | mend_your_order
 Advice is Json
 
-// `order` is hers as it stood when the hole was drilled, which gives the hole's forecast. It's
-// empty in a save from before there were forecasts. `least_depth` is the rig's at that time, and is
-// 0 in a save from before it had one.
 pub data Hole {
   east: F64,
   north: F64,
   meters_of_ore: Int,
+  // Only a dry hole has advice.
   advice: Advice?,
+  // Hers as it stood when the hole was drilled, which gives the hole's forecast. It's empty in a
+  // save from before there were forecasts.
   order: List<Feature> = [],
+  // The rig's at that time, or 0 in a save from before it had one. `bore` gives the hole's depth.
   least_depth: Int = 0,
 }
 
 Hole is Json
 
 pub fn Hole.place(self) -> Point { Point { x: @east, y: @north } }
+pub fn Hole.is_strike(self) -> Bool { @meters_of_ore > 0 }
 
 // A hole from before the rig had a least depth is never deepened.
 pub fn Hole.bore(self, terrain: Terrain) -> Bore {
@@ -52,6 +54,9 @@ pub fn Hole.core(self, canyon: Canyon) -> Core {
   drill(canyon.history, @bore(canyon.terrain))
 }
 
+// Another tab may drill a hole anew, so a view that paints a core just once is keyed by this.
+pub fn Hole.core_key(self) -> Text { "{@east} {@north} {@least_depth}" }
+
 // What an order predicts of this hole, down to the depth that it was drilled to.
 pub fn Hole.forecast_by(self, canyon: Canyon, order: [Feature]) -> Forecast? {
   claim identical(result, forecast_at(canyon, order, @bore(canyon.terrain)))
@@ -67,7 +72,7 @@ pub type Drilling { pub readonly holes: List<Hole> = [] }
 pub Drilling is Json
 
 pub fn Drilling.new() -> Drilling { Drilling {} }
-pub fn Drilling.has_struck(self) -> Bool { @holes.any(hole => hole.meters_of_ore > 0) }
+pub fn Drilling.has_struck(self) -> Bool { @holes.any(hole => hole.is_strike()) }
 pub fn Drilling.is_over(self) -> Bool { @has_struck() or @holes.size == hole_limit }
 
 pub fn Drilling.has_hole_at(self, place: Point) -> Bool {
@@ -102,7 +107,9 @@ pub fn Drilling.drill(edit self, canyon: Canyon, notebook: Notebook, place: Poin
   // A strike depends on the core alone, and not on what she believes. Only a dry hole gets advice.
   claim if result and @holes.last() is some(hole) {
     hole.meters_of_ore == hole.core(canyon).meters_of_ore(canyon.history)
-      and (hole.advice is none) == @has_struck()
+      and hole.is_strike() == (hole.meters_of_ore > 0)
+      and hole.is_strike() == @has_struck()
+      and hole.is_strike() == (hole.advice is none)
   }
 
   if @is_over() or @has_hole_at(place) { return false }
@@ -165,7 +172,7 @@ spec fn moves_crown(history: [Event], fault: Feature) -> Bool {
 pub fn Drilling.fits(self, canyon: Canyon) -> Bool {
   for hole in @holes {
     if hole.advice is some(:look_again(wall)) and wall >= canyon.outcrops.size { return false }
-    if (hole.advice is none) != (hole.meters_of_ore > 0) { return false }
+    if (hole.advice is none) != hole.is_strike() { return false }
     if canyon.events_in(hole.order).size != hole.order.size { return false }
     if Set.of(hole.order).size != hole.order.size { return false }
     if hole.least_depth != 0 and hole.least_depth != rig_least_depth { return false }

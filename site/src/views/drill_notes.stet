@@ -38,9 +38,8 @@ pub view DrillNotes() {
       <button class="primary" on.click={screens.enter(:story)}>"See what really happened"</button>
     }
     for index, hole in @holes key index {
-      // A core is painted just once, and another tab may drill this hole anew.
       <CoreLog
-        key="{hole.east} {hole.north} {hole.least_depth}"
+        key={hole.core_key()}
         number={index + 1}
         hole={hole}
         is_open={index == @holes.size - 1}
@@ -112,17 +111,17 @@ view Outlook() {
 }
 
 view News(hole: Hole) {
-  <div class="news" class.strike={hole.advice is none}>
-    if hole.advice is some(advice) {
+  <div class="news" class.strike={hole.is_strike()}>
+    if hole.is_strike() {
+      <h3>"Diamonds!"</h3>
+      <p>"The core has {hole.meters_of_ore} m of blue ore from the pipe's crown."</p>
+    } else {
       <h3>"No diamonds"</h3>
       if expedition.drilling.is_over() {
         <p>"That was your last hole."</p>
-      } else {
+      } else if hole.advice is some(advice) {
         <Tip advice={advice}/>
       }
-    } else {
-      <h3>"Diamonds!"</h3>
-      <p>"The core has {hole.meters_of_ore} m of blue ore from the pipe's crown."</p>
     }
   </div>
 }

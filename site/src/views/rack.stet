@@ -21,8 +21,7 @@ pub view CoreRack() {
       <div class="slot">
         <small>"{index + 1}"</small>
         if expedition.drilling.holes.get(index) is some(hole) {
-          // A core is painted just once, and another tab may drill this hole anew.
-          <CoreStripes key="{hole.east} {hole.north} {hole.least_depth}" index={index} hole={hole}/>
+          <CoreStripes key={hole.core_key()} index={index} hole={hole}/>
         }
       </div>
     }
