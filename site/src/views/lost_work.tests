@@ -1,4 +1,5 @@
 import test_tabs { BrowserTab, becomes_true }
+import ../game/samples { right_answers }
 import ./player {
   answer, drill_at, go, open_without_flights, reload, store_save, stored_save, unread_copy,
   wall_row,
@@ -95,4 +96,24 @@ test "once it's dismissed, a reload doesn't bring it back, though she has done n
   tab.click("Dismiss")
   reload(tab)
   expect not tab.is_visible(message)
+}
+
+test "the text that's copied is the damaged one that a save writes over" {
+  set_time_limit(120s)
+  tab = open_without_flights()
+  store_save(tab, "nonsense")
+
+  // With no room, neither the copy nor the save is made.
+  tab.set_storage_full(true)
+  answer(tab, 1, "Great Fold")
+  expect stored_save(tab) == "nonsense" and unread_copy(tab) is none
+  tab.set_storage_full(false)
+  for wall in [2, 3] {
+    answer(tab, wall, right_answers[wall - 1].title)
+    expect unread_copy(tab) == "nonsense"
+  }
+
+  store_save(tab, "more nonsense", is_heard: false)
+  answer(tab, 4, "Diamond Pipe")
+  expect unread_copy(tab) == "more nonsense"
 }
