@@ -1,32 +1,19 @@
 // The canyon that's being explored, and what has been found out about it. Each change is saved.
-import json
-import storage
 import worker
 import ./game/drilling { Drilling }
-import ./game/journal { Journal, Visit, read_journal }
+import ./game/journal { Visit }
 import ./game/notebook { Notebook }
 import ./invent/invent { CanyonNumber, Invention }
 import ./paint/studio { invent_canyon }
 import ./rock/features { Feature }
+import ./saving
 import ./space { Point }
 import ./survey/canyon { Canyon }
-
-const save_key = "canyon-walls"
-
-live journal = storage.slot(
-  save_key,
-  Journal {},
-  from_text: text => read_journal(text),
-  on.outside_change: recall(),
-)
 
 pub var number: CanyonNumber = 1
 pub var canyon = accept(invent_canyon(1))
 pub var notebook = Notebook()
 pub var drilling = Drilling()
-
-pub live last_visited = @journal.value.latest
-pub live has_lost_work = @journal.value.has_lost_work
 
 fn accept(take invention: Invention) -> Canyon {
   Invention { history, terrain, outcrops } = take invention
@@ -55,44 +42,22 @@ pub fn open(wanted: CanyonNumber) {
   if wanted != @number {
     @canyon = accept(await invent(wanted))
     @number = wanted
-    change_journal(it => it.latest = wanted)
+    saving.set_latest(wanted)
   }
 
   recall()
 }
 
 // Takes up the saved work on this canyon, unless it doesn't fit.
-fn recall() {
+pub fn recall() {
   (@notebook, @drilling) = (Notebook(), Drilling())
-  visit = @journal.value.work_in(@number, @canyon) else return
+  visit = saving.journal.work_in(@number, @canyon) else return
   (@notebook, @drilling) = (visit.notebook, visit.drilling)
 }
 
-// A tab that the browser had frozen missed the others' saves, and would write over them.
-task catch_up {
-  loop {
-    await Window.wait_for(["visibilitychange"])
-    @journal.read_again()
-  }
-}
-
-// This writes over any work that couldn't be read, so that text is copied first.
-fn change_journal(make_change: pure fn(edit Journal)) {
-  if @has_lost_work
-      and Storage.get(:local, save_key) is some(text)
-      and json.try_decode<Journal>(text) is none {
-    _ = Storage.set(:local, "{save_key}.unread", text)
-  }
-
-  @journal.change(make_change)
-}
-
 fn save() {
-  visit = Visit { number: @number, notebook: @notebook, drilling: @drilling }
-  change_journal(it => it.keep(visit))
+  saving.keep(Visit { number: @number, notebook: @notebook, drilling: @drilling })
 }
-
-pub fn dismiss_lost_work() { change_journal(it => it.has_lost_work = false) }
 
 pub fn forget() {
   (@notebook, @drilling) = (Notebook(), Drilling())

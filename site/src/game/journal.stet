@@ -4,56 +4,37 @@ import ../invent/invent { CanyonNumber }
 import ../survey/canyon { Canyon }
 import ./drilling { Drilling }
 import ./notebook { Notebook }
+import ./salvage { salvage }
 
 pub data Visit { number: CanyonNumber, notebook: Notebook, drilling: Drilling }
 Visit is Json
 
-// `has_lost_work` is saved, so that she's told until she dismisses that. `visits` has to come last,
-// since `read_journal` cuts a damaged save in two at that name.
-pub data Journal { latest: CanyonNumber = 1, has_lost_work: Bool = false, visits: List<Visit> = [] }
+pub data Journal {
+  latest: CanyonNumber = 1,
+  // This is saved, so that she's told until she dismisses it.
+  has_lost_work: Bool = false,
+  // This has to be written last, since `salvage` cuts a damaged save in two at its name.
+  visits: List<Visit> = [],
+}
+
 Journal is Json
 
-const afresh = Journal { has_lost_work: true }
+// A save as it was read. `salvaged_from` is its text, if that was damaged. Only the journal is ever
+// written, but a storage slot takes nothing that isn't Json.
+pub data Save { journal: Journal, salvaged_from: Text? = none }
+Save is Json
 
-// Reads all that can be read of a save. Its two halves are tried apart, so that damage to one
-// doesn't cost the other.
-pub fn read_journal(text: Str) -> Journal {
+// Reads all that can be read of a save.
+pub fn read_save(text: Str) -> Save {
   // A save that can be read whole is taken just as it is.
   claim every whole: Journal {
-    if json.means(text, whole) { json.is_copy(result, whole) }
+    if json.means(text, whole) {
+      json.is_copy(result.journal, whole) and result.salvaged_from is none
+    }
   }
 
-  if json.try_decode<Journal>(text) is some(whole) { return whole }
-  if is_cut_short(text) { return afresh }
-  (head, some(tail)) = text.cut_text(`"visits"`) else return afresh
-  var journal = json.try_decode<Journal>(head + `"visits":[]}`) else Journal {}
-  if json.try_decode<Journal>(`{"visits"` + tail) is some(undamaged) {
-    journal.visits = undamaged.visits
-  } else {
-    journal.visits = readable_visits(tail)
-    journal.has_lost_work = true
-  }
-
-  journal
-}
-
-// Damage to an entry leaves the brackets that close the save.
-fn is_cut_short(text: Str) -> Bool {
-  json.RawJson.read_json(text) is none and not text.words().list().join("").ends_with("]}")
-}
-
-// The text may no longer be JSON, so each pair of braces is tried by itself. A whole entry's braces
-// pair up whatever is around it.
-fn readable_visits(text: Str) -> List<Visit> {
-  var visits = List<Visit>(), openings = List<Size>()
-  for at, byte in text.bytes {
-    if byte == '{' { openings.push(at) }
-    if byte != '}' { continue }
-    start = openings.pop() else continue
-    if json.try_decode<Visit>(text[start..at + 1]) is some(visit) { visits.push(visit) }
-  }
-
-  visits
+  if json.try_decode<Journal>(text) is some(journal) { return Save { journal } }
+  Save { journal: salvage(text), salvaged_from: text }
 }
 
 // Whether it has any work, and all of that could have been done in this canyon.

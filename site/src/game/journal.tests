@@ -25,7 +25,7 @@ const scraps: List<Text> = [
 fn expect_others_kept(damaged: Size, from: Size, to: Size, junk: Str) {
   var texts = copy entries
   texts[damaged] = "{entries[damaged][..from]}{junk}{entries[damaged][to..]}"
-  journal = read_journal(save_of(texts))
+  journal = read_save(save_of(texts)).journal
   expect journal.latest == 20
   for index, visit in visits_in(entries) {
     if index != damaged { expect journal.visits.has(visit) }
@@ -64,14 +64,15 @@ test "an entry that has a character wrong or missing, or has lost either end, co
 
 test "whatever is in place of the canyon that she was in, canyon 1 opens and all else is kept" {
   for latest in ["", "0", "-1", "1000", "2.5", "null", `"2"`, "two", "[2]", "\{", `"`, "2}"] {
-    expect read_journal(save_of(entries, latest: latest)) == Journal { visits: visits_in(entries) }
+    expect read_save(save_of(entries, latest: latest)).journal
+      == Journal { visits: visits_in(entries) }
   }
 }
 
 test "a save that's cut short is lost work, and starts afresh unless an entry could be to blame" {
   whole = save_of(entries)
   for size in 0..whole.size {
-    journal = read_journal(whole[..size])
+    journal = read_save(whole[..size]).journal
     expect journal.has_lost_work
 
     // The last entry's losing its end could leave just the same text.
@@ -87,7 +88,7 @@ test "a save that an editor has spaced out or rearranged still loses just the on
     `{"visits":[` + texts.join(",") + `],"latest":1}`,
   ]
 
-  for journal in saves.map(text => read_journal(text)) {
+  for journal in saves.map(text => read_save(text).journal) {
     expect journal.visits == visits_in([entries[0], entries[2]]) and journal.has_lost_work
   }
 }
@@ -117,5 +118,12 @@ test "a hole may be saved anywhere at all without a panic" {
       text = entries[0].replace("1.5", east).replace("2.5", north)
       _ = Journal { visits: visits_in([text]) }.work_in(1, canyon)
     }
+  }
+}
+
+test "a save says what it was salvaged from, unless it was whole" {
+  expect read_save(save_of(entries)).salvaged_from is none
+  for text in ["", save_of(entries, latest: "0"), save_of(entries).replace("300", "3000")] {
+    expect read_save(text).salvaged_from == text
   }
 }

@@ -5,6 +5,7 @@ import ../expedition
 import ../invent/invent { CanyonNumber, last_canyon }
 import ../pilot
 import ../rig
+import ../saving
 import ../screens
 
 // No screen is drawn while this is false, so each one starts afresh in a new canyon.
@@ -22,7 +23,7 @@ action travel_to(number: CanyonNumber) {
   @has_arrived = true
 }
 
-task resume { travel_to(expedition.last_visited) }
+task resume { travel_to(saving.journal.latest) }
 
 action start_over() {
   skip if running
