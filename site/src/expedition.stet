@@ -1,8 +1,8 @@
 // The canyon that's being explored, and what has been found out about it. Each change is saved.
-import worker
 import ./game/drilling { Drilling }
 import ./game/journal { Visit }
 import ./game/notebook { Notebook }
+import ./invent/background { invent_in_background }
 import ./invent/invent { CanyonNumber, Invention }
 import ./paint/studio { invent_canyon }
 import ./rock/features { Feature }
@@ -20,27 +20,9 @@ fn accept(take invention: Invention) -> Canyon {
   Canyon.checked(history, terrain, outcrops) else panic("an invention has passed this check once")
 }
 
-// Inventing a canyon can take a few seconds, so it's done in a worker if there is one.
-fn invent(wanted: CanyonNumber) -> Invention {
-  if not await has_worker() { return invent_canyon(wanted) }
-  await worker.run(() => invent_canyon(wanted)) else invent_canyon(wanted)
-}
-
-// A worker's script has to be downloaded, and the connection may stall. The time limit is on an
-// empty job, since a worker that's only slow at inventing shouldn't be given up on.
-fn has_worker() -> Bool {
-  await race(
-    () => await worker.run(() => true) else false,
-    () => {
-      await sleep(3s)
-      false
-    },
-  )
-}
-
 pub fn open(wanted: CanyonNumber) {
   if wanted != @number {
-    @canyon = accept(await invent(wanted))
+    @canyon = accept(await invent_in_background(wanted))
     @number = wanted
     saving.set_latest(wanted)
   }
