@@ -61,12 +61,3 @@ pub fn drill(place: Point) -> Bool {
   save()
   is_drilled
 }
-
-pub fn next_unread_after(wall: Size) -> Size? {
-  count = @canyon.outcrops.size
-  for step in 1..=count {
-    if @notebook.note_on((wall + step) % count) is none { return (wall + step) % count }
-  }
-
-  none
-}

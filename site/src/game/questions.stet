@@ -1,11 +1,9 @@
-// When the player is asked about a wall, and what she's told about how to read it.
+// When the player is asked about a wall.
 import ../flight/camera { Camera }
-import ../rock/features { Feature }
 import ../space { Point }
 import ../survey/canyon { Canyon }
 import ../survey/outcrop { Outcrop, extent_to_read, read_wall }
 import ../survey/sketch { Wall }
-import ./notebook { Notebook }
 
 // A wall is asked about only within this many meters of its hovering place.
 const asking_range = 120.0
@@ -77,59 +75,4 @@ fn is_facing(camera: Camera, wall: Wall) -> Bool {
   off_center = wall.center.minus(camera.eye).bearing() - camera.heading
   slope = (wall.center.z - camera.eye.z) / wall.center.map_distance_to(camera.eye)
   off_center.cos() > 0.92 and (slope - camera.tilt).abs() < 0.42
-}
-
-// The wall to offer to fly her to, while none is being asked about.
-pub fn wall_to_offer(canyon: Canyon, notebook: Notebook, eye: Point) -> Size? {
-  // She's offered an unread wall for as long as there is one.
-  claim if result is some(offered) { is_unread(canyon, notebook, offered) }
-  claim every wall in 0..canyon.outcrops.size {
-    if is_unread(canyon, notebook, wall) { result is not none }
-  }
-
-  // She's never sent further than an unread wall that's within 120 m.
-  claim every wall in 0..canyon.outcrops.size {
-    if is_unread(canyon, notebook, wall) and distance_to_stop(canyon, wall, eye) <= 120.0 {
-      result is some(offered)
-        and distance_to_stop(canyon, offered, eye) <= distance_to_stop(canyon, wall, eye)
-    }
-  }
-
-  // Elsewhere it's the first that's unread.
-  claim if result is some(offered) and not (distance_to_stop(canyon, offered, eye) <= 120.0) {
-    every wall in 0..offered { not is_unread(canyon, notebook, wall) }
-  }
-
-  unread = List
-    .filled_by(canyon.outcrops.size, wall => wall)
-    .filter(wall => notebook.note_on(wall) is none)
-  near = unread.filter(wall => distance_to_stop(canyon, wall, eye) <= asking_range)
-  near.min_by(wall => distance_to_stop(canyon, wall, eye)) else unread.first()
-}
-
-spec fn is_unread(canyon: Canyon, notebook: Notebook, wall: Size) -> Bool {
-  wall < canyon.outcrops.size and every note in notebook.notes { note.wall != wall }
-}
-
-fn distance_to_stop(canyon: Canyon, wall: Size, eye: Point) -> F64 {
-  eye.distance_to(canyon.outcrops[wall].wall.eye)
-}
-
-// Advice on telling two features' ages apart. It's the same whichever of them is the older.
-pub fn reading_tip(first: Feature, second: Feature) -> Str {
-  match (first.kind, second.kind) {
-    (:fold, _) | (_, :fold) =>
-      "A fold bends every layer that's already there. A layer that came later lies flat."
-    (:fault, :fault) =>
-      "The younger fault runs right through. The older one is snapped off where they meet."
-    (:beds, _) | (_, :beds) =>
-      "What breaks through beds is younger than they are. What's cut off under their base is older."
-    (:fault, _) | (_, :fault) =>
-      "A fault snaps older rock and carries half of it away. Younger rock runs across it unbroken."
-    else => "Where two bodies of rock cross, the younger one runs through unbroken."
-  }
-}
-
-claim every first: Feature {
-  every second: Feature { reading_tip(first, second) == reading_tip(second, first) }
 }

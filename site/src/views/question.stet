@@ -1,7 +1,8 @@
 // The question that's asked in front of a wall, and the labels on its two features.
 import ../expedition
 import ../flight/camera { Lens, Pixel }
-import ../game/questions { reading_tip, wall_to_offer }
+import ../game/tips { reading_tip }
+import ../game/unread { next_unread_after, wall_to_offer }
 import ../pilot
 import ../screens
 import ../survey/outcrop { Outcrop }
@@ -45,7 +46,7 @@ pub view Invitation() {
 }
 
 view Onward(wall: Size) {
-  if expedition.next_unread_after(wall) is some(next) {
+  if next_unread_after(expedition.canyon, expedition.notebook, wall) is some(next) {
     <button class="primary" on.click={pilot.fly_to(next)}>"Next wall"</button>
   } else {
     <button class="primary" on.click={screens.enter(:order)}>"Put them in order"</button>
