@@ -29,18 +29,18 @@ pub live wall_at_hand = if @journey is none {
 
 // Its labels stay hidden until another wall is asked about, even if its own question comes and
 // goes.
-var bare_wall: Size? = none
+var unlabeled_wall: Size? = none
 
-pub live hides_labels = @bare_wall is some(wall) and @wall_at_hand == wall
+pub live hides_labels = @unlabeled_wall is some(wall) and @wall_at_hand == wall
 
 pub fn toggle_labels() {
-  @bare_wall = if @hides_labels { none } else { @wall_at_hand }
+  @unlabeled_wall = if @hides_labels { none } else { @wall_at_hand }
 }
 
-task forget_bare_wall {
+task forget_unlabeled_wall {
   run while @wall_at_hand is not none and not @hides_labels
 
-  @bare_wall = none
+  @unlabeled_wall = none
 }
 
 pub fn resize_view(width: Int, height: Int) {
@@ -50,7 +50,7 @@ pub fn resize_view(width: Int, height: Int) {
 pub fn take_off() {
   @craft = Craft { camera: overlook(expedition.canyon.terrain.rivers) }
   @journey = none
-  @bare_wall = none
+  @unlabeled_wall = none
 }
 
 pub fn fly_to(index: Size) {

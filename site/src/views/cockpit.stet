@@ -2,15 +2,16 @@
 import extra/gestures
 import ../expedition
 import ../flight/camera { Pixel }
+import ../land/terrain { cliff_foot }
 import ../pilot
 import ../rock/core { material_of }
 import ../rock/history { rock_at }
-import ../land/terrain { cliff_foot }
 import ../space { compass_point }
 import ./controls { FlightPad }
+import ./invitation { Invitation }
+import ./labels { Labels }
 import ./minimap { Minimap }
 import ./pins { PinsInSight }
-import ./question { Invitation, Labels }
 import ./windshield { Windshield }
 
 // The name of the bare rock at a pixel, if that's what is there.
