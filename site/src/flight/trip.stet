@@ -12,16 +12,16 @@ const look_ahead = 300.0
 pub type Trip { path: List<Point>, length: F64, start: Camera, end: Camera, progress: F64 = 0.0 }
 
 pub fn camera_at(wall: Wall) -> Camera {
-  Camera { eye: wall.eye, heading: wall.center.minus(wall.eye).bearing(), tilt: -0.1 }
+  Camera { eye: wall.viewpoint, heading: wall.center.minus(wall.viewpoint).bearing(), tilt: -0.1 }
 }
 
 pub fn Trip.new(terrain: Terrain, start: Camera, wall: Wall) -> Trip {
   var path: List<Point> = [start.eye]
-  bends = terrain.rivers.route(start.eye, wall.eye)
+  bends = terrain.rivers.route(start.eye, wall.viewpoint)
 
   // The first and last bends may be behind the start or past the end.
   if bends.size > 2 { path.extend(bends[1..bends.size - 1]) }
-  path.push(wall.eye)
+  path.push(wall.viewpoint)
   for _ in 0..3 { path = round_corners(path) }
 
   var length = 0.0

@@ -5,7 +5,7 @@ import ../survey/canyon { Canyon }
 import ../survey/outcrop { Outcrop, extent_to_read, read_wall }
 import ../survey/sketch { Wall }
 
-// A wall is asked about only within this many meters of its hovering place.
+// A wall is asked about only within this many meters of its viewpoint.
 const asking_range = 120.0
 
 // The wall to ask about, which is the nearest that she can read in a picture of this size.
@@ -23,7 +23,7 @@ pub fn wall_in_view(canyon: Canyon, camera: Camera, width: F64, height: F64) -> 
   var nearest: Size? = none
   var least_distance = asking_range
   for wall, outcrop in canyon.outcrops {
-    distance = camera.eye.distance_to(outcrop.wall.eye)
+    distance = camera.eye.distance_to(outcrop.wall.viewpoint)
     if distance < least_distance and has_good_view(canyon, outcrop, camera, width, height) {
       (nearest, least_distance) = (wall, distance)
     }
@@ -33,7 +33,7 @@ pub fn wall_in_view(canyon: Canyon, camera: Camera, width: F64, height: F64) -> 
 }
 
 spec fn can_be_read_from(eye: Point, canyon: Canyon, outcrop: Outcrop) -> Bool {
-  wall = Wall { ..outcrop.wall, eye }
+  wall = Wall { ..outcrop.wall, viewpoint: eye }
   read_wall(canyon.history, canyon.terrain, wall, outcrop.older.feature, outcrop.younger.feature)
     is not none
 }
@@ -55,7 +55,7 @@ fn has_good_view(
   height: F64,
 ) -> Bool {
   (older, younger) = (outcrop.older, outcrop.younger)
-  from_here = Wall { eye: camera.eye, center: outcrop.wall.center }
+  from_here = Wall { viewpoint: camera.eye, center: outcrop.wall.center }
   lens = camera.lens(width, height)
   is_facing(camera, outcrop.wall)
     and points_to_see(outcrop, camera.eye).all(point => lens.takes_in(point))
@@ -68,7 +68,8 @@ fn has_good_view(
 // The two labels' points, and the corners of the piece of wall that's judged from this eye.
 pub fn points_to_see(outcrop: Outcrop, eye: Point) -> List<Point> {
   (across, up) = extent_to_read(outcrop.older.feature, outcrop.younger.feature)
-  [outcrop.older.point, outcrop.younger.point] + Wall { ..outcrop.wall, eye }.corners(across, up)
+  [outcrop.older.point, outcrop.younger.point]
+    + Wall { ..outcrop.wall, viewpoint: eye }.corners(across, up)
 }
 
 fn is_facing(camera: Camera, wall: Wall) -> Bool {

@@ -6,15 +6,15 @@ fn asked_on_laptop(canyon: Canyon, camera: Camera) -> Size? {
   wall_in_view(canyon, camera, 912.0, 749.0)
 }
 
-// A camera that's aimed at a wall's center, from some way off its hovering place.
+// A camera that's aimed at a wall's center, from some way off its viewpoint.
 fn camera_near(wall: Wall, offset: Point) -> Camera {
-  eye = wall.eye.plus(offset)
+  eye = wall.viewpoint.plus(offset)
   tilt = (wall.center.z - eye.z) / wall.center.map_distance_to(eye)
   Camera { eye, heading: wall.center.minus(eye).bearing(), tilt }
 }
 
 fn is_readable(canyon: Canyon, outcrop: Outcrop, eye: Point) -> Bool {
-  moved = Outcrop { ..outcrop, wall: Wall { ..outcrop.wall, eye } }
+  moved = Outcrop { ..outcrop, wall: Wall { ..outcrop.wall, viewpoint: eye } }
   moved.reread(canyon.history, canyon.terrain) is not none
 }
 

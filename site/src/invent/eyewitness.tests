@@ -29,7 +29,7 @@ pub fn expect_to_be_plain(canyon: Canyon, outcrop: Outcrop) {
 
 // Columns of samples from left to right, each from the top down.
 fn look_at(canyon: Canyon, wall: Wall, width: F64, height: F64) -> List<List<Sample>> {
-  right = along(wall.center.minus(wall.eye).bearing() + pi / 2.0)
+  right = along(wall.center.minus(wall.viewpoint).bearing() + pi / 2.0)
   shares = List.filled_by(91, step => F64(step) / 90.0 - 0.5)
   shares.map(across => shares.filter_map(down => {
     offset = right.times(across * width).at_height(-down * height)
@@ -38,7 +38,7 @@ fn look_at(canyon: Canyon, wall: Wall, width: F64, height: F64) -> List<List<Sam
 }
 
 fn sample_toward(canyon: Canyon, wall: Wall, target: Point) -> Sample? {
-  point = try canyon.terrain.sight(wall.eye, target)
+  point = try canyon.terrain.sight(wall.viewpoint, target)
   if not 30.0 <= point.z <= 335.0 or point.distance_to(wall.center) > 200.0 { return none }
   rock = try rock_at(canyon.history, point)
   event = canyon.history[rock.event]

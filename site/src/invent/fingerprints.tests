@@ -18,11 +18,11 @@ pub fn recorded_fingerprint(number: CanyonNumber) -> Text {
 }
 
 // It covers what a save relies on: the order of events, each wall's question, and cores from around
-// the crown. It covers each wall's place and hovering place too, which a note's photograph shows.
+// the crown. It covers each wall's place and viewpoint too, which a note's photograph shows.
 pub fn fingerprint(canyon: Canyon) -> Text {
   var facts = canyon.history.map(event => "{event.feature.name}")
   for outcrop in canyon.outcrops {
-    for place in [outcrop.wall.center, outcrop.wall.eye] {
+    for place in [outcrop.wall.center, outcrop.wall.viewpoint] {
       facts.push("{place.x.to_fixed(1)} {place.y.to_fixed(1)} {place.z.to_fixed(1)}")
     }
 

@@ -137,11 +137,12 @@ fn Draft.try_to_place(
   true
 }
 
-// The wall around a spot, or none if there's nowhere to hover and see it from.
+// The wall around a spot, or none if it would have no viewpoint.
 fn wall_at(terrain: Terrain, spot: Point) -> Wall? {
-  eye = spot.minus(along(terrain.uphill(spot)).times(viewing_distance))
-  is_in_open_air = terrain.ground_at(eye).z < cliff_foot - 10.0
-  if is_in_open_air and terrain.is_in_sight(eye, spot) { Wall { eye, center: spot } } else { none }
+  viewpoint = spot.minus(along(terrain.uphill(spot)).times(viewing_distance))
+  is_in_open_air = terrain.ground_at(viewpoint).z < cliff_foot - 10.0
+  if not is_in_open_air or not terrain.is_in_sight(viewpoint, spot) { return none }
+  Wall { viewpoint, center: spot }
 }
 
 // A cliff that runs along the fold shows flat layers, though to the draft they may seem bent. Its

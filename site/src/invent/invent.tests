@@ -49,7 +49,7 @@ fn expect_readable_walls(canyon: Canyon) {
       rock = rock_at(history, label.point) else panic("a label points at the basement")
       expect history[rock.event].feature
         == (if label.feature == :fold { :red_beds } else { label.feature })
-      expect terrain.is_in_sight(outcrop.wall.eye, label.point)
+      expect terrain.is_in_sight(outcrop.wall.viewpoint, label.point)
       expect 30.0 <= label.point.z <= 335.0 and label.point.distance_to(outcrop.wall.center) < 200.0
     }
   }

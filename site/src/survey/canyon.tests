@@ -30,7 +30,7 @@ test "a canyon is refused if a label is on the other feature, or inside the rock
   canyon = canyon_numbered(1)
   for fair in canyon.outcrops {
     swapped = Outcrop { ..fair, older: Label { ..fair.older, point: fair.younger.point } }
-    inside = fair.wall.eye.toward(fair.younger.point, 1.02)
+    inside = fair.wall.viewpoint.toward(fair.younger.point, 1.02)
     buried = Outcrop { ..fair, younger: Label { ..fair.younger, point: inside } }
     expect not accepts_walls(canyon, canyon.outcrops + [swapped])
     expect not accepts_walls(canyon, canyon.outcrops + [buried])
@@ -57,7 +57,7 @@ test "a canyon is refused if no beds have buried its crown" {
 test "a canyon is refused if its crown is still over the vent" {
   history = [red_beds, Event { feature: :pipe, shape: :pipe(at(900.0, 1670.0, 140.0)) }]
   terrain = straight_canyon()
-  wall = Wall { eye: at(900.0, 1420.0, 130.0), center: at(900.0, 1658.0, 130.0) }
+  wall = Wall { viewpoint: at(900.0, 1420.0, 130.0), center: at(900.0, 1658.0, 130.0) }
   outcrop = read_wall(history, terrain, wall, :red_beds, :pipe) else panic("the pipe cuts the beds")
   expect can_be_struck(history, terrain)
   expect Canyon.checked(history, terrain, [outcrop]) is none

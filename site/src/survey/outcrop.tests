@@ -4,7 +4,9 @@ import ../rock/events { Slab }
 import ../rock/history { rock_at }
 import ../rock/samples as rocks { at, dike, fold, pale_beds, red_beds, sill }
 
-fn wall_at(x: F64, z: F64) -> Wall { Wall { eye: at(x, 1420.0, z), center: at(x, 1665.0, z) } }
+fn wall_at(x: F64, z: F64) -> Wall {
+  Wall { viewpoint: at(x, 1420.0, z), center: at(x, 1665.0, z) }
+}
 
 // Every "older, younger" that the wall shows of the last two events, trying both ways round.
 fn readings(history: [Event], wall: Wall) -> List<(Feature, Feature)> {
@@ -38,7 +40,7 @@ test "a bent layer is older than the fold, and a level one is younger" {
 // end.
 test "a sill that lies flat across a wall isn't read as older than the fold" {
   canyon = canyon_numbered(252)
-  wall = Wall { eye: at(1274.7, 833.1, 147.2), center: at(1485.0, 688.9, 147.2) }
+  wall = Wall { viewpoint: at(1274.7, 833.1, 147.2), center: at(1485.0, 688.9, 147.2) }
   expect read_wall(canyon.history, canyon.terrain, wall, :sill, :fold) is none
 }
 

@@ -12,8 +12,8 @@ import ../space { Point, along }
 pub const side = 31
 const middle = side / 2
 
-// A piece of cliff, and the place from which to look at it.
-pub data Wall { eye: Point, center: Point }
+// A piece of cliff. Its viewpoint is the place from which to look at it, where the autopilot goes.
+pub data Wall { viewpoint: Point, center: Point }
 
 // Rock that's further than this from a wall's center is on some other cliff, seen past its end.
 const wall_reach = 200.0
@@ -38,7 +38,7 @@ pub fn Wall.joins(self, cell: Cell, other: Cell) -> Bool {
 }
 
 // A level step of one meter to the right, as the wall is seen.
-fn Wall.right(self) -> Point { along(@center.minus(@eye).bearing() + pi / 2.0) }
+fn Wall.right(self) -> Point { along(@center.minus(@viewpoint).bearing() + pi / 2.0) }
 
 // The corners of the window through which a sketch of this size is drawn.
 pub fn Wall.corners(self, width: F64, height: F64) -> List<Point> {
@@ -66,7 +66,7 @@ pub fn Sketch.new(
     level = wall.center.at_height(wall.center.z + height * F64(row - middle) / F64(side - 1))
     for column in 0..side {
       target = level.plus(right.times(width * F64(column - middle) / F64(side - 1)))
-      seen = terrain.sight(wall.eye, target)
+      seen = terrain.sight(wall.viewpoint, target)
       cells.push(if seen is some(point) { cell_at(history, point, column, row) } else { none })
     }
   }
