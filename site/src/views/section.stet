@@ -5,26 +5,18 @@ import ../paint/studio { draw_section }
 import ../rock/events { Event }
 import ../space { compass_point }
 import ../survey/section { Section }
-import ./canvases { show_picture }
+import ./canvases { keep_painted_in_two_passes }
 
 pub view SectionFigure(theory: [Event], section: Section) {
   live wanted: (List<Event>, Section) = (theory, section)
 
-  // The picture is rough while the rig is moving, and is painted again in detail when it rests.
-  fn keep_painted(canvas: HTMLCanvasElement) {
-    loop {
-      painted = @wanted
-      show_picture(canvas, draw_section(painted.0, painted.1, step: 4))
-      for _ in 0..8 {
-        if painted == @wanted { _ = await Window.next_frame() }
-      }
-
-      if painted == @wanted {
-        show_picture(canvas, draw_section(painted.0, painted.1, step: 1))
-      }
-
-      await until painted != @wanted
-    }
+  fn paint(canvas: HTMLCanvasElement) {
+    await keep_painted_in_two_passes(
+      canvas,
+      () => @wanted,
+      roughly: it => draw_section(it.0, it.1, step: 4),
+      in_detail: it => draw_section(it.0, it.1, step: 1),
+    )
   }
 
   bearing = section.onward.bearing()
@@ -43,7 +35,7 @@ pub view SectionFigure(theory: [Event], section: Section) {
         <canvas
           role="img"
           aria-label="The land through the vent and the rig, by your order"
-          on.mount={await keep_painted(element)}
+          on.mount={await paint(element)}
         ></canvas>
         <svg viewBox="0 0 {section.columns()} {section.rows()}" aria-hidden="true">
           <polyline points={skyline(section)}/>

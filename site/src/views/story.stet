@@ -3,7 +3,7 @@ import browser
 import icons { Icon }
 import ../expedition
 import ../rock/features { Feature }
-import ./canvases { open_studio, show_picture }
+import ./canvases { keep_painted_in_two_passes, open_studio }
 import ./names { Name }
 import ./reckoning { Reckoning }
 import ./travel { NextCanyon }
@@ -82,28 +82,23 @@ view Chapters(current: Int, on.choose: Int) {
   </ol>
 }
 
-// The picture is small while time is moving, and is painted again in detail when it rests.
 view Cutaway(time: F64) {
   live wanted = time
 
-  fn keep_painted(canvas: HTMLCanvasElement) {
+  fn paint(canvas: HTMLCanvasElement) {
     studio = open_studio()
-    loop {
-      painted = @wanted
-      show_picture(canvas, studio.cutaway(painted, 640))
-      for _ in 0..8 {
-        if painted == @wanted { _ = await Window.next_frame() }
-      }
-
-      if painted == @wanted { show_picture(canvas, studio.cutaway(painted, 1500)) }
-      await until painted != @wanted
-    }
+    await keep_painted_in_two_passes(
+      canvas,
+      () => @wanted,
+      roughly: moment => studio.cutaway(moment, 640),
+      in_detail: moment => studio.cutaway(moment, 1500),
+    )
   }
 
   <canvas
     role="img"
     aria-label="A block of the land, cut open along the crown's trail"
-    on.mount={await keep_painted(element)}
+    on.mount={await paint(element)}
   ></canvas>
 }
 

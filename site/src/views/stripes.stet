@@ -2,20 +2,19 @@
 import browser
 import ../game/forecast { Forecast }
 import ../paint/core_picture { paint_forecast }
-import ./canvases { show_picture }
+import ./canvases { keep_painted, show_picture }
 
 pub view ForecastStripes(forecast: Forecast, label: Str) {
   live wanted = forecast
 
-  fn keep_painted(canvas: HTMLCanvasElement) {
-    loop {
-      painted = @wanted
-      show_picture(canvas, paint_forecast(painted.theory, painted.core))
-      await until painted != @wanted
-    }
+  fn paint(canvas: HTMLCanvasElement) {
+    await keep_painted(
+      () => @wanted,
+      it => show_picture(canvas, paint_forecast(it.theory, it.core)),
+    )
   }
 
   <div class="drawn">
-    <canvas role="img" aria-label={label} on.mount={await keep_painted(element)}></canvas>
+    <canvas role="img" aria-label={label} on.mount={await paint(element)}></canvas>
   </div>
 }
