@@ -3,24 +3,16 @@ import icons { Icon }
 import ../expedition
 import ../paint/color { Picture }
 import ../screens
-import ./canvases { open_studio }
 import ./names { NoteText }
-import ./print { Print, take_photo }
+import ./print { Print, darkroom }
 
 pub view Photos() {
-  var pictures: List<Frozen<Picture>> = []
-
-  task develop {
-    studio = open_studio()
-    for outcrop in copy expedition.canyon.outcrops {
-      @pictures.push(take_photo(studio, outcrop))
-      _ = await Window.next_frame()
-    }
-  }
+  live walls = List.filled_by(expedition.canyon.outcrops.size, wall => wall)
+  live photos = darkroom(@walls)
 
   <ul class="photos" aria-label="Photographs">
-    for wall in 0..expedition.canyon.outcrops.size {
-      <Photo wall={wall} picture={@pictures.get(wall)}/>
+    for wall in @walls {
+      <Photo wall={wall} picture={@photos.pictures.get(wall)}/>
     }
   </ul>
 }

@@ -1,16 +1,29 @@
 // A wall's photograph, with both of its features labeled.
 import browser
+import ../expedition
 import ../game/photograph { dots_on_photo, photo_camera, photo_height, photo_width }
 import ../paint/color { Picture }
-import ../paint/studio { Studio }
 import ../paint/vista { Strip }
 import ../survey/outcrop { Outcrop }
-import ./canvases { show_picture }
+import ./canvases { open_studio, show_picture }
 
 const whole = Strip { width: photo_width, height: photo_height, left: 0, columns: photo_width }
 
-pub fn take_photo(studio: Studio, outcrop: Outcrop) -> Frozen<Picture> {
-  Frozen.of(studio.vista(photo_camera(outcrop.wall), whole))
+// Develops these walls' photographs, one to a frame, so that the page can answer meanwhile.
+pub helper darkroom(walls: [Int]) {
+  pub var pictures = Map<Int, Frozen<Picture>>()
+
+  task develop {
+    restart on walls
+
+    if walls.is_empty() { return }
+    studio = open_studio()
+    for wall in copy walls {
+      camera = photo_camera(expedition.canyon.outcrops[wall].wall)
+      @pictures[wall] = Frozen.of(studio.vista(camera, whole))
+      _ = await Window.next_frame()
+    }
+  }
 }
 
 // The picture is none until it has been developed.

@@ -4,29 +4,14 @@ import ../expedition
 import ../game/notebook { Note }
 import ../game/reckoning { explain, reading_of }
 import ../paint/color { Picture }
-import ./canvases { open_studio }
 import ./names { NoteText }
-import ./print { Print, take_photo }
+import ./print { Print, darkroom }
 
 pub view Reckoning() {
-  var pictures = Map<Int, Frozen<Picture>>()
-  live readings = List.filled_by(
-    expedition.canyon.outcrops.size,
-    wall => reading_of(expedition.canyon, expedition.notebook, wall),
-  )
-
-  // Another tab may change a note.
-  task develop {
-    restart on @readings
-
-    if not @readings.any(reading => reading is :misread(_)) { return }
-    studio = open_studio()
-    for wall, reading in copy @readings {
-      if reading is not :misread(_) { continue }
-      @pictures[wall] = take_photo(studio, expedition.canyon.outcrops[wall])
-      _ = await Window.next_frame()
-    }
-  }
+  live walls = List.filled_by(expedition.canyon.outcrops.size, wall => wall)
+  live readings = @walls.map(wall => reading_of(expedition.canyon, expedition.notebook, wall))
+  live misread = @walls.filter(wall => @readings[wall] is :misread(_))
+  live photos = darkroom(@misread)
 
   <section class="reckoning" aria-label="How you read the walls" tabindex="0">
     <h3>"How you read the walls"</h3>
@@ -38,7 +23,7 @@ pub view Reckoning() {
             :unread => <h4 class="unread"><Icon name={icons.minus}/>"Wall {wall + 1}: unread"</h4>
             :misread(note) => {
               <h4><Icon name={icons.x}/>"Wall {wall + 1}: misread"</h4>
-              <SecondLook note={note} picture={@pictures.get(wall)}/>
+              <SecondLook note={note} picture={@photos.pictures.get(wall)}/>
             }
           }
         </li>

@@ -1,4 +1,4 @@
-import test_tabs { BrowserTab, css, wait }
+import test_tabs { BrowserTab, becomes_true, css, wait }
 import ./player {
   answer, color_under, drill_at, drill_her_trail, open_with_a_lucky_trail, open_without_flights,
 }
@@ -58,4 +58,16 @@ test "no wall is marked before the hunt is over, and then her notes count as the
   answer(tab, 4, "Diamond Pipe")
   tab.click("The true story")
   expect verdicts(tab)[3] == "Wall 4: right" and tab.count(css(".misread")) == 0
+}
+
+test "a wall that another tab misreads gets its photograph while the story is open" {
+  set_time_limit(120s)
+  tab = open_without_flights()
+  answer(tab, 4, "Diamond Pipe")
+  drill_at(tab, 346.0, -347.0)
+  tab.click("The true story")
+  expect tab.count(css(".reckoning canvas")) == 0
+  other = open_without_flights()
+  answer(other, 3, "Diamond Pipe")
+  expect becomes_true(5s, () => tab.count(css(".reckoning li:nth-child(3) canvas")) == 1)
 }
