@@ -13,16 +13,16 @@ var craft = Craft { camera: overlook(expedition.canyon.terrain.rivers) }
 var journey: Trip? = none
 pub var held: List<Control> = []
 
-// The width and height of her view on the page, in pixels.
-var view_size = (1.0, 1.0)
+// The width and height of her view on the page, in pixels. Both are 0 until it's laid out.
+pub var view_size = (0, 0)
 
 pub live camera = @craft.camera
-pub live lens = @camera.lens(@view_size.0, @view_size.1)
+pub live lens = @camera.lens(F64(max(@view_size.0, 1)), F64(max(@view_size.1, 1)))
 pub live is_on_autopilot = @journey is not none
 
 // The walls that the autopilot passes on its way aren't asked about.
 pub live wall_at_hand = if @journey is none {
-  wall_in_view(expedition.canyon, @camera, @view_size.0, @view_size.1)
+  wall_in_view(expedition.canyon, @camera, @lens.width, @lens.height)
 } else {
   none
 }
@@ -43,9 +43,7 @@ task forget_unlabeled_wall {
   @unlabeled_wall = none
 }
 
-pub fn resize_view(width: Int, height: Int) {
-  @view_size = (F64(max(width, 1)), F64(max(height, 1)))
-}
+pub fn resize_view(width: Int, height: Int) { @view_size = (width, height) }
 
 pub fn take_off() {
   @craft = Craft { camera: overlook(expedition.canyon.terrain.rivers) }

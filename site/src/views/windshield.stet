@@ -9,21 +9,20 @@ import ./canvases { open_studio, stretch_picture }
 
 const strip_width = 60
 
-// The canvas's width and height on the page.
-var size = (0, 0)
-
 pub view Windshield(camera: Camera, ...canvas) {
-  live subject = (camera, @size)
+  live subject = (camera, pilot.view_size)
+  live is_laid_out = pilot.view_size.0 > 0 and pilot.view_size.1 > 0
 
-  fn keep_painted(canvas: HTMLCanvasElement) {
-    ResizeObserver(_ => resize(canvas.client_width, canvas.client_height)).observe(canvas)
+  fn paint(canvas: HTMLCanvasElement) {
+    ResizeObserver(_ => pilot.resize_view(canvas.client_width, canvas.client_height))
+      .observe(canvas)
     studio = open_studio()
     var rough_pixels = 200_000.0
     loop {
-      await until @size.0 > 0 and @size.1 > 0
+      await until @is_laid_out
       var last_frame = await Window.next_frame()
       var painted: (Camera, (Int, Int))? = none
-      while painted != @subject and @size.0 > 0 and @size.1 > 0 {
+      while painted != @subject and @is_laid_out {
         painted = @subject
         paint_roughly(canvas, studio, @subject.0, rough_pixels)
         now = await Window.next_frame()
@@ -31,7 +30,7 @@ pub view Windshield(camera: Camera, ...canvas) {
         last_frame = now
       }
 
-      for left in 0..@size.0 by strip_width {
+      for left in 0..pilot.view_size.0 by strip_width {
         if painted != @subject { break }
         sharpen(canvas, studio, @subject.0, left)
         _ = await Window.next_frame()
@@ -44,14 +43,9 @@ pub view Windshield(camera: Camera, ...canvas) {
   <canvas
     role="img"
     aria-label="The view from the air"
-    on.mount={await keep_painted(element)}
+    on.mount={await paint(element)}
     ...
   ></canvas>
-}
-
-fn resize(width: Int, height: Int) {
-  @size = (width, height)
-  pilot.resize_view(width, height)
 }
 
 fn next_budget(pixels: F64, frame_ms: F64) -> F64 {
@@ -64,7 +58,7 @@ fn canvas_scale() -> Int {
 }
 
 fn paint_roughly(canvas: HTMLCanvasElement, studio: Studio, camera: Camera, pixels: F64) {
-  (width, height) = @size
+  (width, height) = pilot.view_size
   if canvas.width != width * canvas_scale() { canvas.width = width * canvas_scale() }
   if canvas.height != height * canvas_scale() { canvas.height = height * canvas_scale() }
 
@@ -82,7 +76,7 @@ fn paint_roughly(canvas: HTMLCanvasElement, studio: Studio, camera: Camera, pixe
 
 // Paints four pixels for each of the page's, which smooths the edges on an ordinary screen.
 fn sharpen(canvas: HTMLCanvasElement, studio: Studio, camera: Camera, left: Int) {
-  (width, height) = @size
+  (width, height) = pilot.view_size
   columns = min(strip_width, width - left)
   strip = Strip { width: width * 2, height: height * 2, left: left * 2, columns: columns * 2 }
   scale = F64(canvas.width) / F64(width)
