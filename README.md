@@ -1,151 +1,149 @@
 # Reading the Canyon Walls
 
-A geology puzzle that you fly through. Long ago a volcanic pipe brought up diamonds, and then faults sliced off its rich crown and carried it away. The canyon walls show what happened when, and so where to drill.
+This is a geology puzzle that you fly through, in a web page. Long ago a volcanic pipe brought up diamonds, and then faults sliced off its rich crown and carried it away. The canyon walls show what happened when, and so where to drill. There are 999 canyons, and your work in each is kept in the browser.
 
-1. **Read the walls.** Pick a numbered wall and the autopilot flies there. Say which of its two features came first: whatever cuts is younger than what it cuts. "Hide labels" takes their tags, lines and dots off the view, until you show them again or are asked about another wall. To fly yourself, use the arrow keys, A and D to slide, and Q and E to sink and rise, or the buttons on the screen. Drag to look around, and point at any rock for its name. N turns on a sight that names the rock straight ahead.
-2. **Order the events** until the list agrees with your notes. Each wall's photograph has both of its features labeled. Once your order has every event, the page says how many meters of each finished core it matches, and keeps up as you drag.
-3. **Drill.** The map traces the crown from the vent, where the pipe erupted, by *your* order, right or wrong. Place the rig by a click or the arrow keys, and the page says how deep the hole would go: 150 m, or to 20 m below the river if that's deeper. Once your order has every event, you also get a free *forecast* of the core there, and a *section* of the land through the vent and the rig. You have three holes. Each brings up a striped core, which is compared with the forecast that stood when it was drilled.
-4. **Watch the true story** play out on a cutaway block, from the first bed of sand to the carving of the canyons. It says which faults moved the crown, in order, and names any that didn't because it's older than the pipe. It lists each wall as right, misread or unread, and shows how the rock tells the truth at each that you misread.
+## Running it
 
-There are 999 canyons, each invented from its number. From the second on, one fault is a red herring. Your work is kept in the browser.
+You need Stet and Node 22.15 or later, and Chromium for the tests. Stet's pages are experimental, and this one has been tried only in Chromium.
 
-It's written in Stet, whose pages are experimental, and has been tried only in Chromium. The scenery is painted pixel by pixel on 2D canvases.
-
-    stet run --watch                  # serves it on port 8080
-    stet prove --thorough
-    stet test --thorough --scripts    # needs Node 22.15 or later, and Chromium
+    stet run --watch                  # serves the page at http://127.0.0.1:8080
+    stet prove --thorough             # proves the claims
+    stet test --thorough --scripts    # runs the tests
     slow/every-canyon.sh              # checks all 999 canyons, in a few minutes
+
+The ordinary tests check only 13 canyons in full, so run the last command after any change to rock/, land/, survey/, invent/ or the camera.
+
+## A first game
+
+Run `stet run --watch`, and open http://127.0.0.1:8080. On a first visit you're in canyon 1.
+
+1. Press "Take me to wall 1". Choose which feature came first, and press "Next wall", until you've read all six.
+
+   | Wall | Choose | Which came before |
+   |-|-|-|
+   | 1 | Great Fold | Slate-blue Sill |
+   | 2 | Red Beds | Great Fold |
+   | 3 | Slate-blue Sill | Diamond Pipe |
+   | 4 | Diamond Pipe | Turquoise Fault |
+   | 5 | Turquoise Fault | Raven Fault |
+   | 6 | Raven Fault | Pale Beds |
+
+2. Press "Put them in order". The page says "This order goes against 5 of your notes." Drag the events until they read, from the top: Pale Beds, Raven Fault, Turquoise Fault, Diamond Pipe, Slate-blue Sill, Great Fold, Red Beds. Now it says "This fits all of your notes."
+3. Press "Choose where to drill". The notebook says "Turquoise Fault moved it 246 m southeast." and "Raven Fault moved it 256 m southeast."
+4. Press "Follow my trail". It says "The rig is 490 m southeast of the vent.", "The hole would go 367 m deep." and "Your order expects 72 m of ore."
+5. Press "Drill here". It says "Diamonds!", "The core has 72 m of blue ore from the pipe's crown." and "367 of 367 m match."
+
+## How to play
+
+**Read the walls.** Pick a numbered wall, and the autopilot flies to its *viewpoint*. Some walls can be read from few other places. Say which of its two features came first: whatever cuts is younger than what it cuts. "Hide labels" clears the view until you show them again or are asked about another wall. Walls are numbered from west to east, unless one was moved to show the fold.
+
+To fly yourself, use the arrow keys or the buttons. A and D slide, and Q and E sink and rise. Drag to look around, and point at a rock for its name, or press N to name the one ahead.
+
+**Order the events** until the list agrees with your notes and their photographs. Once it has every event, you see as you drag how much of each finished core it matches.
+
+**Drill** whenever you like, placing the rig by a click or the arrow keys. You're told where the pipe erupted, which is its *vent*, and how far each fault slipped. The puzzle is which faults moved the crown, since from canyon 2 on, one is a red herring. The map traces the crown's *trail* by your order, right or wrong. A whole order also gives a free *forecast* of the rig's core, and a *section* of the land, to one scale, along the map's dashed line. Both follow your present order and the rig's depth, even over an earlier hole. A dry hole earns one hint, unless it's your last.
+
+**Watch the true story** once the hunt is over. It says which faults moved the crown and which was too old to, marks your notes as they now stand, and explains each wall that you misread. The canyon's button, at the top, changes canyon or starts this one over.
+
+## What's proved, and what's only tested
+
+What's *proved* holds for every input, barring a panic or a call that never ends. What's *checked* is tested as each canyon is made, and it's proved that no canyon gets into the game without passing.
+
+The page itself is only tested: passing your choices to the proved code, all that's written or painted, flying, saving, reloading and sharing work between tabs. So is the geology that the proofs and checks trust: the shapes of the events and the ground, the crown's trail, lines of sight, and the name of each meter of rock.
+
+### The rock
+
+**Every cliff and core is colored from the same ordered list of events.** The rock at any point is proved to be what the events would leave there, and a core to be that rock, from the ground down. The colors and a core's log are only tested.
+
+**A feature never cuts anything younger than itself.** It's proved that no change to older events moves a younger feature's rock.
+
+**A number always gives the same canyon,** since a save holds only the number. This is only tested, by a checksum of each of the 999.
+
+**Any two kinds of rock look plainly different,** without red or green cones too, though a single bed may be closer. Without blue cones, only the Pale Beds and the Sulfur Fault look alike. To ordinary vision, no two are closer than paint/ordinary_gaps.txt records. Each rock and swatch is the color that its name says, and in a core the rock most like a swatch is its own. This is only tested, on average colors in four lights, without haze.
+
+### The walls
+
+**You're asked to order two events only when some exposed wall shows their relationship.** The younger has to run unbroken across the view, while the older stops against it. For a fold, a layer has to rise by 40 m, or lie flat across beds that do. The touch or the bend has to be on the wall's own bare rock, though it may be only a sliver.
+- It's checked that each wall shows its true answer from its viewpoint, and that each event shares a wall with the next. So it's proved that only the true order agrees with every right answer.
+- Each label is checked to be on its own feature, or for a fold on the Red Beds, between the scree and the rim and within 200 m of the wall's center.
+- Whenever the view changes, the code makes sure that the wall can be read from there, with both labels' dots on screen and in sight. It's proved that no question is picked otherwise.
+- It's only tested that `read_wall` judges all this rightly, and that the piece that it judges is all on screen. In all 999 canyons a slower second look agrees, the autopilot leads to every question, and both dots are on each photograph.
+
+**Away from a question, the large button offers an unread wall,** while there is one. It's proved to be the nearest whose viewpoint is within 120 m, or else the first. Measuring that distance, height included, is only tested.
+
+**The notebook holds just what you wrote.** An answer is proved to write just that wall's note, as you chose it, and to add just its events to your order. A move is proved to shift one event and change no note, and a note to clash just when your order goes against it. It's only tested that no event is listed twice, and no wall has two notes.
+
+**Only a hint tells you whether a note is right before the hunt is over.** It's proved that a question's tip, the order of its choices and the places of a photograph's two names, side by side, don't depend on which feature is older. The true story's marks of right, misread and unread are proved true of your notes. When they show, and their explanations, are only tested.
+
+### The holes
+
+**The hunt is fair.** You have three holes, at least 10 m apart, and a strike ends the hunt.
+- It's checked that at least two faults moved the crown, that there's at least 30 m of ore at its trail's end and none at the vent, and that the ore is buried, going by points 12 m apart. Only the barren stem shows on a wall.
+- It's proved that there are at most three holes, and none after a strike. Each is where you asked, leaves the earlier ones alone, and strikes just when its core has ore.
+- It's only tested that you get all three, that they're 10 m apart, and how much ore is counted. It's tested in all 999 canyons that no ore shows around the crown, that any one fault just on the wrong side of the pipe leads to a dry hole, and that the true story names the faults rightly.
+
+**A new hole goes 150 m down, or to 20 m below the river if that's deeper.** The 150 m is proved, and so is that the forecast and the core are as long as the rig promised. The rest is proved to about a meter, for ground that's 0 to 450 m high. That the ground stays so is only tested.
+
+**A forecast or a section depends on your order, and never on the true one.** It's the rock that the canyon's own events would leave in your order.
+- It's proved that there's a forecast just when your order has every event, that it ignores the true order, and that with the true order it's the core.
+- It's proved that a forecast and its core are compared by name, meter by meter, to that hole's depth, and that the count, the marks and the first difference are right.
+- It's only tested that a wrong order is followed event for event, that touching marks are joined, and that the section is right and agrees with the forecast.
+
+**Every hint is true of your notes and your order when the hole was drilled.** Your trail is called sound just when its end would strike and just the true faults move the crown, in any order. Otherwise the hint points to a misread wall, or failing that blames unread walls if you're short of notes, or else your order. That choice is proved. It's only tested that the hole gets that hint, and that a blamed order does go against a note.
+
+**A hole keeps its depth, its forecast and its hint** until you start over. It's proved to record the forecast that stood at the rig, if one did. An earlier version's hole may have no forecast, or end 20 m below the river however short that is, and it's proved that such a hole is never deepened. The exception is a tab that's still running an earlier version, whose saves may cost holes in any canyon their extra depth or their forecast.
+
+### The page
+
+**Damage to one canyon's saved entry never costs another canyon's work.** A bad record of where you were opens canyon 1. A save that's cut short starts afresh, unless it's cut just after `]}`, when it keeps its whole entries. If work couldn't be read, every tab says so until you dismiss that, through reloads too. The next save drops that work, and copies the damaged text to the key `canyon-walls.unread`.
+- It's proved that a whole save is taken as it is, that saving leaves other canyons' entries alone, and that an entry is taken up if any has the canyon's number and work that fits. Salvaging, the message and what fits are only tested.
+- An entry that can be read but doesn't fit is ignored whole, without a word, and the next save in that canyon writes over it.
+- The rule's one exception is two entries that have one number and both fit. The first is taken.
+
+**A stalled connection delays a canyon by at most 5 s,** since the page invents it by itself if no worker is ready in 3 s. This is only tested.
+
+**The layout is only tested.** All four tabs show whole from 320 wide. Neither the question's card nor the small map covers the piece of wall that's judged. The two name tags keep off each other, and off their dots and the wall's center unless those are at the picture's top or bottom. "Hide labels" leaves no tag, line or dot.
 
 ## Limits
 
-The owner has decided to keep these.
-- All 999 canyons stay as they are, with their lucky strikes. In 522 of them, some order that has the red herring follow the pipe still ends over ore.
-- A saved entry that can be read but doesn't fit its canyon is ignored without a word, notes and holes together, and the next save in that canyon writes over it.
-- The height gauge and the flight buttons may lie over part of a wall, and so may the labels until you hide them.
-- A match isn't proof. A wrong order can match every meter of a core, as in canyon 1 with the pipe before the sill.
-- A hole from before the 150 m rule keeps its depth, and a tab that's still running an earlier version may shorten a newer hole.
-- A fault may leave a piece of the crown behind, as in canyon 561. Finding it is a lucky strike, and the true story doesn't mention the piece.
-- A label's dot may sit right on a contact.
+- A wrong order can strike by luck. In 522 canyons, some order that has the red herring follow the pipe still ends over ore. A fault may also leave a piece of the crown behind, as in canyon 561, and the true story doesn't mention it.
+- A wrong order can match every meter of a core, as in canyon 1 with the pipe before the sill.
+- The height gauge, the flight buttons and the labels may lie over part of a wall, and a label's dot may sit right on a contact. The map's captions may hide part of a rig or a hole.
+- On a touch screen of 568 by 320, the last line of the question's card is at the bottom edge.
 - The keyboard's focus leaves "Drill here" after a hole, and forced colors hide the swatches and the section's poles.
-
-## The rules that it keeps
-
-- "Proved" holds for every input, but doesn't rule out a panic or a call that never ends.
-- "Checked" is tested as each canyon is made, and it's proved that no canyon gets into the game without passing.
-- "For all 999" is tested by slow/every-canyon.sh. The ordinary tests run 13 of those canyons, so run it after any change to rock/, land/, survey/, invent/ or the camera.
-
-All of the rules share two gaps, which are only tested:
-- **The page itself.** That's passing your answers, your order and the rig's place to the proved code, and all that's then written or painted. It's also flying, saving, reloading, and taking up another tab's work.
-- **The geology that the proofs and checks take on trust.** That's the shape of each event and of the ground, the crown's trail, lines of sight, and the name that each meter of rock gets, ore included.
-
-**Every cliff and drill core is colored from the same ordered list of events.** No rock is stored. `rock_at` works out the rock at a point from the list, and `stone_color` colors it. Light, haze, soil on the plateau, and sand and water on the canyon floor are painted over that.
-- Proved: the rock at any point is what the events would leave there, taken in order. A core starts at the ground, and each meter of it is the rock at that depth.
-- Only tested: the colors, and a core's log.
-
-**A hole goes 150 m down, or to 20 m below the river if that's deeper.** A hole that was drilled before the 150 m rule stays as it was, and ends 20 m below the river.
-- Proved: the depth that's worked out for the rig is the length of the forecast there, and of the core that you then get. It's never under 150 m.
-- Proved, for ground that's 0 to 450 m high: every hole reaches 20 m below the river, to about a meter. Only a new hole goes further, and only to make up 150 m.
-- Only tested: that the ground stays in that range.
-
-**A feature never cuts anything younger than itself.**
-- Proved: older events have no effect on where a younger feature's rock lies. Replace them with any others, and it's just where it was.
-
-**You're asked to order two events only when some exposed wall shows their relationship.** `read_wall` judges that by what can be seen. The younger feature has to run unbroken across the view, while the older one stops against it. For a fold, a layer has to rise by 40 m, or lie flat across beds that do. The touch or the bend has to be on the wall's own bare rock, though it may be only a sliver. The rest may be under the scree, or on a cliff beyond the wall's end.
-- Checked: `read_wall` accepts each wall from where the autopilot stops, and the wall's answer is the true one. Each event shares a wall with the next.
-- Checked: each label is on its own feature, or for a fold on the Red Beds. It's between the scree and the rim, and within 200 m of the wall's center.
-- Checked whenever the view changes, and it's proved that no wall is picked for a question otherwise: `read_wall` accepts it from where you are, and both labels' dots are on your screen and in sight.
-- Proved: only the true order of all the events agrees with every wall's right answer.
-- Only tested: that `read_wall` judges rightly, and that all of the piece of wall that it judges is on your screen. For all 999, a second, slower look finds the same touch or bend, and the autopilot leads to every question on four shapes of screen.
-- Only tested, on five sizes of screen: neither the question's card nor the small map covers that piece. The two name tags keep off each other. They keep off their dots and the wall's center too, unless those are at the picture's top or bottom.
-- Only tested, on three sizes of screen: "Hide labels" is on the card, and leaves no tag, line or dot over the view.
-
-**Away from a question, the large button offers an unread wall.** That's the nearest whose autopilot stop is within 120 m of you, height included, or else the first.
-- Proved: the wall is chosen so, and there's one for as long as any is unread. Measuring the distance is only tested.
-
-**Any two kinds of rock look different,** to red-green color-blind players too. This is only tested, on each rock's average color in deep shade, half light, full sun and a core, without haze. Color blindness is simulated at full strength (Machado, 2009).
-- Any two differ plainly to ordinary vision, and without red or green cones. One bed of a stack may be closer than that. Without blue cones, only the Pale Beds and the Sulfur Fault look alike.
-- To ordinary vision, no two are closer than site/src/paint/ordinary_gaps.txt records.
-- Each rock and its swatch are the color that its name says, in any of those lights. In a core, the rock that's most like a swatch is its own, without red or green cones too.
-
-**The notebook holds just what you wrote.**
-- Proved: an answer writes one note, with that wall's two features in the order that you chose, and keeps every other wall's note. Your order gains just those events, and keeps the rest as they were.
-- Proved: a move shifts one event, and changes no note. A note counts as a clash just when your order goes against it.
-- Only tested: that no event is listed twice, and that no wall has two notes.
-
-**The hunt is fair.** You have three holes, at least 10 m apart, and a strike ends the hunt.
-- Checked: at least two faults have moved the crown. A hole at the end of its trail finds at least 30 m of ore, and one at the vent finds none. Its ore is buried, going by points 12 m apart.
-- Proved: there are never more than three holes, and none after a strike. Each is drilled where it was asked for, leaves the earlier ones alone, and strikes just when its core has ore.
-- Only tested: that you do get all three holes, that they're 10 m apart, and how many meters of ore a core is said to have.
-- Only tested, for all 999: each number does give a canyon, and no ore shows at the surface around the crown. Put any one fault just on the wrong side of the pipe, and the trail ends in a dry hole. The true story says rightly which faults moved the crown, and which is older than the pipe.
-
-**A forecast or a section depends on your order, and never on the true one.** It's the rock that the canyon's events, each with its own shape and slip, would leave in your order.
-- Proved: there's a forecast just when your order has every event. With the true order, it's the core, meter for meter.
-- Proved: any two canyons with the same ground and the same events give you the same forecast, whatever their true orders.
-- Only tested: that a wrong order is followed event for event, and all of the section. Down the rig's hole, the section is the forecast.
-
-**A hole keeps its depth and the forecast that stood when it was drilled,** until you start the canyon over. One that was drilled with events missing, or before there were forecasts, has none. A tab that's still running an earlier version can break this rule: when it saves, holes in any canyon may lose their extra depth or their forecast.
-- Proved: a hole records what's needed to give just the forecast that stood at the rig, and later holes leave it alone.
-- Proved: a forecast and its core are compared meter by meter, down to that hole's own depth. The meters that have the same name in both are counted as matches, just the others are marked, and the first difference is the shallowest.
-- Only tested: that marks which touch are joined.
-
-**Damage to one canyon's saved entry never costs another canyon's notes or holes.** A bad record of which canyon you were in opens canyon 1. A save that's cut short starts afresh, unless its text could also come of damage to the last entry alone. Whenever work couldn't be read, the page says so until you dismiss that, through reloads and in every tab. The next save drops that work, and copies the damaged text to the key `canyon-walls.unread`.
-- Proved: a save that can be read whole is taken just as it is, and saving in one canyon leaves every other canyon's entry alone.
-- Proved: if any entry has a canyon's number, and work that fits it, then such an entry is taken up.
-- Only tested: finding the whole entries in a damaged save, with junk in place of any part of one, when you're told, and whether an entry's work fits.
-- There's one exception. If damage gives an entry another canyon's number, and its work happens to fit there too, nothing tells which entry is yours, and the first is taken.
-
-**Only a hint tells you whether a note is right before the hunt is over.** Then the true story marks each wall, by your notes as they now stand.
-- Proved: a wall is called unread just when you have no note on it. It's called right only if your note has the true older feature, and misread only if it doesn't.
-- Proved: a question's tip, the order of its two choices, and the side that each name takes on a photograph don't depend on which feature is the older.
-- Only tested: that the marks show only once the hunt is over, and the sentence on how the rock shows a misread wall's answer. For all 999, both labels' dots are on each photograph.
-
-**Every hint is true of your notes and your order when the hole was drilled.** A saved hole keeps the hint that it got, even from an earlier version. What's proved is how a hint is chosen.
-- Proved: your trail is called sound just when a hole at its end would strike, and the faults that move the crown on it are exactly those that truly did, in any order.
-- Proved: otherwise the hint points to a wall that you misread, if there is one. If not, it blames unread walls when you have fewer notes than there are walls, and your order when you don't.
-- Only tested: that a dry hole gets the hint that was chosen, and that an order which is blamed does go against a note. Hints are tried in three canyons, with any one wall unread, any one misread and any two events swapped.
-
-**A number always gives the same canyon,** since a save holds the number and not the rock.
-- Only tested, for all 999: each canyon matches its checksum in site/src/invent/fingerprints.txt. That covers the order of events, each wall's place and question, where the autopilot stops, and 16 cores down to 20 m below the river.
-
-**A stalled connection delays a canyon by at most 5 s.** A canyon is invented in a worker, whose script has to be downloaded. If no worker is ready within 3 s, the page invents it by itself, as it does with no connection, and stops the worker.
-- Only tested, by test/stalled-connection.mjs: each download is stalled at its start and halfway, and its late end changes nothing on the page.
-
-**All four tabs show whole on any screen that's at least 320 wide.** On a narrow one their names get smaller, and wrap if they have to.
-- Only tested, at every 40 px up to 1000 wide, upright and sideways, with and without touch.
-
-## Choices that the brief left open
-
-- Answers aren't marked as you give them. The drill is the test, and a dry hole earns one hint, unless it's your last.
-- The pipe's barren stem shows on a wall, since its age couldn't be read otherwise. Its crown is always buried.
-- You're told where the vent is, and how far each fault slipped. The puzzle is which faults moved the crown.
-- A section has one scale across and down, so a long one is drawn smaller. A dashed line on the map shows where it runs.
-- "Your theory" always follows your present order, and the rig's present depth, even over an old hole. That hole's own forecast is beside its core, in the notebook.
-- A photograph's two names are side by side, since one above the other would suggest an order.
-- The map's captions lie on top, so one may hide part of a rig or a hole that's just beside its marker.
-- Drilling is allowed at any time, and a canyon can be started over.
-- Some walls can be read from few places but the autopilot's. Elsewhere you see the wall's pin, which flies you there.
-- Walls are numbered from west to east, but for a fold's wall that had to be moved to where the fold shows.
 
 ## The code
 
-In site/src/, these folders have no vars or views:
+The scenery is painted pixel by pixel on 2D canvases, and no rock is stored: `rock_at` works it out from the list of events, and `stone_color` colors it. The code is in site/src/, with each file's tests beside it. These folders have no vars or views.
 
-| | |
+| Folder | What it has |
 |-|-|
-| rock/ | Events, the rock that they leave, cores and the replay |
+| rock/ | Events, the rock that they leave, a hole's depth, cores and the replay |
 | land/ | Rivers, and the canyons carved along them |
 | survey/ | What a wall shows, where the crown went, where a section runs, and the `Canyon` type |
-| invent/ | Proposes canyons until one passes the checks |
-| game/ | Notes, questions, photographs, holes, forecasts, comparisons, the reckoning and the saved journal |
+| invent/ | The inventor, which proposes canyons until one passes the checks, and its worker |
+| game/ | Notes, questions, tips, the next unread wall, photographs, holes, forecasts, comparisons, the reckoning, and reading a save |
 | flight/ | The camera, the craft and the autopilot |
-| paint/ | The pictures. Most of them, and the inventor, run as Wasm |
+| paint/ | The pictures, most of which run as Wasm, as the inventor does |
 
-The page's state is in expedition.stet, pilot.stet, rig.stet and screens.stet, and its markup is in views/.
+The markup starts in app.stet, and the rest is in views/, where a view may have vars of its own. These files hold the state that's shared.
 
-It uses Stet's look, icons, tabs, dialog, tooltips, extra/sortable and extra/gestures. It leaves these:
+| File | What it holds |
+|-|-|
+| expedition.stet | The canyon, with its notes and holes |
+| saving.stet | The save |
+| pilot.stet | The craft, the view's size, and whether the labels are hidden |
+| rig.stet | The rig's place, and whether it's drilling |
+| screens.stet | Which screen is showing |
+| views/travel.stet | Whether the canyon is ready |
+| views/controls.stet | Whether N's sight is on |
+
+The page tests share the steps in views/player.tests. Those of saves and tabs are in saving.tests, other_tabs.tests and views/lost_work.tests.
+
+The page uses Stet's look, icons, tabs, dialog, tooltips, extra/sortable and extra/gestures. It leaves these parts.
 - widgets/shortcuts runs a command at a press, and flying needs keys that are held.
-- extra/data_table sorts and filters, and a core's log is a short list that makes sense only by depth.
-- extra/diff_view lines up text, and a forecast and its core have to line up by depth.
+- extra/data_table sorts and filters, and a core's log makes sense only by depth.
+- extra/diff_view lines up text, and a forecast and its core line up by depth.
 - extra/zoomable takes the arrow keys, which move the rig, and the whole map fits anyway.
-- extra/panes would add a divider, and the notebook has no use for more room.
-- widgets/toasts lie over the page. The news from a hole has to stay beside its core, and that of lost work mustn't hide a wall or a question.
+- extra/panes would add a divider, and the notebook needs no more room.
+- widgets/toasts lie over the page, but a hole's news belongs beside its core, and news of lost work mustn't hide a wall.

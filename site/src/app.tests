@@ -1,8 +1,8 @@
 import test_tabs { BrowserTab, css, open_tab, role, wait }
 import ./game/samples { sill_too_early }
 import ./views/player {
-  answer, drill_at, follow_her_trail, go, open_on_touch_screen, open_with_order,
-  open_without_flights,
+  answer, drill_at, drill_here, follow_her_trail, go, open_on_touch_screen, open_with_order,
+  open_without_flights, sort_events, wall_row,
 }
 
 test "the page opens on sky above a canyon" with test_tabs {
@@ -12,6 +12,46 @@ test "the page opens on sky above a canyon" with test_tabs {
   sky = tab.color_at(view, 300.0, 2.0)
   rock = tab.color_at(view, 20.0, 600.0)
   expect sky.b > sky.r and rock.r > rock.b
+}
+
+test "README.md's first game goes as it's told" with test_tabs {
+  set_time_limit(180s)
+  tab = open_without_flights()
+  tab.click("Take me to wall 1")
+  for index, (older, younger) in [
+    ("Great Fold", "Slate-blue Sill"),
+    ("Red Beds", "Great Fold"),
+    ("Slate-blue Sill", "Diamond Pipe"),
+    ("Diamond Pipe", "Turquoise Fault"),
+    ("Turquoise Fault", "Raven Fault"),
+    ("Raven Fault", "Pale Beds"),
+  ] {
+    if index > 0 { tab.click("Next wall") }
+    tab.click(css(".choice", text: older))
+    expect tab.texts(wall_row(index + 1)) == ["{index + 1} {older} before {younger} You're here"]
+  }
+
+  expect tab.is_visible("6 of 6 walls read")
+  tab.click("Put them in order")
+  expect tab.has_text(css(".progress"), "This order goes against 5 of your notes.")
+  sort_events(tab)
+  expect tab.texts(css(".timeline .name")).join(", ")
+    == "Pale Beds, Raven Fault, Turquoise Fault, Diamond Pipe, Slate-blue Sill, Great Fold, Red Beds"
+  expect tab.is_visible("This fits all of your notes.")
+
+  tab.click("Choose where to drill")
+  expect tab.texts(css(".legs li"))
+    == ["Turquoise Fault moved it 246 m southeast.", "Raven Fault moved it 256 m southeast."]
+  tab.click("Follow my trail")
+  expect tab.texts(css(".rig-place, .outlook p")) == [
+    "The rig is 490 m southeast of the vent.",
+    "The hole would go 367 m deep.",
+    "Your order expects 72 m of ore.",
+  ]
+
+  drill_here(tab)
+  expect tab.is_visible("Diamonds!") and tab.is_visible("367 of 367 m match.")
+  expect tab.is_visible("The core has 72 m of blue ore from the pipe's crown.")
 }
 
 test "every screen fits a phone, and picking a wall brings the view back up" with test_tabs {
