@@ -4,7 +4,6 @@ import json { Json }
 import ../rock/events { Event }
 import ../rock/features { Feature }
 import ../survey/canyon { Canyon, comes_before }
-import ../survey/outcrop { Outcrop }
 
 // `wall` is a position in the canyon's outcrops.
 pub data Note { key wall: Size, older: Feature, younger: Feature }

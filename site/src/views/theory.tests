@@ -1,4 +1,4 @@
-import test_tabs { BrowserTab, css, role, wait }
+import test_tabs { BrowserTab, css, role }
 import ../game/samples { right_answers, true_order }
 import ./player {
   answer, field_map, follow_her_trail, move_event, open_with_order, open_without_flights, place_rig,
